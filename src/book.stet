@@ -1,0 +1,49 @@
+// What one worker knows of one district's requests.
+//
+// A request only moves from unknown to waiting to closed. So events can be recorded, and books can
+// be merged, in any order and any number of times, with the same result.
+import ./events { Kind, RequestId }
+
+pub type Status = waiting | closed
+
+// Closed requests stay in `statuses`, or a late request would open one again.
+pub type Book {
+  pub readonly statuses: Map<RequestId, Status> = Map(),
+  pub readonly waiting: Int = 0,
+}
+  claim @waiting == @statuses.values().count(status => status == :waiting)
+
+pub fn Book.new() -> Book { Book {} }
+
+pub fn Book.knows(self, id: Str) -> Bool { @statuses.has(id) }
+pub fn Book.is_closed(self, id: Str) -> Bool { @statuses.get(id) == :closed }
+
+pub fn Book.record(edit self, id: RequestId, kind: Kind) {
+  claim @knows(id)
+  claim @is_closed(id) == (kind != :request or (old self).is_closed(id))
+  claim every other: RequestId {
+    other == id or @statuses.get(other) == (old @statuses).get(other)
+  }
+
+  // A request that comes after its cancellation or pickup, or comes twice, adds no waiting rider.
+  claim if (old self).knows(id) { @waiting <= old @waiting }
+
+  @advance(id, if kind == :request { :waiting } else { :closed })
+}
+
+pub fn Book.merge(edit self, other: Book) {
+  // No request is lost or made up, and one that either book had closed is closed.
+  claim every id: RequestId { @knows(id) == ((old self).knows(id) or other.knows(id)) }
+  claim every id: RequestId {
+    @is_closed(id) == ((old self).is_closed(id) or other.is_closed(id))
+  }
+
+  for id, status in other.statuses { @advance(id, status) }
+}
+
+fn Book.advance(edit self, id: RequestId, status: Status) {
+  if @is_closed(id) { return }
+  if @knows(id) { @waiting -= 1 }
+  @statuses[id] = status
+  if status == :waiting { @waiting += 1 }
+}
