@@ -1,0 +1,74 @@
+const timing = Timing { round_trip: 10, patience: 30 }
+
+// What the network does next, to the packet at some position among those in flight.
+type Move = deliver(u8) | lose(u8) | repeat(u8) | pause | send
+
+type Link {
+  sender: Mailbox<Int> = Mailbox(:router(0), timing),
+  receiver: Mailbox<Int> = Mailbox(:worker(0), timing),
+  in_flight: List<Packet<Int>> = [],
+  now: Millis = 0,
+  sent: List<Int> = [],
+  received: List<Int> = [],
+}
+
+fn Link.pick(edit self, position: u8) -> Packet<Int>? {
+  if @in_flight.is_empty() { none } else { @in_flight.remove(Int(position) % @in_flight.size) }
+}
+
+fn Link.play(edit self, move: Move) {
+  match move {
+    :deliver(position) => if @pick(position) is some(packet) {
+      edit mailbox = if packet.to is :router(_) { @sender } else { @receiver }
+      if mailbox.receive(packet) is some(message) { @received.push(message) }
+    }
+    :lose(position) => _ = @pick(position)
+    :repeat(position) => if @pick(position) is some(packet) { @in_flight += [packet, packet] }
+    :pause => {
+      @now += 1000
+      @sender.resend_overdue(@now)
+    }
+    :send => {
+      @sender.send(@now, :worker(0), @sent.size)
+      @sent.push(@sent.size)
+    }
+  }
+
+  @in_flight += @sender.take_outgoing() + @receiver.take_outgoing()
+}
+
+test "each message arrives exactly once, whatever the network did" (moves: List<Move>) {
+  var link = Link {}
+  for move in moves { link.play(move) }
+  link.play(:pause)
+  while not link.in_flight.is_empty() { link.play(:deliver(0)) }
+
+  expect link.received.sorted() == link.sent
+  expect link.sender.unconfirmed_count() == 0
+  expect link.receiver.seen.all((_, seen) => seen.others.is_empty())
+}
+
+test "two senders' numbers are kept apart" {
+  var mailbox = Mailbox<Int>(:worker(0), timing)
+  for id in 0..2 {
+    expect mailbox.receive(Packet {
+      from: :router(id),
+      to: :worker(0),
+      number: 0,
+      contents: :letter(id),
+    }) == id
+  }
+}
+
+test "tries slow down after patience runs out, but never stop" {
+  var mailbox = Mailbox<Int>(:router(0), timing), times = List<Millis>()
+  mailbox.send(0, :worker(0), 7)
+  for _ in 0..9 {
+    due = mailbox.next_retry() else panic("it gave up")
+    mailbox.resend_overdue(due)
+    times.push(due)
+  }
+
+  expect times == [10, 20, 30, 60, 120, 240, 480, 800, 1120]
+  expect mailbox.take_outgoing().size == 10
+}
