@@ -1,0 +1,29 @@
+// What every node knows from the start: which nodes there are, and who is in charge of what.
+import xxh
+import ./address { Address, RouterId, WorkerId }
+import ./events { Event, Millis }
+
+pub type Positive = Int where it >= 1, "must be at least 1"
+
+// Traffic and load are measured in windows of time, numbered from 0.
+pub type Window = Int
+
+pub data Layout { routers: Positive, workers: Positive, window_length: Positive }
+
+// The worker that holds all of a district's requests, unless it's spread.
+pub fn Layout.home(self, district: Str) -> WorkerId { pick(xxh.xxh32(district), @workers) }
+
+// One router reads all of a request's events, so it alone has to remember who holds the request.
+// A district's requests are shared among all the routers, so none of them takes a whole rush.
+pub fn Layout.router_for(self, event: Event) -> RouterId {
+  pick(xxh.xxh32(event.id, seed: xxh.xxh32(event.district)), @routers)
+}
+
+fn pick(hash: u32, count: Positive) -> Int { Int(hash) % count }
+
+pub fn Layout.addresses(self) -> List<Address> {
+  List.filled_by(@routers, id => Address.router(id))
+    + List.filled_by(@workers, id => Address.worker(id))
+}
+
+pub fn Layout.window_at(self, time: Millis) -> Window { time / @window_length }
