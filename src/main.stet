@@ -4,6 +4,7 @@ import io
 import ./events { Event, Millis }
 import ./layout { Layout, Positive }
 import ./network { Faults, LossPercent, Percent }
+import ./outages { Outage, RandomOutages }
 import ./output
 import ./simulation { Setup, Simulation }
 
@@ -26,18 +27,32 @@ data Run {
   loss: LossPercent = 5,   // the percentage of packets that are lost
   repeats: Percent = 5,    // the percentage of the rest that arrive twice
   delay: Span = 50ms,      // the longest that a packet takes
+  outages: List<Outage>,   // take a node down, as in w2@30+5 or r0@12.5+1, in seconds
+  restarts: u16 = 0,       // how many more outages strike at random, among the events
+  downtime: Span = 3s,     // the longest that one of those lasts
   seed: Int = 1,           // the same seed gives the same faults
 }
+  where outages.all(outage => outage.node.is_among(routers, workers)),
+    "--outage names a node that doesn't exist"
 
 Command is cli.Cli
-Run is cli.Cli { file as "FILE" }
+Run is cli.Cli { file as "FILE", outages as "--outage OUTAGE" }
 
-fn Run.setup(self) -> Setup {
+fn Run.setup(self, input: [Event]) -> Setup {
+  layout = Layout { routers: @routers, workers: @workers, window_length: @window.ms() }
   Setup {
-    layout: Layout { routers: @routers, workers: @workers, window_length: @window.ms() },
+    layout,
     faults: Faults { loss: @loss, repeats: @repeats, max_delay: @delay.ms() },
+    outages: @outages + @random_outages(layout, input),
     seed: @seed,
   }
+}
+
+fn Run.random_outages(self, layout: Layout, input: [Event]) -> List<Outage> {
+  times = input.map(event => event.at)
+  (some(earliest), some(latest)) = (times.min(), times.max()) else return []
+  plan = RandomOutages { count: @restarts, earliest, latest, max_length: @downtime.ms() }
+  plan.draw(layout.addresses(), @seed)
 }
 
 type BadLine { number: Int, problem: events.Problem }
@@ -61,7 +76,7 @@ fn run(options: Run) -> u8 {
     }
   }
 
-  var simulation = Simulation(options.setup(), input)
+  var simulation = Simulation(options.setup(input), input)
   simulation.finish()
   print(output.describe(simulation))
 }

@@ -24,6 +24,7 @@ test "a run prints the counts and the loads" with scenarios {
     w0            1       5     2
 
     packets: 10 sent, 0 lost, 0 repeated
+    restarts: 0
 
     """
 
@@ -31,6 +32,13 @@ test "a run prints the counts and the loads" with scenarios {
     source = each("evening", "-", "")
     expect run_command("run --workers 1 --loss 0 --repeats 0 {source}", input: evening)
       == CommandResult { stdout: expected }
+  })
+}
+
+test "chosen and random outages both restart nodes" with scenarios {
+  with_tool(() => {
+    outcome = run_command("run evening --outage r0@50+1 --outage w5@60+1 --restarts 1")
+    expect outcome.stdout.ends_with("restarts: 3\n")
   })
 }
 
@@ -60,6 +68,10 @@ const bad_options: List<Text> = [
   "--loss 100",
   "--repeats 101",
   "--delay 25h",
+  "--outage w2",
+  "--outage w6@1+1",
+  "--outage r3@1+1",
+  "--restarts -1",
 ]
 
 test "an option that's out of range is named" with scenarios {

@@ -1,5 +1,8 @@
 // A node is a router or a worker behind a mailbox. It uses no clock and no network of its own: it
 // takes an input and the time, and returns the packets to send.
+//
+// A step is saved whole before its packets leave. So a crash in the middle of one looks like the
+// loss of its input or of its packets, and the simulation need only crash a node between steps.
 import ./address { Address }
 import ./events { Event, Millis }
 import ./layout { Layout }
@@ -9,7 +12,7 @@ import ./router { Router }
 import ./worker { Worker }
 
 pub type Role = router(Router) | worker(Worker)
-pub type Input = event(Event) | packet(Packet<Message>) | alarm
+pub type Input = event(Event) | packet(Packet<Message>) | alarm | restart
 pub type Node { pub readonly role: Role, mailbox: Mailbox<Message> }
 
 pub fn Node.new(address: Address, layout: Layout, timing: Timing) -> Node {
@@ -27,7 +30,7 @@ pub fn Node.step(edit self, now: Millis, take input: Input) -> List<Packet<Messa
     :packet(packet) => if @mailbox.receive(packet) is some(message) {
       @send(now, @handle(now, message))
     }
-    :alarm => @mailbox.resend_overdue(now)
+    :alarm | :restart => @mailbox.resend_overdue(now)
   }
 
   @mailbox.take_outgoing()

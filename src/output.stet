@@ -30,6 +30,7 @@ fn workers(simulation: Simulation) -> Text {
 fn faults(simulation: Simulation) -> Text {
   network = simulation.network
   "packets: {network.sent} sent, {network.lost} lost, {network.repeated} repeated\n"
+    + "restarts: {simulation.restarts}\n"
 }
 
 fn worker_label(id: Int) -> Text { Address.worker(id).label() }

@@ -4,15 +4,23 @@ import ./events { District, Event, Millis }
 import ./layout { Layout }
 import ./network { Faults, Network }
 import ./node { Input, Node }
+import ./outages { Outage }
 import ./worker { Worker }
 
-pub data Setup { layout: Layout, faults: Faults, seed: Int }
+pub data Setup { layout: Layout, faults: Faults, outages: List<Outage>, seed: Int }
 
 // The machine that a node runs on.
-type Host { node: Node, alarm: Millis? = none }
+type Host {
+  node: Node,
+  alarm: Millis? = none,
+  outages: Int = 0,           // Outages may overlap. The node is down while any is under way.
+  backlog: List<Event> = [],  // The dispatch feed keeps a router's events while it's down.
+}
+
+type Happening = input(Input) | crash | recovery
 
 // `order` keeps what's due at the same time in the order that it was scheduled.
-type Scheduled { at: Millis, order: Int, address: Address, input: Input }
+type Scheduled { at: Millis, order: Int, address: Address, happening: Happening }
 
 fn is_sooner(a: Scheduled, b: Scheduled) -> Bool { (a.at, a.order) < (b.at, b.order) }
 
@@ -20,6 +28,7 @@ pub type Simulation {
   pub readonly layout: Layout,
   pub readonly network: Network,
   pub readonly now: Millis = 0,
+  pub readonly restarts: Int = 0,
   hosts: Map<Address, Host>,
   agenda: Heap<Scheduled> = Heap(),
   scheduled_count: Int = 0,
@@ -32,8 +41,13 @@ pub fn Simulation.new(setup: Setup, take events: List<Event>) -> Simulation {
   })
 
   var simulation = Simulation { layout, network: Network(setup.faults, setup.seed), hosts }
+  for outage in setup.outages {
+    simulation.schedule(outage.start, outage.node, :crash)
+    simulation.schedule(outage.start + outage.length, outage.node, :recovery)
+  }
+
   for event in take events {
-    simulation.schedule(event.at, :router(layout.router_for(event)), :event(event))
+    simulation.schedule(event.at, :router(layout.router_for(event)), :input(:event(event)))
   }
 
   simulation
@@ -50,7 +64,9 @@ pub fn Simulation.settle_after(edit self, time: Millis) {
   while not @is_settled() { @step() }
 }
 
-fn Simulation.is_settled(self) -> Bool { @hosts.all((_, host) => host.node.is_settled()) }
+fn Simulation.is_settled(self) -> Bool {
+  @hosts.all((_, host) => host.node.is_settled() and host.backlog.is_empty())
+}
 
 pub fn Simulation.worker(self, id: Int) -> read Worker {
   :worker(worker) = @hosts[:worker(id)].node.role else panic("a worker's address holds a router")
@@ -67,26 +83,49 @@ pub fn Simulation.waiting(self) -> Map<District, Int> {
   totals
 }
 
-fn Simulation.schedule(edit self, at: Millis, address: Address, take input: Input) {
+fn Simulation.schedule(edit self, at: Millis, address: Address, take happening: Happening) {
   require at >= @now
 
-  @agenda.push(Scheduled { at, order: @scheduled_count, address, input }, is_sooner)
+  @agenda.push(Scheduled { at, order: @scheduled_count, address, happening }, is_sooner)
   @scheduled_count += 1
 }
 
 fn Simulation.step(edit self) {
   next = @agenda.pop(is_sooner) else panic("a message that hasn't settled has a retry scheduled")
-  Scheduled { at, address, input, .. } = take next
+  Scheduled { at, address, happening, .. } = take next
   @now = at
+  match take happening {
+    :input(input) => @offer(address, input)
+    :crash => @hosts[address].outages += 1
+    :recovery => @recover(address)
+  }
+}
+
+// A node that's down misses its packets and alarms.
+fn Simulation.offer(edit self, address: Address, take input: Input) {
   edit host = @hosts[address]
-  if input is :alarm and host.alarm == at { host.alarm = none }
-  @give(address, input)
+  if input is :alarm and host.alarm == @now { host.alarm = none }
+  if host.outages == 0 {
+    @give(address, input)
+  } else if input is :event(event) {
+    host.backlog.push(event)
+  }
+}
+
+fn Simulation.recover(edit self, address: Address) {
+  edit host = @hosts[address]
+  host.outages -= 1
+  if host.outages > 0 { return }
+  backlog = replace(edit host.backlog, [])
+  @restarts += 1
+  @give(address, :restart)
+  for event in take backlog { @give(address, :event(event)) }
 }
 
 fn Simulation.give(edit self, address: Address, take input: Input) {
   packets = @hosts[address].node.step(@now, input)
   for packet in packets {
-    for delay in @network.carry() { @schedule(@now + delay, packet.to, :packet(packet)) }
+    for delay in @network.carry() { @schedule(@now + delay, packet.to, :input(:packet(packet))) }
   }
 
   @set_alarm(address)
@@ -97,5 +136,5 @@ fn Simulation.set_alarm(edit self, address: Address) {
   due = host.node.next_alarm() else return
   if host.alarm is some(pending) and pending <= due { return }
   host.alarm = due
-  @schedule(due, address, :alarm)
+  @schedule(due, address, :input(:alarm))
 }

@@ -1,6 +1,7 @@
 // These tests run whole clusters, and judge them by the input events alone.
 import random
 import ./events { Kind }
+import ./outages { RandomOutages }
 
 // The spec's count: a district's requests that haven't been canceled or picked up.
 fn true_counts(events: [Event]) -> Map<District, Int> {
@@ -39,7 +40,15 @@ fn random_setup(edit rng: random.Rng) -> Setup {
     max_delay: [1, 10, 40, 400][rng.below(4)],
   }
 
-  Setup { layout, faults, seed: rng.below(1 << 32) }
+  seed = rng.below(1 << 32)
+  plan = RandomOutages {
+    count: [0, 3, 15][rng.below(3)],
+    earliest: 0,
+    latest: 5000,
+    max_length: [20, 900][rng.below(2)],
+  }
+
+  Setup { layout, faults, outages: plan.draw(layout.addresses(), seed), seed }
 }
 
 test "whenever messages have settled, every count is exact" (seed: Int) {
@@ -55,4 +64,27 @@ test "whenever messages have settled, every count is exact" (seed: Int) {
 
   expect simulation.is_settled()
   expect simulation.waiting() == true_counts(events)
+}
+
+const calm = Setup {
+  layout: Layout { routers: 2, workers: 4, window_length: 100 },
+  faults: Faults { loss: 0, repeats: 0, max_delay: 1 },
+  outages: [],
+  seed: 1,
+}
+
+test "an event waits for a router or a worker until its last outage ends" {
+  event = Event { at: 10, kind: :request, district: "arena", id: "ann" }
+  node =
+    each(Address.router(calm.layout.router_for(event)), Address.worker(calm.layout.home("arena")))
+  outages: List<Outage> = [
+    Outage { node, start: 0, length: 500 },
+    Outage { node, start: 400, length: 600 },
+  ]
+  var simulation = Simulation(Setup { ..calm, outages }, [event])
+  simulation.settle_after(10)
+
+  expect 1000 < simulation.now < 1100
+  expect simulation.restarts == 1
+  expect simulation.waiting()["arena"] == 1
 }
