@@ -1,0 +1,61 @@
+// A Misra-Gries frequency summary: a few counters that find the heavy districts among any number.
+import ./events { District }
+
+spec fn times_in(history: [District], district: District) -> Int {
+  history.count(seen => seen == district)
+}
+
+pub type Summary {
+  pub readonly capacity: Size,
+  pub readonly counts: Map<District, Int> = Map(),
+  rounds: Int = 0,  // how many times every counter has been lowered
+  history: ProofOnly<List<District>> = proof_only([]),
+}
+  claim @counts.size <= @capacity
+  claim every _, count in @counts { count >= 1 }
+
+  // An estimate is never too high, and is low by at most `rounds`.
+  claim every district: District {
+    @estimate(district) <= times_in(@history, district) <= @estimate(district) + @rounds
+  }
+
+  // So it's low by at most one in `capacity + 1` of all the events.
+  claim @rounds * (@capacity + 1) + @counts.values().sum() == @history.size
+
+pub fn Summary.new(capacity: Size) -> Summary {
+  claim result.history.size == 0 and result.capacity == capacity
+
+  Summary { capacity }
+}
+
+pub fn Summary.estimate(self, district: District) -> Int { @counts.get(district) else 0 }
+
+pub fn Summary.add(edit self, district: District) {
+  claim @history == old @history + [district] and @capacity == old @capacity
+
+  @history = proof_only(@history + [district])
+  prove every other: District {
+    times_in(@history, other)
+      == times_in(old @history, other) + if other == district { 1 } else { 0 }
+  }
+
+  if @counts.has(district) or @counts.size < @capacity {
+    @counts[district] = (@counts.get(district) else 0) + 1
+  } else {
+    // There's no room, so this event cancels out one event of each district that has a counter.
+    lower_all(edit @counts)
+    @rounds += 1
+  }
+}
+
+fn lower_all(edit counts: Map<District, Int>) {
+  proved require every _, count in counts { count >= 1 }
+  claim every district: District {
+    (counts.get(district) else 0) == max(((old counts).get(district) else 0) - 1, 0)
+  }
+
+  claim counts.values().sum() == (old counts).values().sum() - (old counts).size
+
+  for _, edit count in counts { count -= 1 }
+  counts.retain((_, count) => count > 0)
+}
