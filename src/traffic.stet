@@ -1,0 +1,76 @@
+// The routers' recent reports, and what they show about a district when they're added up.
+import ./address { RouterId, WorkerId }
+import ./events { District }
+import ./layout { Positive, Window }
+import ./meter { Report }
+
+pub type Traffic {
+  pub readonly routers: Positive,
+  pub readonly reports: Map<(Window, RouterId), Report> = Map(),
+  oldest: Window = 0,
+}
+
+pub fn Traffic.new(routers: Positive) -> Traffic { Traffic { routers } }
+
+pub fn Traffic.add(edit self, report: Report) { @reports[(report.window, report.router)] = report }
+
+pub fn Traffic.forget_before(edit self, window: Window) {
+  if window <= @oldest { return }
+  @oldest = window
+  @reports.retain((_, report) => report.window >= window)
+}
+
+// The district had at least this many events in the window, going by the reports that have come.
+pub fn Traffic.at_least(self, district: District, window: Window) -> Int {
+  @total(window, report => report.at_least(district))
+}
+
+// The worker was sent at least this many events in the window.
+pub fn Traffic.load(self, worker: WorkerId, window: Window) -> Int {
+  @total(window, report => report.loads.get(worker) else 0)
+}
+
+fn Traffic.total(self, window: Window, amount: fn(Report) -> Int) -> Int {
+  var total = 0
+  for router in 0..@routers {
+    if @reports.get((window, router)) is some(report) { total += amount(report) }
+  }
+
+  total
+}
+
+pub spec fn Traffic.exact_count(
+  self,
+  district: District,
+  window: Window,
+  router: RouterId,
+) -> Int? {
+  report = @reports.get((window, router)) else return none
+  report.watched.get(district)
+}
+
+// Every router counted the district for the whole window, and together they saw under `low` events.
+pub spec fn Traffic.shows_quiet(self, district: District, window: Window, low: Int) -> Bool {
+  (every router in 0..@routers { @exact_count(district, window, router) is not none })
+    and range_list(0, @routers).sum(router => @exact_count(district, window, router) else 0) < low
+}
+
+// A missing count is never taken for a zero, since its router may be in the middle of a rush.
+pub fn Traffic.is_quiet(self, district: District, window: Window, low: Int) -> Bool {
+  claim result == @shows_quiet(district, window, low)
+
+  var total = 0
+  for router in 0..@routers {
+    invariant every earlier in 0..router { @exact_count(district, window, earlier) is not none }
+    invariant total
+      == range_list(0, router).sum(earlier => @exact_count(district, window, earlier) else 0)
+
+    prove @exact_count(district, window, router)
+      == @reports.get((window, router))?.watched.get(district)
+    report = @reports.get((window, router)) else return false
+    count = report.watched.get(district) else return false
+    total += count
+  }
+
+  total < low
+}
