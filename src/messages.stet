@@ -1,14 +1,33 @@
 // What the nodes say to each other. Each message arrives once, but they may come in any order.
-import ./address { Address, WorkerId }
-import ./events { Event }
+import ./address { Address, RouterId, WorkerId }
+import ./book { Book }
+import ./events { District, Event }
+import ./layout { Layout }
+
+// The times that a district is spread are numbered from 0, so that a late message about one rush
+// can't be taken for part of the next.
+pub type Term = Int
+pub data Spread { district: District, term: Term }
 
 pub type WorkerMessage =
-  | record(Event)  // to a district's home
+  | record(Event)           // from a router to a district's home
+  | help_with(Event, Term)  // from a router to a helper
+  | recruit(Spread)
+  | withdraw(Spread)
+  | merge(District, Book)  // from a helper to the district's home
 
-pub type Message = to_worker(WorkerId, WorkerMessage)
+pub type RouterMessage =
+  | joined(Spread, WorkerId)  // from a helper
+
+pub type Message = to_worker(WorkerId, WorkerMessage) | to_router(RouterId, RouterMessage)
 
 pub fn Message.receiver(self) -> Address {
   match self {
     :to_worker(id, _) => :worker(id)
+    :to_router(id, _) => :router(id)
   }
+}
+
+pub fn to_every_router(layout: Layout, body: RouterMessage) -> List<Message> {
+  List.filled_by(layout.routers, id => Message.to_router(id, body))
 }

@@ -18,7 +18,7 @@ pub type Node { pub readonly role: Role, mailbox: Mailbox<Message> }
 pub fn Node.new(address: Address, layout: Layout, timing: Timing) -> Node {
   role: Role = match address {
     :router(_) => :router(Router(layout))
-    :worker(_) => :worker(Worker(layout))
+    :worker(id) => :worker(Worker(id, layout))
   }
 
   Node { role, mailbox: Mailbox(address, timing) }
@@ -42,7 +42,7 @@ pub fn Node.next_alarm(self) -> Millis? { @mailbox.next_retry() }
 pub fn Node.is_settled(self) -> Bool { @mailbox.unconfirmed_count() == 0 }
 
 fn Node.route(edit self, event: Event) -> List<Message> {
-  :router(router) = @role else panic("only routers read events")
+  :router(router) = edit @role else panic("only routers read events")
   router.route(event)
 }
 
@@ -51,6 +51,10 @@ fn Node.handle(edit self, now: Millis, message: Message) -> List<Message> {
     :to_worker(_, body) => {
       :worker(worker) = edit @role else panic("a worker's message reached a router")
       worker.handle(now, body)
+    }
+    :to_router(_, body) => {
+      :router(router) = edit @role else panic("a router's message reached a worker")
+      router.handle(body)
     }
   }
 }

@@ -1,0 +1,63 @@
+// Where one router steers one district's events.
+import ./address { WorkerId }
+import ./events { RequestId }
+import ./messages { Term }
+
+pub type Holder = home | helper(WorkerId, Term)
+
+pub type Routes {
+  pub readonly term: Term = 0,                // Every earlier term is over.
+  pub readonly helpers: List<WorkerId> = [],  // those that have joined for this term
+  first_holders: Map<RequestId, Holder> = Map(),
+}
+  // A request that has gone home can't be mistaken for one of a later term.
+  claim every _, holder in @first_holders {
+    if holder is :helper(_, term) { term <= @term }
+  }
+
+pub fn Routes.new() -> Routes { Routes {} }
+
+// Who holds the request now, or none if it's new. The end of a term sends its requests home.
+pub fn Routes.holder(self, id: RequestId) -> Holder? {
+  first = try @first_holders.get(id)
+  if first is :helper(_, term) and term < @term { :home } else { first }
+}
+
+// A request's first event, of whatever kind, chooses its holder. So a request goes where the
+// cancellation that overtook it went.
+pub fn Routes.steer(edit self, id: RequestId) -> Holder {
+  claim if (old self).holder(id) is some(holder) { result == holder }
+  claim @holder(id) == result
+  claim every other: RequestId { other == id or @holder(other) == (old self).holder(other) }
+
+  if @holder(id) is some(holder) { return holder }
+  turn = @first_holders.size % (@helpers.size + 1)
+  chosen: Holder = if turn < @helpers.size { :helper(@helpers[turn], @term) } else { :home }
+  @first_holders[id] = chosen
+  chosen
+}
+
+pub fn Routes.add_helper(edit self, worker: WorkerId, term: Term) {
+  claim every id: RequestId { @holder(id) == after_ending((old self).holder(id), term - 1) }
+
+  // News of a term may overtake the withdrawal that ended the one before.
+  @advance_to(term)
+  if term == @term { @helpers.push(worker) }
+}
+
+pub fn Routes.end_term(edit self, term: Term) {
+  claim every id: RequestId { @holder(id) == after_ending((old self).holder(id), term) }
+
+  @advance_to(term + 1)
+}
+
+// A request only moves when its helper's term ends, and then it moves home.
+spec fn after_ending(holder: Holder?, ended: Int) -> Holder? {
+  if holder is some(:helper(_, term)) and term <= ended { :home } else { holder }
+}
+
+fn Routes.advance_to(edit self, term: Term) {
+  if term <= @term { return }
+  @term = term
+  @helpers.clear()
+}

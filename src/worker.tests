@@ -1,0 +1,39 @@
+import ./events { Kind }
+
+const two_routers = Layout { routers: 2, workers: 4, window_length: 100 }
+const rush = Spread { district: "arena", term: 0 }
+const home_id = two_routers.home("arena")
+const helper_id = (home_id + 1) % 4
+
+fn event(kind: Kind, id: Str) -> Event { Event { at: 0, kind, district: "arena", id } }
+
+test "a recruit tells every router, unless its withdrawal came first" {
+  var helper = Worker(helper_id, two_routers)
+  joined: messages.RouterMessage = :joined(rush, helper_id)
+  expect helper.handle(0, :recruit(rush)) == [:to_router(0, joined), :to_router(1, joined)]
+  expect helper.handle(0, :withdraw(rush)).is_empty()
+  expect helper.handle(0, :recruit(rush)).is_empty()
+}
+
+test "a cancellation that misses its helper still cancels, even if it overtakes the merge" {
+  var helper = Worker(helper_id, two_routers), home = Worker(home_id, two_routers)
+  for id in ["ann", "bo"] { _ = helper.handle(0, :help_with(event(:request, id), 0)) }
+  expect helper.waiting()["arena"] == 2
+
+  var sent = helper.handle(0, :withdraw(rush))
+  sent += helper.handle(0, :help_with(event(:cancel, "ann"), 0))
+  if each(false, true) { sent.reverse() }
+  for message in sent {
+    :to_worker(id, body) = message else panic("it's for a worker")
+    expect id == home_id and home.handle(0, body).is_empty()
+  }
+
+  expect helper.waiting().is_empty()
+  expect home.waiting()["arena"] == 1 and home.load.merged == 2
+}
+
+test "the peak is the busiest window" {
+  var home = Worker(home_id, two_routers)
+  for now in [0, 99, 100, 150, 199, 900] { _ = home.handle(now, :record(event(:request, "{now}"))) }
+  expect home.load.events == 6 and home.load.peak == 3
+}
