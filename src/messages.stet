@@ -18,6 +18,7 @@ pub type WorkerMessage =
 
 pub type RouterMessage =
   | joined(Spread, WorkerId)  // from a helper
+  | withdraw(Spread)          // from the district's lead
 
 pub type Message = to_worker(WorkerId, WorkerMessage) | to_router(RouterId, RouterMessage)
 

@@ -21,5 +21,9 @@ pub fn Router.handle(edit self, message: RouterMessage) -> List<Message> {
       @routes.get_or_insert(spread.district, Routes()).add_helper(worker, spread.term)
       []
     }
+    :withdraw(spread) => {
+      @routes.get_or_insert(spread.district, Routes()).end_term(spread.term)
+      []
+    }
   }
 }

@@ -1,0 +1,68 @@
+// When a district is spread, over which workers, and when it's folded back.
+import ./address { WorkerId }
+import ./events { District, Millis }
+import ./layout { Layout, Positive, Window }
+import ./traffic { Traffic }
+
+// The thresholds are a district's events in one window.
+pub data Policy {
+  high: Positive,
+  low: Positive,
+  cooldown: Positive,  // how long traffic has to stay below `low`, in milliseconds
+  helpers: Size,
+  counters: Size,  // the size of each router's summary
+} where low <= high
+
+pub fn Policy.quiet_windows(self, layout: Layout) -> Int {
+  claim (result - 1) * layout.window_length < @cooldown <= result * layout.window_length
+
+  @cooldown.ceil_div(layout.window_length)
+}
+
+// Whether the district was quiet for the whole cooldown, up to the end of the window `last`, and
+// no report shows that it has picked up again since.
+pub fn Policy.has_cooled(
+  self,
+  layout: Layout,
+  traffic: Traffic,
+  district: District,
+  last: Window,
+  now: Millis,
+) -> Bool {
+  claim if result { @shows_cooldown(layout, traffic, district, last) }
+
+  first = last + 1 - @quiet_windows(layout)
+  (every window in first..last + 1 { traffic.is_quiet(district, window, @low) })
+    and (every window in last + 1..layout.window_at(now) {
+      traffic.at_least(district, window) < @low
+    })
+}
+
+// Every window that overlaps the cooldown, counting back from the end of `last`, is shown quiet.
+pub spec fn Policy.shows_cooldown(
+  self,
+  layout: Layout,
+  traffic: Traffic,
+  district: District,
+  last: Window,
+) -> Bool {
+  every window: Window {
+    if window <= last and (last - window) * layout.window_length < @cooldown {
+      traffic.shows_quiet(district, window, @low)
+    }
+  }
+}
+
+// The workers that were least loaded in the window. Ties go to those that follow the district's
+// home, so that districts with different homes don't all choose the same idle workers.
+pub fn Policy.choose_helpers(
+  self,
+  layout: Layout,
+  traffic: Traffic,
+  district: District,
+  window: Window,
+) -> List<WorkerId> {
+  home = layout.home(district)
+  others = List.filled_by(layout.workers - 1, step => (home + 1 + step) % layout.workers)
+  others.sorted_by(worker => traffic.load(worker, window)).first_items(@helpers).sorted()
+}
