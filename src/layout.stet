@@ -13,6 +13,9 @@ pub data Layout { routers: Positive, workers: Positive, window_length: Positive 
 // The worker that holds all of a district's requests, unless it's spread.
 pub fn Layout.home(self, district: Str) -> WorkerId { pick(xxh.xxh32(district), @workers) }
 
+// The router that decides when the district is spread and folded.
+pub fn Layout.lead(self, district: Str) -> RouterId { pick(xxh.xxh32(district, seed: 1), @routers) }
+
 // One router reads all of a request's events, so it alone has to remember who holds the request.
 // A district's requests are shared among all the routers, so none of them takes a whole rush.
 pub fn Layout.router_for(self, event: Event) -> RouterId {
@@ -27,3 +30,4 @@ pub fn Layout.addresses(self) -> List<Address> {
 }
 
 pub fn Layout.window_at(self, time: Millis) -> Window { time / @window_length }
+pub fn Layout.end_of(self, window: Window) -> Millis { (window + 1) * @window_length }

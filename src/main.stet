@@ -6,6 +6,7 @@ import ./layout { Layout, Positive }
 import ./network { Faults, LossPercent, Percent }
 import ./outages { Outage, RandomOutages }
 import ./output
+import ./policy { Policy }
 import ./simulation { Setup, Simulation }
 
 // Counts waiting riders on a simulated cluster.
@@ -24,6 +25,11 @@ data Run {
   routers: NodeCount = 3,  // how many routers there are
   workers: NodeCount = 6,  // how many workers there are
   window: Span = 1s,       // traffic and peak loads are counted in windows this long
+  high: Positive = 100,    // spread a district that has this many events in a window
+  low: Positive = 30,      // fold it back once it has had fewer than this many...
+  cooldown: Span = 10s,    // ...in every window for this long
+  helpers: Size = 3,       // how many helpers a district gets, where 0 turns spreading off
+  counters: Positive = 8,  // how many districts each router's summary has room for
   loss: LossPercent = 5,   // the percentage of packets that are lost
   repeats: Percent = 5,    // the percentage of the rest that arrive twice
   delay: Span = 50ms,      // the longest that a packet takes
@@ -33,7 +39,8 @@ data Run {
   seed: Int = 1,           // the same seed gives the same faults
 }
   where outages.all(outage => outage.node.is_among(routers, workers)),
-    "--outage names a node that doesn't exist"
+    "--outage names a node that doesn't exist",
+    low <= high, "--low is above --high"
 
 Command is cli.Cli
 Run is cli.Cli { file as "FILE", outages as "--outage OUTAGE" }
@@ -42,6 +49,13 @@ fn Run.setup(self, input: [Event]) -> Setup {
   layout = Layout { routers: @routers, workers: @workers, window_length: @window.ms() }
   Setup {
     layout,
+    policy: Policy {
+      high: @high,
+      low: @low,
+      cooldown: @cooldown.ms(),
+      helpers: @helpers,
+      counters: @counters,
+    },
     faults: Faults { loss: @loss, repeats: @repeats, max_delay: @delay.ms() },
     outages: @outages + @random_outages(layout, input),
     seed: @seed,

@@ -23,7 +23,7 @@ test "a run prints the counts and the loads" with scenarios {
     worker  waiting  events  peak
     w0            1       5     2
 
-    packets: 10 sent, 0 lost, 0 repeated
+    packets: 20 sent, 0 lost, 0 repeated
     restarts: 0
 
     """
@@ -65,6 +65,11 @@ const bad_options: List<Text> = [
   "--workers 1001",
   "--window 0s",
   "--window 1500us",
+  "--low 0",
+  "--low 101",
+  "--cooldown 0s",
+  "--helpers -1",
+  "--counters 0",
   "--loss 100",
   "--repeats 101",
   "--delay 25h",

@@ -3,6 +3,7 @@ import ./address { Address, RouterId, WorkerId }
 import ./book { Book }
 import ./events { District, Event }
 import ./layout { Layout }
+import ./meter { Report }
 
 // The times that a district is spread are numbered from 0, so that a late message about one rush
 // can't be taken for part of the next.
@@ -17,6 +18,7 @@ pub type WorkerMessage =
   | merge(District, Book)  // from a helper to the district's home
 
 pub type RouterMessage =
+  | report(Report)            // to the lead of a district that's in it
   | joined(Spread, WorkerId)  // from a helper
   | withdraw(Spread)          // from the district's lead
 

@@ -8,6 +8,7 @@ import ./events { Event, Millis }
 import ./layout { Layout }
 import ./mail { Mailbox, Packet, Timing }
 import ./messages { Message }
+import ./policy { Policy }
 import ./router { Router }
 import ./worker { Worker }
 
@@ -15,9 +16,9 @@ pub type Role = router(Router) | worker(Worker)
 pub type Input = event(Event) | packet(Packet<Message>) | alarm | restart
 pub type Node { pub readonly role: Role, mailbox: Mailbox<Message> }
 
-pub fn Node.new(address: Address, layout: Layout, timing: Timing) -> Node {
+pub fn Node.new(address: Address, layout: Layout, policy: Policy, timing: Timing) -> Node {
   role: Role = match address {
-    :router(_) => :router(Router(layout))
+    :router(id) => :router(Router(id, layout, policy, timing.patience))
     :worker(id) => :worker(Worker(id, layout))
   }
 
@@ -25,26 +26,33 @@ pub fn Node.new(address: Address, layout: Layout, timing: Timing) -> Node {
 }
 
 pub fn Node.step(edit self, now: Millis, take input: Input) -> List<Packet<Message>> {
-  match take input {
-    :event(event) => @send(now, @route(event))
-    :packet(packet) => if @mailbox.receive(packet) is some(message) {
-      @send(now, @handle(now, message))
-    }
-    :alarm | :restart => @mailbox.resend_overdue(now)
+  var messages = List<Message>()
+  if edit @role is :router(router) {
+    if input is :restart { router.restart(now) }
+    messages += router.advance(now)
+    if input is :event(event) { messages.push(router.route(event)) }
   }
 
+  if take input is :packet(packet) and @mailbox.receive(packet) is some(message) {
+    messages += @handle(now, message)
+  }
+
+  @mailbox.resend_overdue(now)
+  for message in messages { @mailbox.send(now, message.receiver(), message) }
   @mailbox.take_outgoing()
 }
 
 // When the node next needs an `:alarm`.
-pub fn Node.next_alarm(self) -> Millis? { @mailbox.next_retry() }
+pub fn Node.next_alarm(self) -> Millis? {
+  retry = @mailbox.next_retry()
+  if @role is :router(router) and router.next_report() is some(report) {
+    min(report, retry else report)
+  } else {
+    retry
+  }
+}
 
 pub fn Node.is_settled(self) -> Bool { @mailbox.unconfirmed_count() == 0 }
-
-fn Node.route(edit self, event: Event) -> List<Message> {
-  :router(router) = edit @role else panic("only routers read events")
-  router.route(event)
-}
 
 fn Node.handle(edit self, now: Millis, message: Message) -> List<Message> {
   match message {
@@ -54,11 +62,7 @@ fn Node.handle(edit self, now: Millis, message: Message) -> List<Message> {
     }
     :to_router(_, body) => {
       :router(router) = edit @role else panic("a router's message reached a worker")
-      router.handle(body)
+      router.handle(now, body)
     }
   }
-}
-
-fn Node.send(edit self, now: Millis, messages: [Message]) {
-  for message in messages { @mailbox.send(now, message.receiver(), message) }
 }

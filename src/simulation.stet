@@ -2,12 +2,14 @@
 import ./address { Address }
 import ./events { District, Event, Millis }
 import ./layout { Layout }
+import ./lead { Rush }
 import ./network { Faults, Network }
 import ./node { Input, Node }
 import ./outages { Outage }
+import ./policy { Policy }
 import ./worker { Worker }
 
-pub data Setup { layout: Layout, faults: Faults, outages: List<Outage>, seed: Int }
+pub data Setup { layout: Layout, policy: Policy, faults: Faults, outages: List<Outage>, seed: Int }
 
 // The machine that a node runs on.
 type Host {
@@ -37,7 +39,7 @@ pub type Simulation {
 pub fn Simulation.new(setup: Setup, take events: List<Event>) -> Simulation {
   layout = setup.layout
   hosts = Map.of(layout.addresses(), address => {
-    (address, Host { node: Node(address, layout, setup.faults.timing()) })
+    (address, Host { node: Node(address, layout, setup.policy, setup.faults.timing()) })
   })
 
   var simulation = Simulation { layout, network: Network(setup.faults, setup.seed), hosts }
@@ -81,6 +83,16 @@ pub fn Simulation.waiting(self) -> Map<District, Int> {
   }
 
   totals
+}
+
+// Each time that a district was spread, earliest first.
+pub fn Simulation.rushes(self) -> List<Rush> {
+  var rushes = List<Rush>()
+  for _, host in @hosts {
+    if host.node.role is :router(router) { rushes += router.lead.history() }
+  }
+
+  rushes.sorted_by(rush => rush.recruited.at)
 }
 
 fn Simulation.schedule(edit self, at: Millis, address: Address, take happening: Happening) {

@@ -48,7 +48,16 @@ fn random_setup(edit rng: random.Rng) -> Setup {
     max_length: [20, 900][rng.below(2)],
   }
 
-  Setup { layout, faults, outages: plan.draw(layout.addresses(), seed), seed }
+  low = rng.between(1, 8)
+  policy = Policy {
+    high: low + rng.below(8),
+    low,
+    cooldown: rng.between(1, 500),
+    helpers: rng.between(1, 4),
+    counters: rng.between(1, 3),
+  }
+
+  Setup { layout, policy, faults, outages: plan.draw(layout.addresses(), seed), seed }
 }
 
 test "whenever messages have settled, every count is exact" (seed: Int) {
@@ -68,6 +77,7 @@ test "whenever messages have settled, every count is exact" (seed: Int) {
 
 const calm = Setup {
   layout: Layout { routers: 2, workers: 4, window_length: 100 },
+  policy: Policy { high: 20, low: 5, cooldown: 500, helpers: 3, counters: 4 },
   faults: Faults { loss: 0, repeats: 0, max_delay: 1 },
   outages: [],
   seed: 1,
@@ -87,4 +97,101 @@ test "an event waits for a router or a worker until its last outage ends" {
   expect 1000 < simulation.now < 1100
   expect simulation.restarts == 1
   expect simulation.waiting()["arena"] == 1
+}
+
+fn finished(setup: Setup, events: List<Event>) -> Simulation {
+  var simulation = Simulation(setup, events)
+  simulation.finish()
+  simulation
+}
+
+fn true_traffic(events: [Event], district: Str, window: Int) -> Int {
+  events.count(event => event.district == district and event.at / 100 == window)
+}
+
+test "helpers come only for a real rush, and go only after real quiet" (seed: Int) {
+  var rng = random.new(seed)
+  events = random_events(edit rng)
+  setup = random_setup(edit rng)
+  simulation = finished(setup, events)
+  for rush in simulation.rushes() {
+    district = rush.spread.district
+    expect true_traffic(events, district, rush.recruited.window) >= setup.policy.high
+
+    withdrawn = rush.withdrawn else panic("the district was never folded back")
+    quiet_end = (withdrawn.window + 1) * 100
+    quiet_start = quiet_end - setup.policy.cooldown
+    expect (rush.recruited.window + 1) * 100 <= quiet_start
+    expect quiet_end <= withdrawn.at <= quiet_end + setup.faults.timing().patience
+    for window in quiet_start / 100..=withdrawn.window {
+      expect true_traffic(events, district, window) < setup.policy.low
+    }
+  }
+}
+
+test "in the end, every district is on its home worker alone" (seed: Int) {
+  var rng = random.new(seed)
+  setup = random_setup(edit rng)
+  simulation = finished(setup, random_events(edit rng))
+  for id in 0..setup.layout.workers {
+    expect simulation.worker(id).helper_books.is_empty()
+    expect simulation.worker(id).waiting().all((district, _) => setup.layout.home(district) == id)
+  }
+}
+
+// A request every `gap` milliseconds.
+fn requests(district: Str, start: Millis, end: Millis, gap: Millis) -> List<Event> {
+  List.filled_by((end - start) / gap, number => {
+    at = start + number * gap
+    Event { at, kind: :request, district, id: "{at}" }
+  })
+}
+
+test "a rush is shared evenly, and pickups find the worker that holds each request" {
+  asked = requests("arena", 0, 2000, 1)
+  picked_up = asked.map(event => Event { ..event, at: event.at + 2000, kind: :pickup })
+  var simulation = Simulation(calm, asked + picked_up)
+  simulation.settle_after(4000)
+
+  expect simulation.rushes() is [Rush { withdrawn: none, .. }]
+  for id in 0..4 {
+    expect simulation.worker(id).waiting()["arena"] == 0
+    expect 900 < simulation.worker(id).load.events < 1200
+  }
+}
+
+test "traffic between the thresholds keeps the helpers" {
+  events = requests("arena", 0, 100, 1) + requests("arena", 100, 5000, 20)
+  expect finished(calm, events).rushes().map(rush => rush.withdrawn?.at) == [5501]
+}
+
+test "a router that's down is not taken for a quiet one" {
+  outage = Outage { node: :router(each(0, 1)), start: 350, length: 3000 }
+  simulation = finished(Setup { ..calm, outages: [outage] }, requests("arena", 0, 100, 1))
+
+  // It's back at 3350, so the first whole window that it sees starts at 3400.
+  expect simulation.rushes().map(rush => rush.withdrawn?.at) == [3901]
+}
+
+test "a helper that's down is given no requests" {
+  helper = (calm.layout.home("arena") + 1) % 4
+  outage = Outage { node: :worker(helper), start: 0, length: 9000 }
+  simulation = finished(Setup { ..calm, outages: [outage] }, requests("arena", 0, 1000, 1))
+
+  expect simulation.rushes()[0].helpers.has(helper)
+  expect simulation.worker(helper).load.events == 0
+}
+
+test "a crowded summary doesn't hold up a withdrawal" {
+  suburbs = requests("", 100, 3000, 1).map(event => Event { ..event, district: "suburb{event.id}" })
+  simulation = finished(calm, requests("arena", 0, 100, 1) + suburbs)
+  expect simulation.rushes().map(rush => rush.withdrawn?.at) == [701]
+}
+
+test "a second rush may come thousands of years later, and be listed first" {
+  later = 999_999_999_000_000
+  simulation =
+    finished(calm, requests("arena", later, later + 300, 1) + requests("arena", 0, 300, 1))
+  expect simulation.rushes().map(rush => rush.spread.term) == [0, 1]
+  expect simulation.waiting()["arena"] == 600
 }
