@@ -1,7 +1,7 @@
 // The command line. Only this module reads or prints.
 import cli
 import io
-import ./events { Event, Millis }
+import ./events { Event }
 import ./layout { Layout, Positive }
 import ./network { Faults, LossPercent, Percent }
 import ./outages { Outage, RandomOutages }
@@ -20,8 +20,11 @@ type NodeCount = Int where 1 <= it <= 1000, "must be from 1 to 1000"
 type Span = Duration
   where 1ms <= it <= 24h and it.micros() % 1000 == 0, "must be whole milliseconds, from 1ms to 24h"
 
+type Time = Duration where it >= 0s, "can't be negative"
+
 data Run {
   file: cli.FileOrDash?,   // lines of SECONDS request|cancel|pickup DISTRICT ID (or standard input)
+  until: Time?,            // only play the events up to this time, and report once messages settle
   routers: NodeCount = 3,  // how many routers there are
   workers: NodeCount = 6,  // how many workers there are
   window: Span = 1s,       // traffic and peak loads are counted in windows this long
@@ -83,15 +86,23 @@ fn read_events(file: cli.FileOrDash?) -> List<Event> {
 }
 
 fn run(options: Run) -> u8 {
-  input = read_events(options.file) catch e {
+  var input = read_events(options.file) catch e {
     return match e {
       BadLine(line) => io.report(1, "hotspot: line {line.number}: {line.problem.message}")
       io.Error(reason) => io.report(2, "hotspot: {reason}")
     }
   }
 
-  var simulation = Simulation(options.setup(input), input)
-  simulation.finish()
+  // The outages are drawn first, so that --until shows a moment of the same run.
+  setup = options.setup(input)
+  if options.until is some(until) { input.retain(event => event.at <= until.ms()) }
+  var simulation = Simulation(setup, input)
+  if options.until is some(until) {
+    simulation.settle_after(until.ms())
+  } else {
+    simulation.finish()
+  }
+
   print(output.describe(simulation))
 }
 

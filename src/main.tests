@@ -16,12 +16,12 @@ fn with_tool(scene: fn()) {
 
 test "a run prints the counts and the loads" with scenarios {
   expected = """
-    district  waiting  home
+    district  waiting  workers
     arena           0  w0
     docks           1  w0
 
-    worker  waiting  events  peak
-    w0            1       5     2
+    worker  waiting  events  peak  merged
+    w0            1       5     2       0
 
     packets: 20 sent, 0 lost, 0 repeated
     restarts: 0
@@ -35,6 +35,60 @@ test "a run prints the counts and the loads" with scenarios {
   })
 }
 
+const small_rush = """
+  0.1 request arena a
+  0.2 request arena b
+  1.1 request arena c
+  1.2 request arena d
+  1.3 cancel arena e
+  1.4 request arena e
+  3.5 pickup arena c
+  """
+
+const tiny_cluster =
+  "--routers 1 --workers 2 --high 2 --low 2 --cooldown 3s --loss 0 --repeats 0 --delay 1ms"
+
+test "a rush is shown from its start to its end" with scenarios {
+  expected = """
+     time  district  helpers
+    1.001  arena     recruited w0
+    5.001  arena     withdrew w0
+
+    district  waiting  workers
+    arena           3  w1
+
+    worker  waiting  events  peak  merged
+    w0            0       4     3       0
+    w1            3       3     2       2
+
+    """
+
+  with_tool(() => {
+    expect run_command("run {tiny_cluster}", input: small_rush).stdout.cut_text("\npackets").0
+      == expected
+  })
+}
+
+test "--until shows a district while it's spread" with scenarios {
+  expected = """
+     time  district  helpers
+    1.001  arena     recruited w0
+
+    district  waiting  workers
+    arena           4  w1 + w0
+
+    worker  waiting  events  peak  merged
+    w0            1       3     3       0
+    w1            3       3     2       0
+
+    """
+
+  with_tool(() => {
+    outcome = run_command("run {tiny_cluster} --until 1.4s", input: small_rush)
+    expect outcome.stdout.cut_text("\npackets").0 == expected
+  })
+}
+
 test "chosen and random outages both restart nodes" with scenarios {
   with_tool(() => {
     outcome = run_command("run evening --outage r0@50+1 --outage w5@60+1 --restarts 1")
@@ -44,7 +98,7 @@ test "chosen and random outages both restart nodes" with scenarios {
 
 test "no events give no districts" with scenarios {
   with_tool(() => {
-    expect run_command("run").stdout.starts_with("district  waiting  home\n\n")
+    expect run_command("run").stdout.starts_with("district  waiting  workers\n\n")
   })
 }
 

@@ -1,30 +1,66 @@
 // The text that describes a run.
 import unicode
-import ./address { Address }
+import ./address { Address, WorkerId }
+import ./events { District, Millis, format_time }
+import ./lead { Rush }
 import ./simulation { Simulation }
 
 pub fn describe(simulation: Simulation) -> Text {
-  [districts(simulation), workers(simulation), faults(simulation)].join("\n")
+  sections = [
+    timeline(simulation.rushes()),
+    districts(simulation),
+    workers(simulation),
+    faults(simulation),
+  ]
+  sections.filter(section => not section.is_empty()).join("\n")
+}
+
+fn timeline(rushes: [Rush]) -> Text {
+  if rushes.is_empty() { return "" }
+  var changes = List<(Millis, District, Text)>()
+  for rush in rushes {
+    district = rush.spread.district
+    changes.push((rush.recruited.at, district, "recruited {labels(rush.helpers)}"))
+    if rush.withdrawn is some(withdrawn) {
+      changes.push((withdrawn.at, district, "withdrew {labels(rush.helpers)}"))
+    }
+  }
+
+  var rows: List<List<Text>> = [["time", "district", "helpers"]]
+  for (at, district, change) in changes.sorted_by(change => change.0) {
+    rows.push([format_time(at), district, change])
+  }
+
+  unicode.format_table(rows, [:right])
 }
 
 fn districts(simulation: Simulation) -> Text {
-  var rows: List<List<Text>> = [["district", "waiting", "home"]]
+  under_way = simulation.rushes().filter(rush => rush.withdrawn is none)
+  helpers = Map.of(under_way, rush => (rush.spread.district, rush.helpers))
+  var rows: List<List<Text>> = [["district", "waiting", "workers"]]
   for (district, waiting) in simulation.waiting().into_list().sorted() {
-    rows.push([district, "{waiting}", worker_label(simulation.layout.home(district))])
+    var holders = labels([simulation.layout.home(district)])
+    if helpers.get(district) is some(ids) { holders += " + {labels(ids)}" }
+    rows.push([district, "{waiting}", holders])
   }
 
   unicode.format_table(rows, [:left, :right])
 }
 
 fn workers(simulation: Simulation) -> Text {
-  var rows: List<List<Text>> = [["worker", "waiting", "events", "peak"]]
+  var rows: List<List<Text>> = [["worker", "waiting", "events", "peak", "merged"]]
   for id in 0..simulation.layout.workers {
     worker = simulation.worker(id)
-    numbers = [worker.waiting().values().sum(), worker.load.events, worker.load.peak]
-    rows.push([worker_label(id)] + numbers.map(number => "{number}"))
+    numbers = [
+      worker.waiting().values().sum(),
+      worker.load.events,
+      worker.load.peak,
+      worker.load.merged,
+    ]
+    rows.push([labels([id])] + numbers.map(number => "{number}"))
   }
 
-  unicode.format_table(rows, [:left, :right, :right, :right])
+  unicode.format_table(rows, [:left, :right, :right, :right, :right])
 }
 
 fn faults(simulation: Simulation) -> Text {
@@ -33,4 +69,4 @@ fn faults(simulation: Simulation) -> Text {
     + "restarts: {simulation.restarts}\n"
 }
 
-fn worker_label(id: Int) -> Text { Address.worker(id).label() }
+fn labels(ids: [WorkerId]) -> Text { ids.map(id => Address.worker(id).label()).join(" ") }
