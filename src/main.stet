@@ -7,11 +7,13 @@ import ./network { Faults, LossPercent, Percent }
 import ./outages { Outage, RandomOutages }
 import ./output
 import ./policy { Policy }
+import ./sample
 import ./simulation { Setup, Simulation }
 
 // Counts waiting riders on a simulated cluster.
 type Command =
-  | run(Run)  // play events through the cluster, and print the counts and loads
+  | run(Run)        // play events through the cluster, and print the counts and loads
+  | sample(Sample)  // print made-up events, in which a stadium empties
 
 // Every router talks to every other node, all in one process.
 type NodeCount = Int where 1 <= it <= 1000, "must be from 1 to 1000"
@@ -45,7 +47,13 @@ data Run {
     "--outage names a node that doesn't exist",
     low <= high, "--low is above --high"
 
+data Sample {
+  fans: Size = 10_000,  // how many riders leave the stadium
+  seed: Int = 1,        // the same seed gives the same events
+}
+
 Command is cli.Cli
+Sample is cli.Cli
 Run is cli.Cli { file as "FILE", outages as "--outage OUTAGE" }
 
 fn Run.setup(self, input: [Event]) -> Setup {
@@ -106,6 +114,10 @@ fn run(options: Run) -> u8 {
   print(output.describe(simulation))
 }
 
+fn print_sample(options: Sample) -> u8 {
+  print(sample.evening(options.fans, options.seed).map(event => "{event.line()}\n").join(""))
+}
+
 fn print(text: Str) -> u8 {
   io.with_stdout(add => add(text)) catch e {
     return io.report(3, "hotspot: the output is incomplete: {e}")
@@ -118,5 +130,6 @@ fn main() -> u8 {
   command = cli.read<Command>("hotspot") catch e { return cli.report(e) }
   match command {
     :run(options) => run(options)
+    :sample(options) => print_sample(options)
   }
 }

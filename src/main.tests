@@ -89,6 +89,16 @@ test "--until shows a district while it's spread" with scenarios {
   })
 }
 
+test "the sample's stadium is spread and folded, the same way each time" with scenarios {
+  with_tool(() => {
+    input = run_command("sample --fans 2000").stdout
+    outcome = run_command("run --restarts 5", input: input)
+    expect outcome.stdout.count("stadium   recruited") == 1
+    expect outcome.stdout.count("stadium   withdrew") == 1
+    expect outcome == run_command("run --restarts 5", input: input)
+  })
+}
+
 test "chosen and random outages both restart nodes" with scenarios {
   with_tool(() => {
     outcome = run_command("run evening --outage r0@50+1 --outage w5@60+1 --restarts 1")
