@@ -12,11 +12,11 @@ pub data Timing {
   patience: Millis,    // Nearly every letter to a node that's up gets through in this time.
 } where 0 < round_trip <= patience
 
-const max_backoff = 32
-
-// Once patience runs out, the receiver is probably down, so the tries slow down.
+// A letter and its receipt both have to get through, which takes the square of a letter's tries.
+// After that many, the receiver is probably down, so the wait grows with the letter's age.
 fn Timing.retry_wait(self, age: Millis) -> Millis {
-  if age < @patience { @round_trip } else { min(age, max_backoff * @round_trip) }
+  tries = @patience / @round_trip
+  max(@round_trip, age / (tries * tries))
 }
 
 // The numbers of the letters that have come from one sender. It stays small once the gaps fill.

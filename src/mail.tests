@@ -60,15 +60,16 @@ test "two senders' numbers are kept apart" {
   }
 }
 
-test "tries slow down after patience runs out, but never stop" {
+test "tries slow down as a letter ages, but never stop" {
   var mailbox = Mailbox<Int>(:router(0), timing), times = List<Millis>()
   mailbox.send(0, :worker(0), 7)
-  for _ in 0..9 {
+  for _ in 0..200 {
     due = mailbox.next_retry() else panic("it gave up")
     mailbox.resend_overdue(due)
     times.push(due)
   }
 
-  expect times == [10, 20, 30, 60, 120, 240, 480, 800, 1120]
-  expect mailbox.take_outgoing().size == 10
+  expect times[..13] == [10, 20, 30, 40, 50, 60, 70, 80, 90, 100, 111, 123, 136]
+  expect times[199] > (24h * 365).ms()
+  expect mailbox.take_outgoing().size == 201
 }

@@ -195,3 +195,15 @@ test "a second rush may come thousands of years later, and be listed first" {
   expect simulation.rushes().map(rush => rush.spread.term) == [0, 1]
   expect simulation.waiting()["arena"] == 600
 }
+
+test "an outage of thousands of years is waited out" {
+  outage = Outage {
+    node: :worker(calm.layout.home("arena")),
+    start: 0,
+    length: 1_000_000_000_000_000,
+  }
+
+  expect finished(Setup { ..calm, outages: [outage] }, requests("arena", 0, 10, 1))
+      .waiting()["arena"]
+    == 10
+}
