@@ -7,17 +7,18 @@ import ./meter { Report }
 pub type Traffic {
   pub readonly routers: Positive,
   pub readonly reports: Map<(Window, RouterId), Report> = Map(),
-  oldest: Window = 0,
+  size_after_sweep: Size = 0,
 }
 
 pub fn Traffic.new(routers: Positive) -> Traffic { Traffic { routers } }
 
 pub fn Traffic.add(edit self, report: Report) { @reports[(report.window, report.router)] = report }
 
+// A sweep visits every report, so it waits until their number has doubled.
 pub fn Traffic.forget_before(edit self, window: Window) {
-  if window <= @oldest { return }
-  @oldest = window
+  if @reports.size < 2 * @size_after_sweep { return }
   @reports.retain((_, report) => report.window >= window)
+  @size_after_sweep = @reports.size
 }
 
 // The district had at least this many events in the window, going by the reports that have come.
