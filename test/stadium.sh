@@ -1,0 +1,52 @@
+#!/bin/sh
+# Plays whole evenings through the built program, $PROGRAM, and checks its counts against awk's.
+set -eu
+
+# Counts each district's open requests in the file `events`, up to $1 seconds.
+true_counts() {
+  awk -v limit="$1" '
+    $1 > limit { next }
+    { open[$3] += 0 }
+    $2 == "request" { asked[$3, $4] = $3 }
+    $2 != "request" { ended[$3, $4] = 1 }
+    END {
+      for (request in asked) if (!(request in ended)) open[asked[request]]++
+      for (district in open) print district, open[district]
+    }' events | sort
+}
+
+# Runs with the given options, and compares the counts with the file `expected`.
+check() {
+  "$PROGRAM" run events "$@" > out
+  sed -n '/^district/,/^$/p' out | awk 'NR > 1 && NF { print $1, $2 }' | sort | diff expected -
+}
+
+highest_peak() {
+  awk '/^w[0-9]/ && $4 > peak { peak = $4 } END { print peak }' out
+}
+
+"$PROGRAM" sample > events
+true_counts 180 > expected
+[ "$(wc -l < expected)" -eq 12 ]
+
+# Three helpers take more than two thirds off the busiest worker's peak.
+check --helpers 0
+alone=$(highest_peak)
+check
+[ $(($(highest_peak) * 3)) -lt "$alone" ]
+
+check --loss 60 --repeats 50 --delay 2s --restarts 100
+
+# Thresholds this tight make every district spread and fold many times.
+check --high 6 --low 5 --cooldown 1s --loss 30 --restarts 30
+[ "$(grep -c withdrew out)" -gt 100 ]
+
+# The counts are exact in the middle of the rush too.
+true_counts 55 > expected
+check --until 55s --loss 30 --restarts 20
+grep -Eq '^stadium .* \+ w' out
+
+# Half a million events.
+"$PROGRAM" sample --fans 250000 > events
+true_counts 180 > expected
+check --restarts 10
