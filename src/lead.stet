@@ -34,13 +34,19 @@ pub fn Lead.review(
   district: District,
   window: Window,
 ) -> List<Message> {
+  claim every message in result {
+    if message is :to_worker(_, :withdraw(_)) | :to_router(_, :withdraw(_)) {
+      (old @policy).shows_cooldown(old @layout, traffic, district, window)
+    }
+  }
+
   decision = Decision { at: now, window }
   if @rushes.get(district)?.last() is some(latest) {
     // A late report mustn't undo what a newer one decided.
     if window <= (latest.withdrawn else latest.recruited).window { return [] }
     if latest.withdrawn is none {
       if not @policy.has_cooled(@layout, traffic, district, window, now) { return [] }
-      return @withdraw(proof_only(traffic), district, decision)
+      return @withdraw(district, decision)
     }
   }
 
@@ -61,15 +67,7 @@ fn Lead.recruit(
   helpers.map(worker => Message.to_worker(worker, :recruit(spread)))
 }
 
-// This is the only place where a withdrawal is sent.
-fn Lead.withdraw(
-  edit self,
-  evidence: ProofOnly<Traffic>,
-  district: District,
-  decision: Decision,
-) -> List<Message> {
-  proved require @policy.shows_cooldown(@layout, evidence, district, decision.window)
-
+fn Lead.withdraw(edit self, district: District, decision: Decision) -> List<Message> {
   edit rush = @rushes[district].last() else panic("a district that's spread has a rush")
   rush.withdrawn = decision
   rush.helpers.map(worker => Message.to_worker(worker, :withdraw(rush.spread)))
