@@ -2,7 +2,7 @@
 //
 // A request only moves from unknown to waiting to closed. So events can be recorded, and books can
 // be merged, in any order and any number of times, with the same result.
-import ./events { Kind, RequestId }
+import ./events { District, Event, Kind, RequestId }
 
 pub type Status = waiting | closed
 
@@ -17,6 +17,19 @@ pub fn Book.new() -> Book { Book {} }
 
 pub fn Book.knows(self, id: Str) -> Bool { @statuses.has(id) }
 pub fn Book.is_closed(self, id: Str) -> Bool { @statuses.get(id) == :closed }
+
+// One thing that can be learned of a request: that it exists, or that it's closed. A request is
+// waiting if only the first is known, so a count is exact if no fact is lost or made up.
+pub data Fact { district: District, id: RequestId, is_closed: Bool }
+
+pub spec fn Fact.follows_from(self, event: Event) -> Bool {
+  event.district == @district and event.id == @id and (not @is_closed or event.kind != :request)
+}
+
+// The book has to be one of the fact's district.
+pub spec fn Fact.is_in(self, book: Book) -> Bool {
+  if @is_closed { book.is_closed(@id) } else { book.knows(@id) }
+}
 
 pub fn Book.record(edit self, id: RequestId, kind: Kind) {
   claim @knows(id)

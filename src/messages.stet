@@ -1,6 +1,6 @@
 // What the nodes say to each other. Each message arrives once, but they may come in any order.
 import ./address { Address, RouterId, WorkerId }
-import ./book { Book }
+import ./book { Book, Fact }
 import ./events { District, Event }
 import ./layout { Layout }
 import ./meter { Report }
@@ -17,12 +17,24 @@ pub type WorkerMessage =
   | withdraw(Spread)
   | merge(District, Book)  // from a helper to the district's home
 
+pub spec fn WorkerMessage.carries(self, fact: Fact) -> Bool {
+  match self {
+    :record(event) | :help_with(event, _) => fact.follows_from(event)
+    :merge(district, book) => district == fact.district and fact.is_in(book)
+    :recruit(_) | :withdraw(_) => false
+  }
+}
+
 pub type RouterMessage =
   | report(Report)            // to the lead of a district that's in it
   | joined(Spread, WorkerId)  // from a helper
   | withdraw(Spread)          // from the district's lead
 
 pub type Message = to_worker(WorkerId, WorkerMessage) | to_router(RouterId, RouterMessage)
+
+pub spec fn Message.carries(self, fact: Fact) -> Bool {
+  self is :to_worker(_, body) and body.carries(fact)
+}
 
 pub fn Message.receiver(self) -> Address {
   match self {
@@ -32,5 +44,8 @@ pub fn Message.receiver(self) -> Address {
 }
 
 pub fn to_every_router(layout: Layout, body: RouterMessage) -> List<Message> {
+  claim result.size == layout.routers
+  claim every id, message in result { identical(message, Message.to_router(id, body)) }
+
   List.filled_by(layout.routers, id => Message.to_router(id, body))
 }

@@ -1,9 +1,9 @@
 // A worker's rules. It keeps the books of the districts that it's home to, and of those it helps.
 import ./address { WorkerId }
-import ./book { Book }
+import ./book { Book, Fact }
 import ./events { District, Event, Millis }
 import ./layout { Layout, Window }
-import ./messages { Message, Spread, WorkerMessage, to_every_router }
+import ./messages { Message, Spread, Term, WorkerMessage, to_every_router }
 
 pub type Load {
   pub readonly events: Int = 0,
@@ -34,10 +34,78 @@ pub type Worker {
 }
   // No request is left behind on a helper that was withdrawn.
   claim every spread, _ in @helper_books { not @withdrawn.has(spread) }
+  claim every method { @id == old @id and @layout == old @layout }
 
 pub fn Worker.new(id: WorkerId, layout: Layout) -> Worker { Worker { id, layout } }
 
+pub spec fn Worker.holds_at_home(self, fact: Fact) -> Bool {
+  @home_books.get(fact.district) is some(book) and fact.is_in(book)
+}
+
+pub spec fn Worker.holds_as_helper(self, fact: Fact, term: Term) -> Bool {
+  @helper_books.get(Spread { district: fact.district, term }) is some(book) and fact.is_in(book)
+}
+
+pub spec fn Worker.holds(self, fact: Fact) -> Bool {
+  @holds_at_home(fact) or any term: Term { @holds_as_helper(fact, term) }
+}
+
 pub fn Worker.handle(edit self, now: Millis, message: WorkerMessage) -> List<Message> {
+  // Whatever the worker knew or was just told, it still knows or has sent on. It makes nothing up.
+  claim every fact: Fact {
+    (@holds(fact) or result.any(sent => sent.carries(fact)))
+      == ((old self).holds(fact) or message.carries(fact))
+  }
+
+  // A home book gains just the events and the books that are sent home, and loses nothing.
+  claim every fact: Fact {
+    @holds_at_home(fact)
+      == ((old self).holds_at_home(fact)
+        or (message is :record(_) | :merge(_, _) and message.carries(fact)))
+  }
+
+  // A helper's book gains just the events of its own rush, until that's withdrawn.
+  claim every fact: Fact {
+    every term: Term {
+      @holds_as_helper(fact, term)
+        == (not @withdrawn.has(Spread { district: fact.district, term })
+          and ((old self).holds_as_helper(fact, term)
+            or (message is :help_with(event, its_term)
+              and its_term == term
+              and fact.follows_from(event))))
+    }
+  }
+
+  claim every spread: Spread {
+    @withdrawn.has(spread)
+      == ((old @withdrawn).has(spread) or (message is :withdraw(ended) and ended == spread))
+  }
+
+  // A withdrawn helper sends its whole book to the district's home, and then each late event.
+  claim match message {
+    :withdraw(spread) => if (old @helper_books).get(spread) is some(book) {
+      result is [:to_worker(to, :merge(district, sent))]
+        and to == @layout.home(spread.district)
+        and district == spread.district
+        and identical(sent, book)
+    } else {
+      result.is_empty()
+    }
+    :help_with(event, term) => if @withdrawn.has(Spread { district: event.district, term }) {
+      result is [:to_worker(to, :record(sent))]
+        and to == @layout.home(event.district)
+        and sent == event
+    } else {
+      result.is_empty()
+    }
+    :recruit(spread) => if @withdrawn.has(spread) {
+      result.is_empty()
+    } else {
+      identical(result, to_every_router(@layout, :joined(spread, @id)))
+    }
+    :record(_) | :merge(_, _) => result.is_empty()
+  }
+
   match message {
     :record(event) => {
       @load.count_event(@layout.window_at(now))
@@ -80,8 +148,16 @@ fn Worker.leave(edit self, spread: Spread) -> List<Message> {
   [:to_worker(@layout.home(spread.district), :merge(spread.district, book))]
 }
 
+pub spec fn Worker.waiting_in(self, district: District) -> Int {
+  (@home_books.get(district)?.waiting else 0)
+    + @helper_books.entry_list()
+      .sum(entry => if entry.key.district == district { entry.value.waiting } else { 0 })
+}
+
 // The waiting requests that this worker holds, by district.
 pub fn Worker.waiting(self) -> Map<District, Int> {
+  claim every district: District { (result.get(district) else 0) == @waiting_in(district) }
+
   var counts = Map<District, Int>()
   for district, book in @home_books { counts[district] = book.waiting }
   for spread, book in @helper_books { counts.get_or_insert(spread.district, 0) += book.waiting }
