@@ -1,13 +1,13 @@
 // A router's rules. It steers its share of the events, reports each window's traffic to the leads
 // of the districts in it, and is itself the lead of some districts.
-import ./address { RouterId }
-import ./events { District, Event, Millis }
+import ./address { RouterId, WorkerId }
+import ./events { District, Event, Millis, RequestId }
 import ./layout { Layout }
 import ./lead { Lead }
-import ./messages { Message, RouterMessage, WorkerMessage }
+import ./messages { Message, RouterMessage, Term, WorkerMessage }
 import ./meter { Meter, Report }
 import ./policy { Policy }
-import ./routes { Routes }
+import ./routes { Holder, Routes, after_ending }
 import ./traffic { Traffic }
 
 pub type Router {
@@ -17,13 +17,43 @@ pub type Router {
   patience: Millis,  // A report that's later than this is too old to act on.
 
   // These are saved.
-  routes: Map<District, Routes> = Map(),
+  pub readonly routes: Map<District, Routes> = Map(),
   spread_districts: Set<District> = Set(),  // those whose routes have helpers
   pub readonly lead: Lead,
 
   // These are lost in a restart.
   meter: Meter,
   traffic: Traffic,
+}
+  // Every district that has helpers is watched, or its lead could never fold it.
+  claim every district: District {
+    @spread_districts.has(district)
+      == (@routes.get(district) is some(routes) and not routes.helpers.is_empty())
+  }
+  claim every method {
+    @id == old @id and @layout == old @layout and @policy == old @policy
+  }
+
+pub spec fn Router.holder(self, district: District, id: RequestId) -> Holder? {
+  routes = @routes.get(district) else return none
+  routes.holder(id)
+}
+
+pub spec fn Router.has_helper(self, district: District, worker: WorkerId) -> Bool {
+  @routes.get(district) is some(routes) and routes.helpers.has(worker)
+}
+
+pub spec fn Router.term(self, district: District) -> Term { @routes.get(district)?.term else 0 }
+
+// The message takes the event to the worker that the routes name for its request.
+pub spec fn Router.is_addressed_to_holder(self, message: Message, event: Event) -> Bool {
+  :to_worker(to, body) = message else return false
+  match @holder(event.district, event.id) {
+    none => false
+    some(:home) => to == @layout.home(event.district) and body is :record(sent) and sent == event
+    some(:helper(helper, term)) =>
+      to == helper and body is :help_with(sent, its_term) and sent == event and its_term == term
+  }
 }
 
 pub fn Router.new(id: RouterId, layout: Layout, policy: Policy, patience: Millis) -> Router {
@@ -39,6 +69,8 @@ pub fn Router.new(id: RouterId, layout: Layout, policy: Policy, patience: Millis
 }
 
 pub fn Router.restart(edit self, now: Millis) {
+  claim identical(@routes, old @routes) and identical(@lead, old @lead)
+
   // It has missed part of this window, so it can't vouch for any district until the next.
   @meter = Meter(@layout.window_at(now), @policy.counters, [])
   @traffic = Traffic(@layout.routers)
@@ -55,6 +87,8 @@ pub fn Router.next_report(self) -> Millis? {
 
 // Reports on the meter's window, if it has ended. Call this before each event or message.
 pub fn Router.advance(edit self, now: Millis) -> List<Message> {
+  claim identical(@routes, old @routes) and identical(@lead, old @lead)
+
   window = @layout.window_at(now)
   if window == @meter.window { return [] }
   report = @meter.report(@id)
@@ -64,7 +98,27 @@ pub fn Router.advance(edit self, now: Millis) -> List<Message> {
 }
 
 pub fn Router.route(edit self, event: Event) -> Message {
-  (worker, body) = match @routes_of(event.district).steer(event.id) {
+  claim @is_addressed_to_holder(result, event)
+
+  // Routing an event moves no request, and only a helper that has joined is given a new one.
+  claim every district: District {
+    every id: RequestId {
+      if (old self).holder(district, id) is some(holder) { @holder(district, id) == holder }
+    }
+  }
+
+  claim if (old self).holder(event.district, event.id) is none
+      and @holder(event.district, event.id) is some(:helper(worker, term)) {
+    (old self).has_helper(event.district, worker) and term == (old self).term(event.district)
+  }
+
+  claim every district: District {
+    @term(district) == (old self).term(district) and every worker: WorkerId {
+      @has_helper(district, worker) == (old self).has_helper(district, worker)
+    }
+  }
+
+  (worker, body) = match @routes.get_or_insert(event.district, Routes()).steer(event.id) {
     :home => (@layout.home(event.district), WorkerMessage.record(event))
     :helper(helper, term) => (helper, WorkerMessage.help_with(event, term))
   }
@@ -74,28 +128,65 @@ pub fn Router.route(edit self, event: Event) -> Message {
   :to_worker(worker, body)
 }
 
+// The district's latest term that the message shows to be over.
+spec fn ended_term(message: RouterMessage, district: District) -> Int? {
+  match message {
+    :withdraw(spread) if spread.district == district => spread.term
+    :joined(spread, _) if spread.district == district => spread.term - 1
+    else => none
+  }
+}
+
 pub fn Router.handle(edit self, now: Millis, message: RouterMessage) -> List<Message> {
+  // A request only moves when its helper's term is shown to be over, and then it moves home.
+  claim every district: District {
+    every id: RequestId {
+      @holder(district, id)
+        == if ended_term(message, district) is some(ended) {
+          after_ending((old self).holder(district, id), ended)
+        } else {
+          (old self).holder(district, id)
+        }
+    }
+  }
+
+  // A helper is in use from when it says that it has joined, until its term is shown to be over.
+  claim every district: District {
+    every worker: WorkerId {
+      @has_helper(district, worker)
+        == (((old self).has_helper(district, worker)
+            and @term(district) == (old self).term(district))
+          or (message is :joined(spread, joiner)
+            and joiner == worker
+            and spread.district == district
+            and spread.term == @term(district)))
+    }
+  }
+
+  claim every district: District {
+    @term(district)
+      == if ended_term(message, district) is some(ended) {
+        max((old self).term(district), ended + 1)
+      } else {
+        (old self).term(district)
+      }
+  }
+
   match message {
     :report(report) => return @review(now, report)
-    :joined(spread, worker) => {
-      @routes_of(spread.district).add_helper(worker, spread.term)
-      @update_watch(spread.district)
-    }
-    :withdraw(spread) => {
-      @routes_of(spread.district).end_term(spread.term)
-      @update_watch(spread.district)
-    }
+    :joined(spread, worker) =>
+      @change_routes(spread.district, (edit routes) => routes.add_helper(worker, spread.term))
+    :withdraw(spread) =>
+      @change_routes(spread.district, (edit routes) => routes.end_term(spread.term))
   }
 
   []
 }
 
-fn Router.routes_of(edit self, district: District) -> edit Routes {
-  @routes.get_or_insert(district, Routes())
-}
-
-fn Router.update_watch(edit self, district: District) {
-  if @routes[district].helpers.is_empty() {
+inline fn Router.change_routes(edit self, district: District, change: fn(edit Routes)) {
+  edit routes = @routes.get_or_insert(district, Routes())
+  change(edit routes)
+  if routes.helpers.is_empty() {
     @spread_districts.swap_remove(district)
   } else {
     @spread_districts.add(district)

@@ -30,6 +30,13 @@ pub fn Routes.steer(edit self, id: RequestId) -> Holder {
   claim @holder(id) == result
   claim every other: RequestId { other == id or @holder(other) == (old self).holder(other) }
 
+  // A new request only goes to a helper that has joined for this term.
+  claim if (old self).holder(id) is none and result is :helper(worker, term) {
+    term == @term and @helpers.has(worker)
+  }
+
+  claim @term == old @term and @helpers == old @helpers
+
   if @holder(id) is some(holder) { return holder }
   turn = @first_holders.size % (@helpers.size + 1)
   chosen: Holder = if turn < @helpers.size { :helper(@helpers[turn], @term) } else { :home }
@@ -39,6 +46,15 @@ pub fn Routes.steer(edit self, id: RequestId) -> Holder {
 
 pub fn Routes.add_helper(edit self, worker: WorkerId, term: Term) {
   claim every id: RequestId { @holder(id) == after_ending((old self).holder(id), term - 1) }
+  claim @term == max(old @term, term)
+  claim @helpers
+    == if term < old @term {
+      old @helpers
+    } else if term == old @term {
+      old @helpers + [worker]
+    } else {
+      [worker]
+    }
 
   // News of a term may overtake the withdrawal that ended the one before.
   @advance_to(term)
@@ -47,12 +63,14 @@ pub fn Routes.add_helper(edit self, worker: WorkerId, term: Term) {
 
 pub fn Routes.end_term(edit self, term: Term) {
   claim every id: RequestId { @holder(id) == after_ending((old self).holder(id), term) }
+  claim @term == max(old @term, term + 1)
+  claim if term < old @term { @helpers == old @helpers } else { @helpers.is_empty() }
 
   @advance_to(term + 1)
 }
 
 // A request only moves when its helper's term ends, and then it moves home.
-spec fn after_ending(holder: Holder?, ended: Int) -> Holder? {
+pub spec fn after_ending(holder: Holder?, ended: Int) -> Holder? {
   if holder is some(:helper(_, term)) and term <= ended { :home } else { holder }
 }
 
