@@ -1,7 +1,7 @@
 // What every node knows from the start: which nodes there are, and who is in charge of what.
 import xxh
 import ./address { Address, RouterId, WorkerId }
-import ./events { Event, Millis }
+import ./events { District, Event, Millis }
 
 pub type Positive = Int where it >= 1, "must be at least 1"
 
@@ -29,5 +29,17 @@ pub fn Layout.addresses(self) -> List<Address> {
     + List.filled_by(@workers, id => Address.worker(id))
 }
 
-pub fn Layout.window_at(self, time: Millis) -> Window { time / @window_length }
+pub fn Layout.window_at(self, time: Millis) -> Window {
+  claim if time >= 0 {
+    result * @window_length <= time < (result + 1) * @window_length
+  }
+
+  time / @window_length
+}
+
 pub fn Layout.end_of(self, window: Window) -> Millis { (window + 1) * @window_length }
+
+// A district's real traffic in a window, which the thresholds are about.
+pub spec fn Layout.traffic(self, events: [Event], district: District, window: Window) -> Int {
+  events.count(event => event.district == district and event.at / @window_length == window)
+}

@@ -3,8 +3,8 @@
 // The summary may count too few events. That's safe for spotting a rush, but not for saying that
 // one is over, so a district that's spread is watched with an exact counter of its own.
 import ./address { RouterId, WorkerId }
-import ./events { District }
-import ./layout { Window }
+import ./events { District, Event }
+import ./layout { Layout, Window }
 import ./summary { Summary }
 
 pub data Report {
@@ -21,6 +21,17 @@ pub fn Report.at_least(self, district: District) -> Int {
   @watched.get(district) else @estimates.get(district) else 0
 }
 
+// Of these events, no estimate counts too many, and each watched count is exact.
+pub spec fn Report.is_true_of(self, layout: Layout, events: [Event]) -> Bool {
+  every district: District {
+    if @watched.get(district) is some(count) {
+      count == layout.traffic(events, district, @window)
+    } else {
+      (@estimates.get(district) else 0) <= layout.traffic(events, district, @window)
+    }
+  }
+}
+
 pub type Meter {
   pub readonly window: Window,
   summary: Summary,
@@ -28,18 +39,47 @@ pub type Meter {
   loads: Map<WorkerId, Int> = Map(),
 }
 
+pub spec fn Meter.watches(self, district: District) -> Bool { @watched.has(district) }
+
+// How many of the district's events the meter was given, though its summary may have dropped some.
+pub spec fn Meter.times_given(self, district: District) -> Int {
+  @watched.get(district) else @summary.times_given(district)
+}
+
 // Only watch districts if the meter will see every event of its window.
 pub fn Meter.new(window: Window, counters: Size, watch: [District]) -> Meter {
+  claim result.window == window
+  claim every district: District {
+    result.times_given(district) == 0 and result.watches(district) == watch.has(district)
+  }
+
   Meter { window, summary: Summary(counters), watched: Map.of(watch, district => (district, 0)) }
 }
 
 pub fn Meter.count(edit self, district: District, worker: WorkerId) {
-  if @watched.has(district) { @watched.increment(district) } else { @summary.add(district) }
+  claim @window == old @window
+  claim every other: District {
+    @watches(other) == (old self).watches(other)
+      and @times_given(other)
+        == (old self).times_given(other) + if other == district { 1 } else { 0 }
+  }
+
+  if edit @watched.get(district) is some(count) { count += 1 } else { @summary.add(district) }
   @loads.increment(worker)
 }
 
 pub fn Meter.has_news(self) -> Bool { not @watched.is_empty() or not @summary.counts.is_empty() }
 
 pub fn Meter.report(self, router: RouterId) -> Report {
+  claim result.router == router and result.window == @window
+  claim every district: District {
+    if @watches(district) {
+      result.watched.get(district) is some(count) and count == @times_given(district)
+    } else {
+      not result.watched.has(district)
+        and (result.estimates.get(district) else 0) <= @times_given(district)
+    }
+  }
+
   Report { router, window: @window, estimates: @summary.counts, watched: @watched, loads: @loads }
 }

@@ -2,7 +2,7 @@
 // of the districts in it, and is itself the lead of some districts.
 import ./address { RouterId, WorkerId }
 import ./events { District, Event, Millis, RequestId }
-import ./layout { Layout }
+import ./layout { Layout, Window }
 import ./lead { Lead }
 import ./messages { Message, RouterMessage, Term, WorkerMessage }
 import ./meter { Meter, Report }
@@ -20,6 +20,8 @@ pub type Router {
   pub readonly routes: Map<District, Routes> = Map(),
   spread_districts: Set<District> = Set(),  // those whose routes have helpers
   pub readonly lead: Lead,
+  reported_through: Window = -1,
+  given: ProofOnly<List<Event>> = proof_only([]),  // every event, from before any restart too
 
   // These are lost in a restart.
   meter: Meter,
@@ -30,6 +32,30 @@ pub type Router {
     @spread_districts.has(district)
       == (@routes.get(district) is some(routes) and not routes.helpers.is_empty())
   }
+
+  // The meter has counted all of a watched district's events in its window, and no others.
+  claim every district: District {
+    if @meter.watches(district) {
+      @meter.times_given(district) == @layout.traffic(@given, district, @meter.window)
+    } else {
+      @meter.times_given(district) <= @layout.traffic(@given, district, @meter.window)
+    }
+  }
+  claim every event in @given { event.at / @layout.window_length <= @meter.window }
+  claim @reported_through < @meter.window
+
+  // A report stays true, since no event is added to a window that has been reported.
+  claim every method { @reported_through >= old @reported_through }
+  claim every method {
+    every district: District {
+      every window: Window {
+        if window <= old @reported_through {
+          @layout.traffic(@given, district, window) == @layout.traffic(old @given, district, window)
+        }
+      }
+    }
+  }
+  claim every method except [route] { @given == old @given }
   claim every method {
     @id == old @id and @layout == old @layout and @policy == old @policy
   }
@@ -69,6 +95,7 @@ pub fn Router.new(id: RouterId, layout: Layout, policy: Policy, patience: Millis
 }
 
 pub fn Router.restart(edit self, now: Millis) {
+  require @layout.window_at(now) >= @meter.window
   claim identical(@routes, old @routes) and identical(@lead, old @lead)
 
   // It has missed part of this window, so it can't vouch for any district until the next.
@@ -87,17 +114,44 @@ pub fn Router.next_report(self) -> Millis? {
 
 // Reports on the meter's window, if it has ended. Call this before each event or message.
 pub fn Router.advance(edit self, now: Millis) -> List<Message> {
+  require @layout.window_at(now) >= @meter.window
+  claim every message in result {
+    message is :to_router(_, :report(report))
+      and report.router == @id
+      and report.window == @reported_through
+      and report.is_true_of(@layout, @given)
+  }
+
+  // Each district that was watched is reported to its lead, and each that has helpers is watched.
+  claim if @meter.window != old @meter.window {
+    every district: District {
+      @meter.watches(district) == @spread_districts.has(district)
+        and if (old @meter).watches(district) {
+          any message in result {
+            message is :to_router(to, :report(report))
+              and to == @layout.lead(district)
+              and report.watched.has(district)
+          }
+        }
+    }
+  }
+
+  claim @meter.window == @layout.window_at(now)
   claim identical(@routes, old @routes) and identical(@lead, old @lead)
 
   window = @layout.window_at(now)
   if window == @meter.window { return [] }
   report = @meter.report(@id)
+  @reported_through = report.window
   @meter = Meter(window, @policy.counters, @spread_districts.keys())
   leads = Set.of(report.districts().map(district => @layout.lead(district)))
   leads.map(lead => Message.to_router(lead, :report(report)))
 }
 
 pub fn Router.route(edit self, event: Event) -> Message {
+  // An event can be late, after an outage, but it can't be early or overtake its window's report.
+  require @reported_through < @layout.window_at(event.at) <= @meter.window
+  claim @given == old @given + [event]
   claim @is_addressed_to_holder(result, event)
 
   // Routing an event moves no request, and only a helper that has joined is given a new one.
@@ -125,6 +179,7 @@ pub fn Router.route(edit self, event: Event) -> Message {
 
   // The backlog after a restart would look like a rush if it were all counted now.
   if @layout.window_at(event.at) == @meter.window { @meter.count(event.district, worker) }
+  @given = proof_only(@given + [event])
   :to_worker(worker, body)
 }
 

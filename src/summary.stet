@@ -24,14 +24,20 @@ pub type Summary {
 
 pub fn Summary.new(capacity: Size) -> Summary {
   claim result.history.size == 0 and result.capacity == capacity
+  claim every district: District { result.times_given(district) == 0 }
 
   Summary { capacity }
 }
+
+pub spec fn Summary.times_given(self, district: District) -> Int { times_in(@history, district) }
 
 pub fn Summary.estimate(self, district: District) -> Int { @counts.get(district) else 0 }
 
 pub fn Summary.add(edit self, district: District) {
   claim @history == old @history + [district] and @capacity == old @capacity
+  claim every other: District {
+    @times_given(other) == (old self).times_given(other) + if other == district { 1 } else { 0 }
+  }
 
   @history = proof_only(@history + [district])
   prove every other: District {

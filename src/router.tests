@@ -1,0 +1,31 @@
+import ./messages
+
+const alone = Layout { routers: 1, workers: 2, window_length: 100 }
+const rules = Policy { high: 10, low: 4, cooldown: 250, helpers: 1, counters: 4 }
+
+fn request(at: Millis) -> Event { Event { at, kind: :request, district: "arena", id: "{at}" } }
+
+// A router that has a helper for the arena, at the start of window 1.
+fn watching() -> Router {
+  var router = Router(0, alone, rules, 20)
+  _ = router.handle(0, :joined(messages.Spread { district: "arena", term: 0 }, 1))
+  _ = router.advance(100)
+  router
+}
+
+// The arena's exact count and its estimate, in the report that's due at `now`.
+fn Router.next_counts(edit self, now: Millis) -> (Int?, Int?) {
+  [:to_router(0, :report(report))] = @advance(now) else panic("one report is due")
+  (report.watched.get("arena"), report.estimates.get("arena"))
+}
+
+test "a window with a restart in it has no exact count, and a backlog isn't counted later" {
+  var router = watching()
+  _ = router.route(request(100))
+  router.restart(250)
+  for at in [150, 240, 250] { _ = router.route(request(at)) }
+  expect router.next_counts(300) == (none, 2)
+
+  _ = router.route(request(300))
+  expect router.next_counts(400) == (1, none)
+}
