@@ -29,7 +29,9 @@ pub fn Policy.has_cooled(
   last: Window,
   now: Millis,
 ) -> Bool {
-  claim if result { @shows_cooldown(layout, traffic, district, last) }
+  claim result
+    == (@shows_cooldown(layout, traffic, district, last)
+      and not @shows_new_traffic(layout, traffic, district, last, now))
 
   first = last + 1 - @quiet_windows(layout)
   (every window in first..last + 1 { traffic.is_quiet(district, window, @low) })
@@ -53,6 +55,20 @@ pub spec fn Policy.shows_cooldown(
   }
 }
 
+// A window that has ended since `last` is already reported to have reached the lower threshold.
+pub spec fn Policy.shows_new_traffic(
+  self,
+  layout: Layout,
+  traffic: Traffic,
+  district: District,
+  last: Window,
+  now: Millis,
+) -> Bool {
+  any window in last + 1..now / layout.window_length {
+    traffic.reported_total(district, window) >= @low
+  }
+}
+
 // The workers that were least loaded in the window. Ties go to those that follow the district's
 // home, so that districts with different homes don't all choose the same idle workers.
 pub fn Policy.choose_helpers(
@@ -62,6 +78,11 @@ pub fn Policy.choose_helpers(
   district: District,
   window: Window,
 ) -> List<WorkerId> {
+  claim result.size == min(@helpers, layout.workers - 1)
+  claim every worker in result {
+    0 <= worker < layout.workers and worker != layout.home(district)
+  }
+
   home = layout.home(district)
   others = List.filled_by(layout.workers - 1, step => (home + 1 + step) % layout.workers)
   others.sorted_by(worker => traffic.load(worker, window)).first_items(@helpers).sorted()

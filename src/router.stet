@@ -43,6 +43,7 @@ pub type Router {
   }
   claim every event in @given { event.at / @layout.window_length <= @meter.window }
   claim @reported_through < @meter.window
+  claim @lead.layout == @layout and @lead.policy == @policy and @traffic.routers == @layout.routers
 
   // A report stays true, since no event is added to a window that has been reported.
   claim every method { @reported_through >= old @reported_through }
@@ -193,6 +194,18 @@ spec fn ended_term(message: RouterMessage, district: District) -> Int? {
 }
 
 pub fn Router.handle(edit self, now: Millis, message: RouterMessage) -> List<Message> {
+  // It only sends what its reports call for, and it only holds reports that it was sent.
+  claim every sent in result {
+    message is :report(report)
+      and @lead.may_send(sent, @traffic, report.window)
+      and now <= (report.window + 1) * @layout.window_length + @patience
+  }
+
+  claim every key, held in @traffic.reports {
+    identical((old @traffic).reports.get(key), some(held))
+      or (message is :report(report) and identical(held, report))
+  }
+
   // A request only moves when its helper's term is shown to be over, and then it moves home.
   claim every district: District {
     every id: RequestId {
@@ -256,6 +269,8 @@ fn Router.review(edit self, now: Millis, report: Report) -> List<Message> {
   @traffic.forget_before(@layout.window_at(now - @patience) - @policy.quiet_windows(@layout))
   var messages = List<Message>()
   for district in report.districts() {
+    invariant every sent in messages { @lead.may_send(sent, @traffic, report.window) }
+
     if @layout.lead(district) == @id {
       messages += @lead.review(now, @traffic, district, report.window)
     }

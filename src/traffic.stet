@@ -9,20 +9,47 @@ pub type Traffic {
   pub readonly reports: Map<(Window, RouterId), Report> = Map(),
   size_after_sweep: Size = 0,
 }
+  // No report is taken for another window's, or another router's.
+  claim every (window, router), report in @reports {
+    report.window == window and report.router == router
+  }
+  claim every method { @routers == old @routers }
 
 pub fn Traffic.new(routers: Positive) -> Traffic { Traffic { routers } }
 
-pub fn Traffic.add(edit self, report: Report) { @reports[(report.window, report.router)] = report }
+pub fn Traffic.add(edit self, report: Report) {
+  claim @reports.get((report.window, report.router)) is some(held) and identical(held, report)
+  claim every key, held in @reports {
+    identical(held, report) or identical((old @reports).get(key), some(held))
+  }
+
+  @reports[(report.window, report.router)] = report
+}
 
 // A sweep visits every report, so it waits until their number has doubled.
 pub fn Traffic.forget_before(edit self, window: Window) {
+  claim every key, held in @reports { identical((old @reports).get(key), some(held)) }
+  claim every key, held in old @reports { held.window < window or @reports.has(key) }
+
   if @reports.size < 2 * @size_after_sweep { return }
   @reports.retain((_, report) => report.window >= window)
   @size_after_sweep = @reports.size
 }
 
+// What one router reported of the district, which is nothing if its report hasn't come.
+pub spec fn Traffic.reported(self, district: District, window: Window, router: RouterId) -> Int {
+  report = @reports.get((window, router)) else return 0
+  report.watched.get(district) else report.estimates.get(district) else 0
+}
+
+pub spec fn Traffic.reported_total(self, district: District, window: Window) -> Int {
+  range_list(0, @routers).sum(router => @reported(district, window, router))
+}
+
 // The district had at least this many events in the window, going by the reports that have come.
 pub fn Traffic.at_least(self, district: District, window: Window) -> Int {
+  claim result == @reported_total(district, window)
+
   @total(window, report => report.at_least(district))
 }
 
