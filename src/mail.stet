@@ -44,16 +44,48 @@ pub type Mailbox<M> {
   owner: Address,
   timing: Timing,
   next_numbers: Map<Address, Int> = Map(),
-  unconfirmed: Map<(Address, Int), M> = Map(),
+  pub readonly unconfirmed: Map<(Address, Int), M> = Map(),
   retries: Heap<Retry> = Heap(),
   seen: Map<Address, Seen> = Map(),
-  outgoing: List<Packet<M>> = [],
+  pub readonly outgoing: List<Packet<M>> = [],
+}
+  // No number is used twice, so a new letter never replaces one that's waiting for its receipt.
+  claim every (to, number), _ in @unconfirmed { 0 <= number < @next_number(to) }
+  claim every _, next in @next_numbers { next >= 0 }
+
+pub spec fn Mailbox.next_number<M>(self, to: Address) -> Int { @next_numbers.get(to) else 0 }
+
+pub spec fn Mailbox.has_received<M>(self, from: Address, number: Int) -> Bool {
+  (@seen.get(from) else Seen {}).has(number)
+}
+
+pub spec fn Mailbox.is_new_letter<M>(self, packet: Packet<M>) -> Bool {
+  packet.contents is :letter(_) and not @has_received(packet.from, packet.number)
+}
+
+// A letter holds the message that's saved under its number. A receipt is for a letter that came.
+pub spec fn Mailbox.stands_by<M>(self, packet: Packet<M>) -> Bool {
+  packet.from == @owner and match packet.contents {
+    :letter(message) =>
+      @unconfirmed.get((packet.to, packet.number)) is some(saved) and identical(saved, message)
+    :receipt => @has_received(packet.to, packet.number)
+  }
 }
 
 pub fn Mailbox.new<M>(owner: Address, timing: Timing) -> Mailbox<M> { Mailbox { owner, timing } }
 
 pub fn Mailbox.send<M: Copy>(edit self, now: Millis, to: Address, message: M) {
   from message
+  claim @unconfirmed.get((to, (old self).next_number(to))) is some(saved)
+    and identical(saved, message)
+  claim every key: (Address, Int) {
+    key == (to, (old self).next_number(to))
+      or identical(@unconfirmed.get(key), (old @unconfirmed).get(key))
+  }
+
+  claim every other: Address {
+    @next_number(other) == (old self).next_number(other) + if other == to { 1 } else { 0 }
+  }
 
   number = @next_numbers.get(to) else 0
   @next_numbers[to] = number + 1
@@ -63,6 +95,29 @@ pub fn Mailbox.send<M: Copy>(edit self, now: Millis, to: Address, message: M) {
 
 // Returns the packet's message, unless it's a repeat or a receipt.
 pub fn Mailbox.receive<M>(edit self, take packet: Packet<M>) -> M? {
+  claim if (old self).is_new_letter(packet) and packet.contents is :letter(message) {
+    result is some(delivered) and identical(delivered, message)
+  } else {
+    result is none
+  }
+
+  claim every sender: Address {
+    every number: Int {
+      @has_received(sender, number)
+        == ((old self).has_received(sender, number)
+          or (packet.contents is :letter(_) and sender == packet.from and number == packet.number))
+    }
+  }
+
+  // A message is kept until its own receipt comes.
+  claim every key: (Address, Int) {
+    if packet.contents is :receipt and key == (packet.from, packet.number) {
+      not @unconfirmed.has(key)
+    } else {
+      identical(@unconfirmed.get(key), (old @unconfirmed).get(key))
+    }
+  }
+
   Packet { from, number, contents, .. } = take packet
   match take contents {
     :receipt => {
