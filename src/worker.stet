@@ -11,9 +11,20 @@ pub type Load {
   pub readonly merged: Int = 0,  // the requests that helpers handed back
   window: Window = 0,
   events_in_window: Int = 0,
+  windows: ProofOnly<List<Window>> = proof_only([]),  // when each event was taken
 }
+  claim @events == @windows.size
+  claim every window in @windows { window <= @window }
+  claim @events_in_window == @events_in(@window)
+  claim every window: Window { @events_in(window) <= @peak }
+  claim any window: Window { @events_in(window) == @peak }
+
+spec fn Load.events_in(self, window: Window) -> Int { @windows.count(each => each == window) }
 
 fn Load.count_event(edit self, window: Window) {
+  require window >= @window
+  claim @windows == old @windows + [window] and @merged == old @merged
+
   if window != @window {
     @window = window
     @events_in_window = 0
@@ -22,6 +33,7 @@ fn Load.count_event(edit self, window: Window) {
   @events += 1
   @events_in_window += 1
   @peak = max(@peak, @events_in_window)
+  @windows = proof_only(@windows + [window])
 }
 
 pub type Worker {
@@ -105,6 +117,18 @@ pub fn Worker.handle(edit self, now: Millis, message: WorkerMessage) -> List<Mes
     }
     :record(_) | :merge(_, _) => result.is_empty()
   }
+
+  // Each event counts once in the load, in the window that it's taken, and so does each request
+  // in a book that's handed back.
+  claim @load.windows
+    == if message is :record(_) | :help_with(_, _) {
+      old @load.windows + [now / @layout.window_length]
+    } else {
+      old @load.windows
+    }
+
+  claim @load.merged
+    == old @load.merged + if message is :merge(_, book) { book.statuses.size } else { 0 }
 
   match message {
     :record(event) => {
