@@ -1,6 +1,7 @@
 // These tests run whole clusters, and judge them by the input events alone.
 import random
 import ./events { Kind }
+import ./observer { Observer }
 import ./outages { RandomOutages }
 
 // The spec's count: a district's requests that haven't been canceled or picked up.
@@ -60,6 +61,16 @@ fn random_setup(edit rng: random.Rng) -> Setup {
   Setup { layout, policy, faults, outages: plan.draw(layout.addresses(), seed), seed }
 }
 
+fn Simulation.book_entries(self) -> Int {
+  var total = 0
+  for id in 0..@layout.workers {
+    for _, book in @worker(id).home_books { total += book.statuses.size }
+    for _, book in @worker(id).helper_books { total += book.statuses.size }
+  }
+
+  total
+}
+
 test "whenever messages have settled, every count is exact" (seed: Int) {
   var rng = random.new(seed)
   events = random_events(edit rng)
@@ -67,7 +78,12 @@ test "whenever messages have settled, every count is exact" (seed: Int) {
   while simulation.agenda.peek()?.at is some(time) {
     while simulation.agenda.peek()?.at == time { simulation.step() }
     if simulation.is_settled() {
-      expect simulation.waiting() == true_counts(events.filter(event => event.at <= time))
+      played = events.filter(event => event.at <= time)
+      expect simulation.waiting() == true_counts(played)
+
+      // No request is in two books, so all of its events reached the one that holds it.
+      expect simulation.book_entries()
+        == Set.of(played.map(event => (event.district, event.id))).size
     }
   }
 
@@ -125,6 +141,77 @@ test "helpers come only for a real rush, and go only after real quiet" (seed: In
     expect quiet_end <= withdrawn.at <= quiet_end + setup.faults.timing().patience
     for window in quiet_start / 100..=withdrawn.window {
       expect true_traffic(events, district, window) < setup.policy.low
+    }
+  }
+}
+
+fn Simulation.finish_observed(edit self) -> Observer {
+  var observer = Observer()
+  while @agenda.peek()?.address is some(address) {
+    @step()
+    observer.look_at(@now, address, @hosts[address].node.role)
+  }
+
+  observer
+}
+
+// The first window that ends a whole cooldown of quiet, counting from the window `first`.
+fn first_cooled(events: [Event], district: Str, first: Int, policy: Policy) -> Int {
+  var quiet_for = 0, window = first
+  loop {
+    quiet_for = if true_traffic(events, district, window) < policy.low {
+      quiet_for + 100
+    } else {
+      0
+    }
+
+    if quiet_for >= policy.cooldown { return window }
+    window += 1
+  }
+}
+
+fn first_rush(events: [Event], district: Str, first: Int, policy: Policy) -> Int? {
+  last = (try events.map(event => event.at).max()) / 100
+  for window in first..last + 1 {
+    if true_traffic(events, district, window) >= policy.high { return window }
+  }
+
+  none
+}
+
+test "no node uses a helper before a real rush, or drops it before real quiet" (seed: Int) {
+  var rng = random.new(seed)
+  events = random_events(edit rng)
+  setup = random_setup(edit rng)
+  var simulation = Simulation(setup, events)
+  for district, uses in simulation.finish_observed().uses.group_by(use => use.spread.district) {
+    // Each term needs a rush and then a cooldown of its own, so take the earliest that there are.
+    var next_window = 0
+    for term in 0..=(uses.map(use => use.spread.term).max() else 0) {
+      rush = first_rush(events, district, next_window, setup.policy) else panic("there was no rush")
+      next_window = first_cooled(events, district, rush + 1, setup.policy) + 1
+      for use in uses.filter(use => use.spread.term == term) {
+        expect use.start > (rush + 1) * 100
+        expect use.stop is some(stop) and stop > next_window * 100
+      }
+    }
+  }
+}
+
+// The lead's record is what's printed, and what "helpers come only for a real rush" checks.
+test "the nodes use just the helpers in the timeline, and follow its times" (seed: Int) {
+  var rng = random.new(seed)
+  setup = random_setup(edit rng)
+  var simulation = Simulation(setup, random_events(edit rng))
+  uses = simulation.finish_observed().uses
+  rushes = Map.of(simulation.rushes(), rush => (rush.spread, rush))
+  for use in uses {
+    rush = try rushes.get(use.spread)
+    (stop, withdrawn) = (try use.stop, (try rush.withdrawn).at)
+    expect rush.helpers.has(use.helper) and use.helper != setup.layout.home(use.spread.district)
+    expect use.start > rush.recruited.at and stop > withdrawn
+    if setup.faults.loss == 0 and setup.outages.is_empty() {
+      expect stop <= withdrawn + setup.faults.max_delay
     }
   }
 }
