@@ -216,6 +216,47 @@ test "the nodes use just the helpers in the timeline, and follow its times" (see
   }
 }
 
+// Nothing is lost, every packet takes 1 ms, and the summaries have room for every district.
+fn flawless(setup: Setup) -> Setup {
+  Setup {
+    ..setup,
+    policy: Policy { ..setup.policy, counters: 3 },
+    faults: Faults { ..setup.faults, loss: 0, max_delay: 1 },
+    outages: [],
+  }
+}
+
+// When a flawless cluster's routers start and stop using each set of a district's helpers.
+fn modeled_uses(events: [Event], district: Str, policy: Policy) -> List<(Millis, Millis?)> {
+  var times = List<(Millis, Millis?)>(), next_window = 0
+  while first_rush(events, district, next_window, policy) is some(rush) {
+    // The helpers join just after the next window begins, so the one after is the first watched.
+    next_window = first_cooled(events, district, rush + 2, policy) + 1
+
+    // Starting takes a report, an order and the helper's answer. Stopping takes the first two.
+    times.push(((rush + 1) * 100 + 3, next_window * 100 + 2))
+  }
+
+  times
+}
+
+test "without faults, every rush gets its helpers, and loses them, right on time" (seed: Int) {
+  var rng = random.new(seed)
+  events = random_events(edit rng)
+  setup = flawless(random_setup(edit rng))
+  helpers = min(setup.policy.helpers, setup.layout.workers - 1)
+  var simulation = Simulation(setup, events)
+  uses = simulation.finish_observed().uses
+  for district in Set.of(events.map(event => event.district)) {
+    expected =
+      modeled_uses(events, district, setup.policy).flat_map(times => List.filled(helpers, times))
+    for id in 0..setup.layout.routers {
+      own = uses.filter(use => use.node == :router(id) and use.spread.district == district)
+      expect own.map(use => (use.start, use.stop)) == expected
+    }
+  }
+}
+
 test "in the end, every district is on its home worker alone" (seed: Int) {
   var rng = random.new(seed)
   setup = random_setup(edit rng)
@@ -232,6 +273,24 @@ fn requests(district: Str, start: Millis, end: Millis, gap: Millis) -> List<Even
     at = start + number * gap
     Event { at, kind: :request, district, id: "{at}" }
   })
+}
+
+test "whatever the faults, a rush that outlasts them puts all its helpers to work" (seed: Int) {
+  var rng = random.new(seed)
+  drawn = random_setup(edit rng)
+
+  // Nearly every message gets through in a window this long, so eight of them are plenty.
+  window = max(100, drawn.faults.timing().patience)
+  setup = Setup { ..drawn, layout: Layout { ..drawn.layout, window_length: window } }
+  recovered = setup.outages.map(outage => outage.start + outage.length).max() else 0
+  start = max(0, recovered - rng.below(3 * window))
+  events = random_events(edit rng) + requests("stadium", start, recovered + 8 * window, window / 40)
+
+  var simulation = Simulation(setup, events)
+  uses = simulation.finish_observed().uses.filter(use => use.spread.district == "stadium")
+  helpers = min(setup.policy.helpers, setup.layout.workers - 1)
+  expect uses.count(use => use.node is :worker(_)) == helpers
+  for id in 0..setup.layout.routers { expect uses.count(use => use.node == :router(id)) == helpers }
 }
 
 test "a rush is shared evenly, and pickups find the worker that holds each request" {
