@@ -1,7 +1,8 @@
 // Watches the nodes of a running cluster for the tests, without asking a lead what it decided.
 import ./address { Address, WorkerId }
-import ./events { Millis }
-import ./messages { Spread }
+import ./events { Event, Millis }
+import ./mail { Packet }
+import ./messages { Message, Spread }
 import ./node { Role }
 
 // A time during which a router steers to a helper, or the helper keeps a book.
@@ -13,9 +14,24 @@ pub data Use {
   stop: Millis? = none,
 }
 
-pub type Observer { pub readonly uses: List<Use> = [] }
+// The first time that a letter with an event in it reached a worker that was up.
+pub data Delivery { at: Millis, from: Address, to: WorkerId, event: Event }
+
+pub type Observer {
+  pub readonly uses: List<Use> = [],
+  pub readonly deliveries: List<Delivery> = [],
+  letters: Set<(Address, Address, Int)> = Set(),
+}
 
 pub fn Observer.new() -> Observer { Observer {} }
+
+pub fn Observer.see_arrival(edit self, now: Millis, packet: Packet<Message>) {
+  :letter(:to_worker(to, :record(event) | :help_with(event, _))) = packet.contents else return
+  key = (packet.from, packet.to, packet.number)
+  if @letters.has(key) { return }
+  @letters.add(key)
+  @deliveries.push(Delivery { at: now, from: packet.from, to, event })
+}
 
 // Call this after each of a node's steps.
 pub fn Observer.look_at(edit self, now: Millis, node: Address, role: Role) {

@@ -3,6 +3,7 @@ import random
 import ./events { Kind }
 import ./observer { Observer }
 import ./outages { RandomOutages }
+import ./output
 
 // The spec's count: a district's requests that haven't been canceled or picked up.
 fn true_counts(events: [Event]) -> Map<District, Int> {
@@ -147,7 +148,12 @@ test "helpers come only for a real rush, and go only after real quiet" (seed: In
 
 fn Simulation.finish_observed(edit self) -> Observer {
   var observer = Observer()
-  while @agenda.peek()?.address is some(address) {
+  while @agenda.peek() is some(next) {
+    address = next.address
+    if next.happening is :input(:packet(packet)) and @hosts[address].outages == 0 {
+      observer.see_arrival(next.at, packet)
+    }
+
     @step()
     observer.look_at(@now, address, @hosts[address].node.role)
   }
@@ -264,6 +270,73 @@ test "in the end, every district is on its home worker alone" (seed: Int) {
   for id in 0..setup.layout.workers {
     expect simulation.worker(id).helper_books.is_empty()
     expect simulation.worker(id).waiting().all((district, _) => setup.layout.home(district) == id)
+  }
+}
+
+// A line of the workers' table.
+data Row { waiting: Int, events: Int, peak: Int, merged: Int }
+
+fn Simulation.printed_row(self, id: Int) -> Row? {
+  text = output.describe(self)
+  line = try text.lines().first_where(line => line.starts_with("w{id} "))
+  [waiting, events, peak, merged] = line.words().filter_map(word => word.to_int()) else return none
+  Row { waiting, events, peak, merged }
+}
+
+fn waiting_at_home(events: [Event], layout: Layout, id: Int) -> Int {
+  true_counts(events.filter(event => layout.home(event.district) == id)).values().sum()
+}
+
+fn most_in_a_window(times: [Millis]) -> Int {
+  times.group_by(time => time / 100).map((_, group) => group.size).max() else 0
+}
+
+test "without helpers or faults, the printed loads follow from the input" (seed: Int) {
+  var rng = random.new(seed)
+  events = random_events(edit rng)
+  setup = flawless(random_setup(edit rng))
+  simulation = finished(Setup { ..setup, policy: Policy { ..setup.policy, helpers: 0 } }, events)
+  for id in 0..setup.layout.workers {
+    own = events.filter(event => setup.layout.home(event.district) == id)
+    expect simulation.printed_row(id) == Row {
+      waiting: waiting_at_home(events, setup.layout, id),
+      events: own.size,
+      peak: most_in_a_window(own.map(event => event.at + 1)),
+      merged: 0,
+    }
+  }
+}
+
+test "the printed loads count each event where it went, whatever the faults" (seed: Int) {
+  var rng = random.new(seed)
+  events = random_events(edit rng)
+  setup = random_setup(edit rng)
+  var simulation = Simulation(setup, events)
+  deliveries = simulation.finish_observed().deliveries
+
+  // The routers deliver just the input, each event once.
+  routed = deliveries.filter(delivery => delivery.from is :router(_))
+  expect routed.map(delivery => delivery.event.line()).sorted()
+    == events.map(event => event.line()).sorted()
+
+  // A helper either passes an event home, or keeps it until it hands back its book.
+  var kept = routed.filter(delivery => delivery.to != setup.layout.home(delivery.event.district))
+  for passed in deliveries.filter(delivery => delivery.from is :worker(_)) {
+    expect passed.to == setup.layout.home(passed.event.district)
+    kept.remove(
+      try kept.find_where(taken => passed.from == :worker(taken.to) and taken.event == passed.event)
+    )
+  }
+
+  handed_back = Set.of(kept.map(delivery => (delivery.event.district, delivery.event.id)))
+  for id in 0..setup.layout.workers {
+    times = deliveries.filter(delivery => delivery.to == id).map(delivery => delivery.at)
+    expect simulation.printed_row(id) == Row {
+      waiting: waiting_at_home(events, setup.layout, id),
+      events: times.size,
+      peak: most_in_a_window(times),
+      merged: handed_back.count(request => setup.layout.home(request.0) == id),
+    }
   }
 }
 

@@ -50,3 +50,18 @@ grep -Eq '^stadium .* \+ w' out
 "$PROGRAM" sample --fans 250000 > events
 true_counts 180 > expected
 check --restarts 10
+
+# With no helpers and no faults, a district's home takes each of its events 1 ms after its time.
+check --helpers 0 --loss 0 --repeats 0 --delay 1ms
+sed -n '/^district/,/^$/p' out | awk 'NR > 1 && NF { print $1, $3 }' > homes
+awk '
+  NR == FNR { home[$1] = $2; next }
+  {
+    worker = home[$3]
+    taken[worker]++
+    in_window = ++windows[worker, int($1 + 0.0015)]
+    if (in_window > peak[worker]) peak[worker] = in_window
+  }
+  END { for (worker in taken) print worker, taken[worker], peak[worker], 0 }' homes events |
+  sort > loads
+awk '/^w[0-9]/ && $3 > 0 { print $1, $3, $4, $5 }' out | diff loads -
