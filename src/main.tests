@@ -89,6 +89,61 @@ test "--until shows a district while it's spread" with scenarios {
   })
 }
 
+// In windows of 2 s, its traffic is 3, 4, 0, 0, 2, 1, 1, 1 and then nothing.
+fn slow_rush() -> Text {
+  seconds = [0, 1, 1, 2, 2, 3, 3, 8, 9, 10, 12, 14]
+  List.filled_by(seconds.size, id => "{seconds[id]} request arena {id}\n").join("")
+}
+
+test "helpers come and go by the chosen window, thresholds and cooldown" with scenarios {
+  cluster = "--routers 1 --workers 2 --loss 0 --delay 1ms"
+  expected = """
+      time  district  helpers
+     4.001  arena     recruited w0
+    16.001  arena     withdrew w0
+
+    """
+
+  with_tool(() => {
+    options = "--window 2s --high 4 --low 2 --cooldown {each(4001, 6000)}ms"
+    outcome = run_command("run {cluster} {options}", input: slow_rush())
+    expect outcome.stdout.cut_text("\ndistrict").0 == expected
+  })
+}
+
+test "each option reaches its own part of the setup" {
+  options = Run {
+    file: none,
+    until: none,
+    routers: 2,
+    workers: 7,
+    window: 11ms,
+    high: 13,
+    low: 12,
+    cooldown: 14ms,
+    helpers: 15,
+    counters: 16,
+    loss: 17,
+    repeats: 18,
+    delay: 19ms,
+    outages: [],
+    restarts: 20,
+    downtime: 21ms,
+    seed: 22,
+  }
+
+  input = [900, 300].map(at => Event { at, kind: :request, district: "docks", id: "ann" })
+  layout = Layout { routers: 2, workers: 7, window_length: 11 }
+  plan = RandomOutages { count: 20, earliest: 300, latest: 900, max_length: 21 }
+  expect options.setup(input) == Setup {
+    layout,
+    policy: Policy { high: 13, low: 12, cooldown: 14, helpers: 15, counters: 16 },
+    faults: Faults { loss: 17, repeats: 18, max_delay: 19 },
+    outages: plan.draw(layout.addresses(), 22),
+    seed: 22,
+  }
+}
+
 test "the sample's stadium is spread and folded, the same way each time" with scenarios {
   with_tool(() => {
     input = run_command("sample --fans 2000").stdout

@@ -92,6 +92,19 @@ test "whenever messages have settled, every count is exact" (seed: Int) {
   expect simulation.waiting() == true_counts(events)
 }
 
+// Otherwise the other tests could pass because the faults never reached a node.
+test "the packets that are counted as lost or repeated really are" (seed: Int) {
+  var rng = random.new(seed)
+  var simulation = Simulation(random_setup(edit rng), random_events(edit rng)), arrivals = 0
+  while simulation.agenda.peek() is some(next) {
+    if next.happening is :input(:packet(_)) { arrivals += 1 }
+    simulation.step()
+  }
+
+  network = simulation.network
+  expect arrivals == network.sent - network.lost + network.repeated
+}
+
 const calm = Setup {
   layout: Layout { routers: 2, workers: 4, window_length: 100 },
   policy: Policy { high: 20, low: 5, cooldown: 500, helpers: 3, counters: 4 },
@@ -399,6 +412,19 @@ test "a helper that's down is given no requests" {
 
   expect simulation.rushes()[0].helpers.has(helper)
   expect simulation.worker(helper).load.events == 0
+}
+
+test "a worker that's busy with another district isn't the first choice of helper" {
+  busy = (calm.layout.home("arena") + 1) % 4
+  suburb = try List
+    .filled_by(50, number => "suburb{number}")
+    .first_where(name => calm.layout.home(name) == busy)
+  setup = Setup { ..calm, policy: Policy { ..calm.policy, helpers: 1 } }
+  rush = requests("arena", 0, 100, 1)
+
+  expect finished(setup, rush).rushes()[0].helpers == [busy]
+  expect finished(setup, rush + requests(suburb, 0, 100, 10)).rushes()[0].helpers
+    == [(busy + 1) % 4]
 }
 
 test "a crowded summary doesn't hold up a withdrawal" {
