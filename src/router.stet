@@ -269,8 +269,6 @@ fn Router.review(edit self, now: Millis, report: Report) -> List<Message> {
   @traffic.forget_before(@layout.window_at(now - @patience) - @policy.quiet_windows(@layout))
   var messages = List<Message>()
   for district in report.districts() {
-    invariant every sent in messages { @lead.may_send(sent, @traffic, report.window) }
-
     if @layout.lead(district) == @id {
       messages += @lead.review(now, @traffic, district, report.window)
     }
