@@ -20,7 +20,7 @@ pub type Router {
   pub readonly routes: Map<District, Routes> = Map(),
   spread_districts: Set<District> = Set(),  // those whose routes have helpers
   pub readonly lead: Lead,
-  reported_through: Window = -1,
+  reported_through: Window = -1,                   // the last window that the meter finished
   given: ProofOnly<List<Event>> = proof_only([]),  // every event, from before any restart too
 
   // These are lost in a restart.
@@ -57,6 +57,11 @@ pub type Router {
     }
   }
   claim every method except [route] { @given == old @given }
+
+  // Only a message can add to the reports that it holds.
+  claim every method except [handle, review] {
+    @traffic.reports.is_empty() or identical(@traffic, old @traffic)
+  }
   claim every method {
     @id == old @id and @layout == old @layout and @policy == old @policy
   }
@@ -98,6 +103,8 @@ pub fn Router.new(id: RouterId, layout: Layout, policy: Policy, patience: Millis
 pub fn Router.restart(edit self, now: Millis) {
   require @layout.window_at(now) >= @meter.window
   claim identical(@routes, old @routes) and identical(@lead, old @lead)
+  claim @meter.window == @layout.window_at(now) and @traffic.reports.is_empty()
+  claim every district: District { not @meter.watches(district) }
 
   // It has missed part of this window, so it can't vouch for any district until the next.
   @meter = Meter(@layout.window_at(now), @policy.counters, [])
