@@ -59,17 +59,42 @@ Every message is sent again until it's confirmed, and repeats are dropped (mail)
 
 ## What's proved, and what's tested
 
-These are proved, each about one part of one node:
-- A book's count is the number of its waiting requests. A cancellation or a pickup closes a request even if it comes first, and nothing opens it again. A merge loses no request, and makes none up.
-- A district's routes name the same holder for a request until its helper's term ends, and the home after that.
-- A worker keeps no book for a rush that it has recorded as withdrawn.
-- A lead sends a withdrawal only if it has every router's count for every window of the cooldown, and each window's total is under the lower threshold. That the counts match the real traffic is only tested.
-- A summary keeps to its number of counters, k, never counts too many, and misses at most one in k + 1 of the events that it's given.
-- The record of a sender's letters accepts each number just once.
+Each proof is about one node, for any input that it's given. What the cluster does as a whole is only tested.
 
-What the cluster does as a whole is only tested. On generated clusters, events, faults and restarts, judged by the input alone:
-- Every count is exact whenever messages have settled, even while a district is spread.
-- Helpers come only after real traffic reaches the upper threshold, and go only after it has stayed under the lower one.
+### Proved
+
+**Counts**
+- A book's count is the number of its waiting requests. A cancellation or a pickup closes a request even if it comes first, and nothing opens it again. A merge loses no request, and makes none up.
+- A router sends each event to the holder that its routes name. A request keeps its holder, across restarts too, until its helper's term ends, and then it belongs to the home. Only a helper that has joined is given new requests.
+- A worker records each event that it's given, or passes it to the district's home if its help was withdrawn. A withdrawn helper sends its whole book to the home and keeps none, and the home merges it. A worker's count for a district is the sum of its books for it.
+- In every step, a node keeps each request and each closing that it's told of, in a book or in a letter, until that letter's receipt comes. It makes none up. It takes each letter once, and only confirms letters that it has taken. A repeat or a restart leaves a worker as it was.
+
+These stop short of the cluster's total. That letters get through, that a request ends up in just one book, and adding up the workers are only tested.
+
+**Helpers**
+- In each report, a watched count is exactly the district's events in that window that the router was given, before or after any restart. An estimate is never too high. Each window that a router starts with helpers in a district is watched, unless the router restarts in it.
+- A router sends a recruitment only if the reports that it holds reach the upper threshold for the district that it names. It sends a withdrawal only if it has every router's watched count of the district that it names, for every window of the cooldown, and each window's total is under the lower threshold.
+- If each of those reports is true of its own router's events, then both rules hold of the real traffic (src/thresholds.stet).
+- When a lead reviews a district, it does recruit or withdraw if the reports call for it, and addresses every helper, and for a withdrawal every router. It holds back only if it has already decided on that window or a later one, there's no helper to be had, or a later report shows that the quiet is over.
+- A router uses a helper from when that says it has joined, until the router hears of its withdrawal or of a later term.
+- A summary keeps to its number of counters, k, never counts too many, and misses at most one in k + 1 of the events that it's given.
+
+That reports are sent on time, arrive unchanged and lead to a review, that the lead's orders get through, and which helpers are chosen are only tested.
+
+**Loads**
+- A worker's `events` counts each event that it takes once, `peak` is the most of those in one window, and `merged` adds up the sizes of the books that it's handed. Printing them is only tested.
+
+### Checked at run time
+
+The proofs about reports and loads rely on two things from the simulation, and the program stops if either is false: a router's or a worker's clock never goes back to an earlier window, and no event reaches a router before its window begins or after that window was reported. Overflow and indexes are checked too, where they aren't proved.
+
+### Tested
+
+On generated clusters, events, faults and restarts:
+- Whenever messages have settled, every count is exact and no request is in two books, even while a district is spread.
+- No router or worker starts using a helper before the input has a rush, or stops before it has a cooldown. They use only the helpers in the timeline, and the timeline's own rushes and cooldowns are in the input.
+- A rush that outlasts the outages gets all its helpers, on every router. Without faults, every router starts and stops at the very millisecond that a plain model gives.
+- The routers deliver each event of the input once, and the printed `events`, `peak` and `merged` match where and when the events arrived. Without faults or helpers, they're worked out from the input alone.
 - Messages do settle, and every district ends up back home.
 
-Exactly-once delivery, and that a rush does get helpers and is shared evenly, are tested too. test/stadium.sh checks the built program against awk on half a million events. A million take about five seconds. Heavy loss is slow, since at `--loss 99` a message and its receipt need 10,000 tries. Overflow and indexes are checked at run time where they aren't proved.
+Even sharing, the choice of helpers and the options are tested on fixed inputs. test/stadium.sh checks the built program's counts, and its loads without helpers, against awk on half a million events. A million take about five seconds. Heavy loss is slow, since at `--loss 99` a message and its receipt need 10,000 tries.
