@@ -37,15 +37,50 @@ fn Link.play(edit self, move: Move) {
   @in_flight += @sender.take_outgoing() + @receiver.take_outgoing()
 }
 
-test "each message arrives exactly once, whatever the network did" (moves: List<Move>) {
+fn check_delivery(moves: [Move]) {
   var link = Link {}
   for move in moves { link.play(move) }
+
+  // An old letter waits a ninth of its age between tries, which can be longer than a pause.
+  link.now += link.now / 9
   link.play(:pause)
   while not link.in_flight.is_empty() { link.play(:deliver(0)) }
 
   expect link.received.sorted() == link.sent
   expect link.sender.unconfirmed_count() == 0
   expect link.receiver.seen.all((_, seen) => seen.others.is_empty())
+}
+
+test "each message arrives exactly once, whatever the network did" (moves: List<Move>) {
+  check_delivery(moves)
+}
+
+test "a letter is still confirmed once its tries have slowed down" {
+  check_delivery([
+    :send,
+    :pause,
+    :pause,
+    :lose(0),
+    :pause,
+    :lose(0),
+    :pause,
+    :lose(0),
+    :pause,
+    :pause,
+    :pause,
+    :pause,
+    :lose(0),
+    :deliver(0),
+    :lose(0),
+    :lose(0),
+    :lose(0),
+    :pause,
+    :lose(0),
+    :lose(0),
+    :pause,
+    :lose(0),
+    :lose(0),
+  ])
 }
 
 test "two senders' numbers are kept apart" {
