@@ -89,6 +89,15 @@ test "--until shows a district while it's spread" with scenarios {
   })
 }
 
+test "--until doesn't end a rush, though messages take long to settle" with scenarios {
+  with_tool(() => {
+    input = run_command("sample --fans 2000").stdout
+    outcome = run_command("run --until 55s {each("--delay 1s", "--outage w0@50+20")}", input: input)
+    expect outcome.stdout.count("stadium   recruited") == 1
+    expect outcome.stdout.count("withdrew") == 0
+  })
+}
+
 // In windows of 2 s, its traffic is 3, 4, 0, 0, 2, 1, 1, 1 and then nothing.
 fn slow_rush() -> Text {
   seconds = [0, 1, 1, 2, 2, 3, 3, 8, 9, 10, 12, 14]
