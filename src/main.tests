@@ -1,4 +1,5 @@
 // These tests run the real main on a simulated machine.
+import random
 import server/scenarios { CommandResult, run_command, start_command }
 
 const evening = """
@@ -95,6 +96,52 @@ test "--until doesn't end a rush, though messages take long to settle" with scen
     outcome = run_command("run --until 55s {each("--delay 1s", "--outage w0@50+20")}", input: input)
     expect outcome.stdout.count("stadium   recruited") == 1
     expect outcome.stdout.count("withdrew") == 0
+  })
+}
+
+// A line of the timeline.
+data Change { at: events.Millis, is_withdrawal: Bool }
+
+fn timeline(options: Str, input: Str) -> List<Change> {
+  outcome = run_command("run {options}", input: input)
+  expect outcome.exit_code == 0
+  outcome.stdout.lines().filter_map(line => {
+    [time, _, verb, ..] = line.words().list() else return none
+    Change { at: try events.parse_time(time), is_withdrawal: verb == "withdrew" }
+  })
+}
+
+test "wherever --until stops, its timeline is true of the whole input" (seed: Int) with scenarios {
+  var rng = random.new(seed), input = ""
+  traffic = List.filled_by(12, _ => [0, 1, 3, 6][rng.below(4)])
+  for second, count in traffic {
+    for id in 0..count {
+      input += "{second}.{rng.below(1000).zero_pad(3)} request arena {second}-{id}\n"
+    }
+  }
+
+  until = rng.below(12) * 1000 + [0, 300, 998, 999][rng.below(4)]
+  options = "--high 5 --low 2 --cooldown 2s --seed {seed} --loss {[0, 50][rng.below(2)]}"
+    + " --delay {[1, 100, 2000][rng.below(3)]}ms --restarts {rng.below(8)} --downtime 6s"
+  with_tool(() => {
+    changes = timeline("{options} --until {until}ms", input)
+    expect changes.filter(change => change.at <= until)
+      == timeline(options, input).filter(change => change.at <= until)
+
+    // Each change needs a rush or a cooldown of its own, so take the earliest that there are.
+    var next = 0
+    for change in changes {
+      if change.is_withdrawal {
+        played = traffic.first_items(min(change.at, until + 1) / 1000)
+        while next + 2 <= played.size and max(played[next], played[next + 1]) >= 2 { next += 1 }
+        next += 2
+        expect next <= played.size
+      } else {
+        next += (traffic[next..].find_where(count => count >= 5) else panic("there was no rush"))
+          + 1
+        expect next * 1000 < change.at
+      }
+    }
   })
 }
 
