@@ -28,5 +28,5 @@
 - An event that a withdrawn helper passes on counts in both workers' loads.
 - A worker's load counts events when it takes them, so its peak includes the backlog after an outage.
 - Outages of one node that overlap end in one restart.
-- `--until` leaves out later events, and runs on until messages settle. With heavy faults that can be long enough for helpers to be withdrawn.
+- `--until` leaves out later events, and runs on until messages settle. Only windows that were played to their end can recruit or withdraw helpers, though a lead may hear of them after that time.
 - There can be up to 1,000 routers and 1,000 workers, and 65,535 random outages. A window, a delay, a cooldown and `--downtime` are whole milliseconds, up to 24 hours. Loss is at most 99%.

@@ -72,7 +72,7 @@ Each proof is about one node, for any input that it's given. What the cluster do
 These stop short of the cluster's total. That letters get through, that a request ends up in just one book, and adding up the workers are only tested.
 
 **Helpers**
-- In each report, a watched count is exactly the district's events in that window that the router was given, before or after any restart. An estimate is never too high. Each window that a router starts with helpers in a district is watched, unless the router restarts in it.
+- In each report, a watched count is exactly the district's events in that window that the router was given, before or after any restart. An estimate is never too high. A window that `--until` cuts short or leaves out is never reported. Each window that a router starts with helpers in a district is watched, unless the router restarts in it.
 - A router sends a recruitment only if the reports that it holds reach the upper threshold for the district that it names. It sends a withdrawal only if it has every router's watched count of the district that it names, for every window of the cooldown, and each window's total is under the lower threshold.
 - If each of those reports is true of its own router's events, then both rules hold of the real traffic (src/thresholds.stet).
 - When a lead reviews a district, it does recruit or withdraw if the reports call for it, and addresses every helper, and for a withdrawal every router. It holds back only if it has already decided on that window or a later one, there's no helper to be had, or a later report shows that the quiet is over.
@@ -95,6 +95,7 @@ On generated clusters, events, faults and restarts:
 - No router or worker starts using a helper before the input has a rush, or stops before it has a cooldown. They use only the helpers in the timeline, and the timeline's own rushes and cooldowns are in the input.
 - A rush that outlasts the outages gets all its helpers, on every router. Without faults, every router starts and stops at the very millisecond that a plain model gives.
 - The routers deliver each event of the input once, and the printed `events`, `peak` and `merged` match where and when the events arrived. Without faults or helpers, they're worked out from the input alone.
+- The timeline that `--until` prints matches the full run's up to that time, and its rushes and cooldowns are in the input.
 - Messages do settle, and every district ends up back home.
 
 Even sharing, the choice of helpers and the options are tested on fixed inputs. test/stadium.sh checks the built program's counts, and its loads without helpers, against awk on half a million events. A million take about five seconds. Heavy loss is slow, since at `--loss 99` a message and its receipt need 10,000 tries.

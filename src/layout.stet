@@ -8,7 +8,12 @@ pub type Positive = Int where it >= 1, "must be at least 1"
 // Traffic and load are measured in windows of time, numbered from 0.
 pub type Window = Int
 
-pub data Layout { routers: Positive, workers: Positive, window_length: Positive }
+pub data Layout {
+  routers: Positive,
+  workers: Positive,
+  window_length: Positive,
+  until: Millis? = none,  // The feed leaves out any events after this time.
+}
 
 // The worker that holds all of a district's requests, unless it's spread.
 pub fn Layout.home(self, district: Str) -> WorkerId { pick(xxh.xxh32(district), @workers) }
@@ -38,6 +43,12 @@ pub fn Layout.window_at(self, time: Millis) -> Window {
 }
 
 pub fn Layout.end_of(self, window: Window) -> Millis { (window + 1) * @window_length }
+
+// Whether the feed has all of the window's events. If it doesn't, a rush could look quiet.
+pub fn Layout.is_fully_fed(self, window: Window) -> Bool {
+  until = @until else return true
+  @end_of(window) - 1 <= until
+}
 
 // A district's real traffic in a window, which the thresholds are about.
 pub spec fn Layout.traffic(self, events: [Event], district: District, window: Window) -> Int {

@@ -57,7 +57,13 @@ Sample is cli.Cli
 Run is cli.Cli { file as "FILE", outages as "--outage OUTAGE" }
 
 fn Run.setup(self, input: [Event]) -> Setup {
-  layout = Layout { routers: @routers, workers: @workers, window_length: @window.ms() }
+  layout = Layout {
+    routers: @routers,
+    workers: @workers,
+    window_length: @window.ms(),
+    until: @until?.ms(),
+  }
+
   Setup {
     layout,
     policy: Policy {
@@ -73,6 +79,7 @@ fn Run.setup(self, input: [Event]) -> Setup {
   }
 }
 
+// These are drawn from the whole input, so that --until shows a moment of the same run.
 fn Run.random_outages(self, layout: Layout, input: [Event]) -> List<Outage> {
   times = input.map(event => event.at)
   (some(earliest), some(latest)) = (times.min(), times.max()) else return []
@@ -94,23 +101,16 @@ fn read_events(file: cli.FileOrDash?) -> List<Event> {
 }
 
 fn run(options: Run) -> u8 {
-  var input = read_events(options.file) catch e {
+  input = read_events(options.file) catch e {
     return match e {
       BadLine(line) => io.report(1, "hotspot: line {line.number}: {line.problem.message}")
       io.Error(reason) => io.report(2, "hotspot: {reason}")
     }
   }
 
-  // The outages are drawn first, so that --until shows a moment of the same run.
   setup = options.setup(input)
-  if options.until is some(until) { input.retain(event => event.at <= until.ms()) }
   var simulation = Simulation(setup, input)
-  if options.until is some(until) {
-    simulation.settle_after(until.ms())
-  } else {
-    simulation.finish()
-  }
-
+  simulation.finish()
   print(output.describe(simulation))
 }
 

@@ -170,7 +170,7 @@ test "helpers come and go by the chosen window, thresholds and cooldown" with sc
 test "each option reaches its own part of the setup" {
   options = Run {
     file: none,
-    until: none,
+    until: 500ms,
     routers: 2,
     workers: 7,
     window: 11ms,
@@ -189,7 +189,7 @@ test "each option reaches its own part of the setup" {
   }
 
   input = [900, 300].map(at => Event { at, kind: :request, district: "docks", id: "ann" })
-  layout = Layout { routers: 2, workers: 7, window_length: 11 }
+  layout = Layout { routers: 2, workers: 7, window_length: 11, until: 500 }
   plan = RandomOutages { count: 20, earliest: 300, latest: 900, max_length: 21 }
   expect options.setup(input) == Setup {
     layout,

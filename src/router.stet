@@ -113,6 +113,7 @@ pub fn Router.restart(edit self, now: Millis) {
 
 // When the next report is due. An idle router needs no alarm.
 pub fn Router.next_report(self) -> Millis? {
+  if not @layout.is_fully_fed(@meter.window) { return none }
   if @meter.has_news() or not @spread_districts.is_empty() {
     @layout.end_of(@meter.window)
   } else {
@@ -130,11 +131,18 @@ pub fn Router.advance(edit self, now: Millis) -> List<Message> {
       and report.is_true_of(@layout, @given)
   }
 
+  // Events that the feed leaves out are never taken for quiet.
+  claim if not result.is_empty() and @layout.until is some(until) {
+    every left_out: Millis {
+      if left_out > until { left_out >= (@reported_through + 1) * @layout.window_length }
+    }
+  }
+
   // Each district that was watched is reported to its lead, and each that has helpers is watched.
   claim if @meter.window != old @meter.window {
     every district: District {
       @meter.watches(district) == @spread_districts.has(district)
-        and if (old @meter).watches(district) {
+        and if (old @meter).watches(district) and @layout.is_fully_fed(old @meter.window) {
           any message in result {
             message is :to_router(to, :report(report))
               and to == @layout.lead(district)
@@ -152,7 +160,25 @@ pub fn Router.advance(edit self, now: Millis) -> List<Message> {
   report = @meter.report(@id)
   @reported_through = report.window
   @meter = Meter(window, @policy.counters, @spread_districts.keys())
-  leads = Set.of(report.districts().map(district => @layout.lead(district)))
+  if @layout.is_fully_fed(report.window) { to_leads(@layout, report) } else { [] }
+}
+
+fn to_leads(layout: Layout, report: Report) -> List<Message> {
+  claim every message in result {
+    message is :to_router(_, :report(sent)) and identical(sent, report)
+  }
+
+  claim every district: District {
+    if report.watched.has(district) {
+      any message in result {
+        message is :to_router(to, :report(sent))
+          and to == layout.lead(district)
+          and sent.watched.has(district)
+      }
+    }
+  }
+
+  leads = Set.of(report.districts().map(district => layout.lead(district)))
   leads.map(lead => Message.to_router(lead, :report(report)))
 }
 

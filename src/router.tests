@@ -29,3 +29,10 @@ test "a window with a restart in it has no exact count, and a backlog isn't coun
   _ = router.route(request(300))
   expect router.next_counts(400) == (1, none)
 }
+
+test "a window is only reported if the feed lasts to its final millisecond" {
+  (until, reports) = each((98, 0), (99, 1))
+  var router = Router(0, Layout { ..alone, until }, rules, 20)
+  _ = router.route(request(0))
+  expect router.advance(100).size == reports
+}

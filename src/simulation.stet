@@ -48,6 +48,7 @@ pub fn Simulation.new(setup: Setup, take events: List<Event>) -> Simulation {
     simulation.schedule(outage.start + outage.length, outage.node, :recovery)
   }
 
+  if layout.until is some(until) { events.retain(event => event.at <= until) }
   for event in take events {
     simulation.schedule(event.at, :router(layout.router_for(event)), :input(:event(event)))
   }
@@ -55,13 +56,17 @@ pub fn Simulation.new(setup: Setup, take events: List<Event>) -> Simulation {
   simulation
 }
 
-// Runs until nothing is left to do.
+// Runs until nothing is left to do or, if the feed stops early, until messages settle after that.
 pub fn Simulation.finish(edit self) {
-  while not @agenda.is_empty() { @step() }
+  if @layout.until is some(until) {
+    @settle_after(until)
+  } else {
+    while not @agenda.is_empty() { @step() }
+  }
 }
 
 // Runs through `time`, and then until messages settle.
-pub fn Simulation.settle_after(edit self, time: Millis) {
+fn Simulation.settle_after(edit self, time: Millis) {
   while @agenda.peek() is some(next) and next.at <= time { @step() }
   while not @is_settled() { @step() }
 }
