@@ -1,4 +1,6 @@
 import ./messages
+import ./network { Faults, LossPercent }
+import ./node { Node }
 
 const alone = Layout { routers: 1, workers: 2, window_length: 100 }
 const rules = Policy { high: 10, low: 4, cooldown: 250, helpers: 1, counters: 4 }
@@ -35,4 +37,25 @@ test "a window is only reported if the feed lasts to its final millisecond" {
   var router = Router(0, Layout { ..alone, until }, rules, 20)
   _ = router.route(request(0))
   expect router.advance(100).size == reports
+}
+
+// These are the ranges of the command's options.
+type RouterCount = Int where 1 <= it <= 1000
+type Span = Int where 1 <= it <= 86_400_000
+
+test "whatever the options, all of a cooldown's reports usually come in time to be used" (
+  routers: RouterCount,
+  window_length: Span,
+  cooldown: Span,
+  loss: LossPercent,
+  max_delay: Span,
+) {
+  layout = Layout { routers, workers: 2, window_length }
+  timing = Faults { loss, repeats: 0, max_delay }.timing()
+  lead = Node(:router(0), layout, Policy { ..rules, cooldown }, timing)
+  :router(router) = lead.role else panic("it has a router's address")
+
+  tries_in_time = (router.patience - max_delay) / timing.round_trip + 1
+  chance_for_one = 1.0 - (F64(loss) / 100.0).pow(F64(tries_in_time))
+  expect chance_for_one.pow(F64(routers * cooldown.ceil_div(window_length))) > 0.5
 }
