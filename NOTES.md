@@ -4,7 +4,7 @@
 - **What names a request?** Here it's the district and the id together, so a cancellation or a pickup has to name its request's district. An id is never used again in its district: a second request with it is a repeat.
 - **What is traffic?** Here it's a district's events of all three kinds, counted in fixed windows of time. Both thresholds are events in one window.
 - **What survives a restart?** Here a node saves each step whole, before it sends anything. A restart loses its measurements of traffic, and whatever reaches it while it's down. No disk is lost, and every node comes back.
-- **How recent must the quiet be?** A lead only hears of traffic after a delay, so helpers may be withdrawn just as a new rush begins, and then be recruited again. It won't withdraw them if a later report already shows traffic at the lower threshold, or act on a report that's later than five times the tries a message needs on average (0.6 s by default).
+- **How recent must the quiet be?** A lead only hears of traffic after a delay, so helpers may be withdrawn just as a new rush begins, and then be recruited again. It won't withdraw them if a later report already shows traffic at the lower threshold, or act on a report that's too late (0.6 s by default). That deadline is five times the tries a message needs on average, and as much again for each hundredfold that a cooldown's reports go beyond 100.
 
 ## Rules that must always hold
 1. Once messages settle, a district's count is its requests that haven't been canceled or picked up, whether or not it's spread.

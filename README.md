@@ -98,4 +98,6 @@ On generated clusters, events, faults and restarts:
 - The timeline that `--until` prints matches the full run's up to that time, and its rushes and cooldowns are in the input.
 - Messages do settle, and every district ends up back home.
 
+For generated options of any size, a test works out that a cooldown's reports usually all come in time to be used.
+
 Even sharing, the choice of helpers and the options are tested on fixed inputs. test/stadium.sh checks the built program's counts, and its loads without helpers, against awk on half a million events. A million take about five seconds. Heavy loss is slow, since at `--loss 99` a message and its receipt need 10,000 tries.

@@ -9,8 +9,14 @@ pub data Packet<M> { from: Address, to: Address, number: Int, contents: Contents
 // What the nodes expect of the network. A wrong guess costs time, and never a message.
 pub data Timing {
   round_trip: Millis,  // A receipt that takes this long has been lost.
-  patience: Millis,    // Nearly every letter to a node that's up gets through in this time.
+  patience: Millis,    // Over 99% of letters to a node that's up get through in this time.
 } where 0 < round_trip <= patience
+
+// The time in which all of this many letters usually get through. Each further `patience` leaves
+// fewer than one in a hundred of the stragglers.
+pub fn Timing.patience_for(self, letters: Int) -> Millis {
+  if letters <= 100 { @patience } else { @patience + @patience_for(letters.ceil_div(100)) }
+}
 
 // A letter and its receipt both have to get through, which takes the square of a letter's tries.
 // After that many, the receiver is probably down, so the wait grows with the letter's age.

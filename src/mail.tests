@@ -108,3 +108,8 @@ test "tries slow down as a letter ages, but never stop" {
   expect times[199] > (24h * 365).ms()
   expect mailbox.take_outgoing().size == 201
 }
+
+test "patience grows by a step for each hundredfold of letters" {
+  expect [1, 100, 101, 10_000, 10_001].map(letters => timing.patience_for(letters))
+    == [30, 30, 60, 60, 90]
+}

@@ -54,7 +54,11 @@ pub spec fn Node.is_relieved_of(self, input: Input, fact: Fact) -> Bool {
 
 pub fn Node.new(address: Address, layout: Layout, policy: Policy, timing: Timing) -> Node {
   role: Role = match address {
-    :router(id) => :router(Router(id, layout, policy, timing.patience))
+    :router(id) => {
+      // A withdrawal needs every router's report on every window of the cooldown.
+      patience = timing.patience_for(layout.routers * policy.quiet_windows(layout))
+      :router(Router(id, layout, policy, patience))
+    }
     :worker(id) => :worker(Worker(id, layout))
   }
 
