@@ -245,6 +245,7 @@ const bad_options: List<Text> = [
   "--cooldown 0s",
   "--helpers -1",
   "--counters 0",
+  "--counters 9223372036854775807",
   "--loss 100",
   "--repeats 101",
   "--delay 25h",
