@@ -265,6 +265,26 @@ test "an option that's out of range is named" with scenarios {
   })
 }
 
+test "every option either takes an extreme number or refuses it" with scenarios {
+  with_tool(() => {
+    help = run_command("run --help").stdout
+    options = help.lines().filter_map(line => line.strip_prefix("  --")?.words().first())
+    expect options.has("until") and options.has("seed")
+
+    number = each(Int.min_value(), 0, 1 << 31, 1 << 56, (1 << 56) + 1, Int.max_value())
+    for option in options {
+      for unit in ["", "ms"] {
+        outcome = run_command("run evening --{option} {number}{unit}")
+        if outcome.exit_code == 0 {
+          expect outcome.stdout.contains("docks           1")
+        } else {
+          expect outcome.exit_code == 2 and outcome.stderr.contains("--{option}")
+        }
+      }
+    }
+  })
+}
+
 test "a reader that goes away ends the tool with 141" with scenarios {
   with_tool(() => {
     process = start_command("run evening")
