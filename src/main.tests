@@ -245,7 +245,6 @@ const bad_options: List<Text> = [
   "--cooldown 0s",
   "--helpers -1",
   "--counters 0",
-  "--counters 9223372036854775807",
   "--loss 100",
   "--repeats 101",
   "--delay 25h",
@@ -262,6 +261,12 @@ test "an option that's out of range is named" with scenarios {
       expect outcome.exit_code == 2 and outcome.stdout == ""
       expect outcome.stderr.contains(option.cut(' ').0)
     }
+  })
+}
+
+test "counters that aren't needed change nothing, however many there are" with scenarios {
+  with_tool(() => {
+    expect run_command("run evening --counters 9223372036854775807") == run_command("run evening")
   })
 }
 

@@ -5,7 +5,7 @@
 import ./address { RouterId, WorkerId }
 import ./events { District, Event }
 import ./layout { Layout, Window }
-import ./summary { Summary }
+import ./summary { Capacity, Summary }
 
 pub data Report {
   router: RouterId,
@@ -47,7 +47,7 @@ pub spec fn Meter.times_given(self, district: District) -> Int {
 }
 
 // Only watch districts if the meter will see every event of its window.
-pub fn Meter.new(window: Window, counters: Size, watch: [District]) -> Meter {
+pub fn Meter.new(window: Window, counters: Capacity, watch: [District]) -> Meter {
   claim result.window == window
   claim every district: District {
     result.times_given(district) == 0 and result.watches(district) == watch.has(district)

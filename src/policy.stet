@@ -10,7 +10,7 @@ pub data Policy {
   low: Positive,
   cooldown: Positive,  // how long traffic has to stay below `low`, in milliseconds
   helpers: Size,
-  counters: Size,  // the size of each router's summary
+  counters: Positive,  // the size of each router's summary
 } where low <= high
 
 pub fn Policy.quiet_windows(self, layout: Layout) -> Int {

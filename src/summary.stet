@@ -1,12 +1,15 @@
 // A Misra-Gries frequency summary: a few counters that find the heavy districts among any number.
 import ./events { District }
 
+// Counters are only made as they're needed, so there's no upper limit.
+pub type Capacity = Int where it >= 0
+
 spec fn times_in(history: [District], district: District) -> Int {
   history.count(seen => seen == district)
 }
 
 pub type Summary {
-  pub readonly capacity: Size,
+  pub readonly capacity: Capacity,
   pub readonly counts: Map<District, Int> = Map(),
   rounds: Int = 0,  // how many times every counter has been lowered
   history: ProofOnly<List<District>> = proof_only([]),
@@ -22,7 +25,7 @@ pub type Summary {
   // So it's low by at most one in `capacity + 1` of all the events.
   claim @rounds * (@capacity + 1) + @counts.values().sum() == @history.size
 
-pub fn Summary.new(capacity: Size) -> Summary {
+pub fn Summary.new(capacity: Capacity) -> Summary {
   claim result.history.size == 0 and result.capacity == capacity
   claim every district: District { result.times_given(district) == 0 }
 
