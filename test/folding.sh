@@ -12,3 +12,8 @@ burst() {
 burst 0 stadium > events
 "$PROGRAM" run events --routers 200 --cooldown 20s --loss 80 --delay 2s --until 10m > out
 grep -q withdrew out
+
+# A day's cooldown begins again near its end. That should take about a second to simulate.
+{ burst 0 stadium; burst 80000 stadium; } > events
+timeout 30 "$PROGRAM" run events --cooldown 24h > out
+grep -q '^166401\..* withdrew' out
