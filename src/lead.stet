@@ -20,6 +20,7 @@ pub type Lead {
   pub readonly layout: Layout,
   pub readonly policy: Policy,
   rushes: Map<District, List<Rush>> = Map(),
+  holdups: Map<District, Window> = Map(),  // These only speed up `Policy.has_cooled`.
 }
   // A rush's position is its term, and each one is withdrawn before the next begins.
   claim every district, rushes in @rushes {
@@ -135,7 +136,8 @@ pub fn Lead.review(
     // A late report mustn't undo what a newer one decided.
     if window <= (latest.withdrawn else latest.recruited).window { return [] }
     if latest.withdrawn is none {
-      if not @policy.has_cooled(@layout, traffic, district, window, now) { return [] }
+      edit holdup = @holdups.get_or_insert(district, window)
+      if not @policy.has_cooled(@layout, traffic, district, window, now, edit holdup) { return [] }
       return @withdraw(district, decision)
     }
   }

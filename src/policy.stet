@@ -21,6 +21,9 @@ pub fn Policy.quiet_windows(self, layout: Layout) -> Int {
 
 // Whether the district was quiet for the whole cooldown, up to the end of the window `last`, and
 // no report shows that it has picked up again since.
+//
+// `holdup` is the window that last stood in the way. It usually still does, so looking there first
+// saves going through the whole cooldown at each report. It has no effect on the answer.
 pub fn Policy.has_cooled(
   self,
   layout: Layout,
@@ -28,16 +31,22 @@ pub fn Policy.has_cooled(
   district: District,
   last: Window,
   now: Millis,
+  edit holdup: Window,
 ) -> Bool {
   claim result
     == (@shows_cooldown(layout, traffic, district, last)
       and not @shows_new_traffic(layout, traffic, district, last, now))
 
   first = last + 1 - @quiet_windows(layout)
-  (every window in first..last + 1 { traffic.is_quiet(district, window, @low) })
-    and (every window in last + 1..layout.window_at(now) {
-      traffic.at_least(district, window) < @low
-    })
+  if first <= holdup <= last and not traffic.is_quiet(district, holdup, @low) { return false }
+  for window in reverse first..last + 1 {
+    if not traffic.is_quiet(district, window, @low) {
+      holdup = window
+      return false
+    }
+  }
+
+  every window in last + 1..layout.window_at(now) { traffic.at_least(district, window) < @low }
 }
 
 // Every window that overlaps the cooldown, counting back from the end of `last`, is shown quiet.
