@@ -39,6 +39,20 @@ test "a window is only reported if the feed lasts to its final millisecond" {
   expect router.advance(100).size == reports
 }
 
+test "a window's reports grow with its districts, however many leads they go to" {
+  var router = Router(0, Layout { ..alone, routers: 100 }, Policy { ..rules, counters: 300 }, 20)
+  for number in 0..300 {
+    _ = router.route(Event { ..request(0), district: "suburb{number}" })
+  }
+
+  sizes = router.advance(100).map(message => {
+    :to_router(_, :report(report)) = message else panic("it only sends reports")
+    report.districts().size
+  })
+
+  expect sizes.sum() == 300
+}
+
 // These are the ranges of the command's options.
 type RouterCount = Int where 1 <= it <= 1000
 type Span = Int where 1 <= it <= 86_400_000
