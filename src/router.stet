@@ -131,6 +131,9 @@ pub fn Router.advance(edit self, now: Millis) -> List<Message> {
       and report.is_true_of(@layout, @given)
   }
 
+  // A lead is only sent its own districts, so it never has to keep the others' counts.
+  claim every message in result { is_for_its_lead(@layout, message) }
+
   // Events that the feed leaves out are never taken for quiet.
   claim if not result.is_empty() and @layout.until is some(until) {
     every left_out: Millis {
@@ -161,6 +164,14 @@ pub fn Router.advance(edit self, now: Millis) -> List<Message> {
   @reported_through = report.window
   @meter = Meter(window, @policy.counters, @spread_districts.keys())
   if @layout.is_fully_fed(report.window) { to_leads(@layout, report) } else { [] }
+}
+
+spec fn is_for_its_lead(layout: Layout, message: Message) -> Bool {
+  message is :to_router(to, :report(report)) and every district: District {
+    if report.watched.has(district) or report.estimates.has(district) {
+      to == layout.lead(district)
+    }
+  }
 }
 
 fn to_leads(layout: Layout, report: Report) -> List<Message> {
