@@ -21,6 +21,45 @@ pub fn Report.at_least(self, district: District) -> Int {
   @watched.get(district) else @estimates.get(district) else 0
 }
 
+// The part of the report that's about these districts.
+pub fn Report.about(self, districts: [District]) -> Report {
+  claim result.is_part_of(self)
+  claim every district: District {
+    result.watched.has(district) == (districts.has(district) and @watched.has(district))
+      and result.estimates.has(district) == (districts.has(district) and @estimates.has(district))
+  }
+
+  Report {
+    router: @router,
+    window: @window,
+    estimates: only(@estimates, districts),
+    watched: only(@watched, districts),
+    loads: @loads,
+  }
+}
+
+fn only(counts: Map<District, Int>, districts: [District]) -> Map<District, Int> {
+  claim every district: District {
+    result.get(district) == if districts.has(district) { counts.get(district) } else { none }
+  }
+
+  var kept = Map<District, Int>()
+  for district in districts {
+    if counts.get(district) is some(count) { kept[district] = count }
+  }
+
+  kept
+}
+
+// Of each district, it says either what the whole report does, or nothing.
+pub spec fn Report.is_part_of(self, whole: Report) -> Bool {
+  @router == whole.router and @window == whole.window and every district: District {
+    (not @watched.has(district) and not @estimates.has(district))
+      or (@watched.get(district) == whole.watched.get(district)
+        and @estimates.get(district) == whole.estimates.get(district))
+  }
+}
+
 // Of these events, no estimate counts too many, and each watched count is exact.
 pub spec fn Report.is_true_of(self, layout: Layout, events: [Event]) -> Bool {
   every district: District {

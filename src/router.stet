@@ -176,7 +176,9 @@ spec fn is_for_its_lead(layout: Layout, message: Message) -> Bool {
 
 fn to_leads(layout: Layout, report: Report) -> List<Message> {
   claim every message in result {
-    message is :to_router(_, :report(sent)) and identical(sent, report)
+    is_for_its_lead(layout, message)
+      and message is :to_router(_, :report(sent))
+      and sent.is_part_of(report)
   }
 
   claim every district: District {
@@ -189,8 +191,8 @@ fn to_leads(layout: Layout, report: Report) -> List<Message> {
     }
   }
 
-  leads = Set.of(report.districts().map(district => layout.lead(district)))
-  leads.map(lead => Message.to_router(lead, :report(report)))
+  by_lead = report.districts().group_by(district => layout.lead(district))
+  by_lead.map((lead, districts) => Message.to_router(lead, :report(report.about(districts))))
 }
 
 pub fn Router.route(edit self, event: Event) -> Message {
