@@ -78,6 +78,7 @@ pub type Meter {
   loads: Map<WorkerId, Int> = Map(),
 }
 
+pub spec fn Meter.counters(self) -> Int { @summary.capacity }
 pub spec fn Meter.watches(self, district: District) -> Bool { @watched.has(district) }
 
 // How many of the district's events the meter was given, though its summary may have dropped some.

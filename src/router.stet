@@ -42,6 +42,7 @@ pub type Router {
     }
   }
   claim every event in @given { event.at / @layout.window_length <= @meter.window }
+  claim @meter.counters() == @policy.counters
   claim @reported_through < @meter.window
   claim @lead.layout == @layout and @lead.policy == @policy and @traffic.routers == @layout.routers
 

@@ -39,6 +39,33 @@ test "a window is only reported if the feed lasts to its final millisecond" {
   expect router.advance(100).size == reports
 }
 
+type Place = arena | docks | hill | park | quay
+type FewCounters = Int where 1 <= it <= 5
+
+test "reports have the chosen summary's size and accuracy, after a restart too" (
+  places: List<Place>,
+  counters: FewCounters,
+) {
+  var router = Router(0, alone, Policy { ..rules, counters }, 20)
+  for start in [0, 100, 200] {
+    if start == 200 { router.restart(start) }
+    for place in places {
+      _ = router.route(Event { ..request(start), district: place.name })
+    }
+
+    var estimates = Map<District, Int>()
+    if router.advance(start + 100) is [:to_router(_, :report(report))] {
+      estimates = report.estimates
+    }
+
+    expect estimates.size <= counters
+    for place in Place.all {
+      shortfall = places.count(seen => seen == place) - (estimates.get(place.name) else 0)
+      expect 0 <= shortfall <= places.size / (counters + 1)
+    }
+  }
+}
+
 test "a window's reports grow with its districts, however many leads they go to" {
   var router = Router(0, Layout { ..alone, routers: 100 }, Policy { ..rules, counters: 300 }, 20)
   for number in 0..300 {
