@@ -97,6 +97,13 @@ pub fn Node.step(edit self, now: Millis, take input: Input) -> List<Packet<Messa
     identical(@role, old @role)
   }
 
+  // A restart or an alarm leaves a router's routes, and its decisions as a lead, as they were.
+  claim if old @role is :router(before) and input is :restart | :alarm {
+    @role is :router(after)
+      and identical(after.routes, before.routes)
+      and identical(after.lead, before.lead)
+  }
+
   var messages = List<Message>()
   if edit @role is :router(router) {
     if input is :restart { router.restart(now) }
