@@ -44,13 +44,13 @@ Your own events come from a file or standard input, as lines of `SECONDS KIND DI
     2.25 request stadium bo
     9 pickup stadium ann
 
-It exits with 1 for a bad line, 2 for a bad option or an unreadable file, and 3 if output was lost.
+It exits with 1 for a bad line, 2 for a bad option or an unreadable file, 3 if output was lost, and 141 if its reader went away.
 
 ## How the nodes work
 
 A hash gives each district a *home* worker and a *lead* router, and each request a router.
 
-1. **Spot.** Each router counts a window's events in a Misra-Gries summary, and reports it to the leads (summary, meter).
+1. **Spot.** Each router counts a window's events in a Misra-Gries summary, and reports each district to its lead (summary, meter).
 2. **Recruit.** When a district's reports add up to `--high`, its lead recruits the least loaded workers. Each tells the routers that it has joined (traffic, policy, lead).
 3. **Steer.** New requests take turns among the helpers and the home. A request's later events follow its first (routes, router).
 4. **Fold.** A summary can count too few, so routers count a spread district exactly. Once their total has stayed under `--low` for `--cooldown`, the lead withdraws the helpers. They send their books home to be merged, and pass on any stragglers (worker, book).
@@ -76,10 +76,11 @@ These stop short of the cluster's total. That letters get through, that a reques
 - A router sends a recruitment only if the reports that it holds reach the upper threshold for the district that it names. It sends a withdrawal only if it has every router's watched count of the district that it names, for every window of the cooldown, and each window's total is under the lower threshold.
 - If each of those reports is true of its own router's events, then both rules hold of the real traffic (src/thresholds.stet).
 - When a lead reviews a district, it does recruit or withdraw if the reports call for it, and addresses every helper, and for a withdrawal every router. It holds back only if it has already decided on that window or a later one, there's no helper to be had, or a later report shows that the quiet is over.
-- A router uses a helper from when that says it has joined, until the router hears of its withdrawal or of a later term.
-- A summary keeps to its number of counters, k, never counts too many, and misses at most one in k + 1 of the events that it's given.
+- A router lists a helper as available from when that says it has joined, until the router hears of its withdrawal or of a later term.
+- A lead is only sent the counts of its own districts.
+- A router's summary keeps to the chosen number of counters, k, never counts too many, and misses at most one in k + 1 of the events that it's given.
 
-That reports are sent on time, arrive unchanged and lead to a review, that the lead's orders get through, and which helpers are chosen are only tested.
+That reports carry the summary's estimates, are sent on time, arrive unchanged and lead to a review is only tested. So is that the lead's orders get through, which helpers are chosen, and that they're given any requests. So the proofs alone don't show that a rush is spread.
 
 **Loads**
 - A worker's `events` counts each event that it takes once, `peak` is the most of those in one window, and `merged` adds up the sizes of the books that it's handed. Printing them is only tested.
@@ -100,4 +101,8 @@ On generated clusters, events, faults and restarts:
 
 For generated options of any size, a test works out that a cooldown's reports usually all come in time to be used.
 
-Even sharing, the choice of helpers and the options are tested on fixed inputs. test/stadium.sh checks the built program's counts, and its loads without helpers, against awk on half a million events. A million take about five seconds. Heavy loss is slow, since at `--loss 99` a message and its receipt need 10,000 tries.
+Even sharing, the choice of helpers and the options are tested on fixed inputs. test/stadium.sh checks the built program's counts, and its loads without helpers, against awk on half a million events. test/folding.sh checks that a large, lossy cluster folds its district back, and that long cooldowns run quickly.
+
+## Speed
+
+A million events take about five seconds. Heavy loss is slow, since at `--loss 99` a message and its receipt need 10,000 tries. Every window is simulated while a district is spread, and it stays spread while any router is down, so a very long outage is slow too. A day without its lead takes about a minute.
