@@ -34,6 +34,7 @@ data Run {
   low: Positive = 30,      // fold it back once it has had fewer than this many...
   cooldown: Span = 10s,    // ...in every window for this long
   helpers: Size = 3,       // how many helpers a district gets, where 0 turns spreading off
+  capacity: Positive?,     // the events that one worker should take in a window (off by default)
   counters: Positive = 8,  // how many districts each router's summary has room for
   loss: LossPercent = 5,   // the percentage of packets that are lost
   repeats: Percent = 5,    // the percentage of the rest that arrive twice
@@ -72,6 +73,7 @@ fn Run.setup(self, input: [Event]) -> Setup {
       cooldown: @cooldown.ms(),
       helpers: @helpers,
       counters: @counters,
+      capacity: @capacity,
     },
     faults: Faults { loss: @loss, repeats: @repeats, max_delay: @delay.ms() },
     outages: @outages + @random_outages(layout, input),

@@ -178,6 +178,7 @@ test "each option reaches its own part of the setup" {
     low: 12,
     cooldown: 14ms,
     helpers: 15,
+    capacity: 23,
     counters: 16,
     loss: 17,
     repeats: 18,
@@ -193,7 +194,7 @@ test "each option reaches its own part of the setup" {
   plan = RandomOutages { count: 20, earliest: 300, latest: 900, max_length: 21 }
   expect options.setup(input) == Setup {
     layout,
-    policy: Policy { high: 13, low: 12, cooldown: 14, helpers: 15, counters: 16 },
+    policy: Policy { high: 13, low: 12, cooldown: 14, helpers: 15, counters: 16, capacity: 23 },
     faults: Faults { loss: 17, repeats: 18, max_delay: 19 },
     outages: plan.draw(layout.addresses(), 22),
     seed: 22,
@@ -245,6 +246,8 @@ const bad_options: List<Text> = [
   "--cooldown 0s",
   "--helpers -1",
   "--counters 0",
+  "--capacity 0",
+  "--capacity 1.5",
   "--loss 100",
   "--repeats 101",
   "--delay 25h",
@@ -296,4 +299,46 @@ test "a reader that goes away ends the tool with 141" with scenarios {
     process.close_output()
     expect process.wait_for_exit(1m) == 141
   })
+}
+
+// An event for each of the ids, all at one time.
+fn arena(seconds: Str, kind: Str, ids: Str) -> Text {
+  ids.words().map(id => "{seconds} {kind} arena {id}\n").join("")
+}
+
+// The arena's home is w1.
+const five_workers =
+  "--routers 1 --workers 5 --high 4 --low 2 --cooldown 2s --loss 0 --repeats 0 --delay 1ms"
+
+fn expect_output(options: Str, input: [Text], expected: Str) {
+  with_tool(() => {
+    expect run_command("run {five_workers} {options}", input: input.join(""))
+      == CommandResult { stdout: expected }
+  })
+}
+
+test "--helpers 0 leaves the home over capacity, and nothing is refused" with scenarios {
+  input = [
+    arena("0.1", "request", "a b c d"),
+    arena("1.1", "request", "e f g"),
+    arena("2.1", "pickup", "a b c d e"),
+  ]
+
+  expected = """
+    district  waiting  workers
+    arena           2  w1
+
+    worker  waiting  events  peak  merged  over
+    w0            0       0     0       0     0
+    w1            2      12     5       0     2
+    w2            0       0     0       0     0
+    w3            0       0     0       0     0
+    w4            0       0     0       0     0
+
+    packets: 30 sent, 0 lost, 0 repeated
+    restarts: 0
+
+    """
+
+  expect_output("--helpers 0 --capacity 3", input, expected)
 }

@@ -59,7 +59,7 @@ pub fn Node.new(address: Address, layout: Layout, policy: Policy, timing: Timing
       patience = timing.patience_for(layout.routers * policy.quiet_windows(layout))
       :router(Router(id, layout, policy, patience))
     }
-    :worker(id) => :worker(Worker(id, layout))
+    :worker(id) => :worker(Worker(id, layout, policy.capacity))
   }
 
   Node { role, mailbox: Mailbox(address, timing) }

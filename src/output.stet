@@ -49,18 +49,21 @@ fn districts(simulation: Simulation) -> Text {
 
 fn workers(simulation: Simulation) -> Text {
   var rows: List<List<Text>> = [["worker", "waiting", "events", "peak", "merged"]]
+  has_capacity = simulation.policy.capacity is not none
+  if has_capacity { rows[0].push("over") }
   for id in 0..simulation.layout.workers {
     worker = simulation.worker(id)
-    numbers = [
+    var numbers: List<Int> = [
       worker.waiting().values().sum(),
       worker.load.events,
       worker.load.peak,
       worker.load.merged,
     ]
+    if has_capacity { numbers.push(worker.load.windows_over.size) }
     rows.push([labels([id])] + numbers.map(number => "{number}"))
   }
 
-  unicode.format_table(rows, [:left, :right, :right, :right, :right])
+  unicode.format_table(rows, [:left, :right, :right, :right, :right, :right])
 }
 
 fn faults(simulation: Simulation) -> Text {

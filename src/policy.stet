@@ -10,7 +10,8 @@ pub data Policy {
   low: Positive,
   cooldown: Positive,  // how long traffic has to stay below `low`, in milliseconds
   helpers: Size,
-  counters: Positive,  // the size of each router's summary
+  counters: Positive,          // the size of each router's summary
+  capacity: Positive? = none,  // the events that one worker should take in a window
 } where low <= high
 
 pub fn Policy.quiet_windows(self, layout: Layout) -> Int {

@@ -28,6 +28,7 @@ fn is_sooner(a: Scheduled, b: Scheduled) -> Bool { (a.at, a.order) < (b.at, b.or
 
 pub type Simulation {
   pub readonly layout: Layout,
+  pub readonly policy: Policy,
   pub readonly network: Network,
   pub readonly now: Millis = 0,
   pub readonly restarts: Int = 0,
@@ -42,7 +43,13 @@ pub fn Simulation.new(setup: Setup, take events: List<Event>) -> Simulation {
     (address, Host { node: Node(address, layout, setup.policy, setup.faults.timing()) })
   })
 
-  var simulation = Simulation { layout, network: Network(setup.faults, setup.seed), hosts }
+  var simulation = Simulation {
+    layout,
+    policy: setup.policy,
+    network: Network(setup.faults, setup.seed),
+    hosts,
+  }
+
   for outage in setup.outages {
     simulation.schedule(outage.start, outage.node, :crash)
     simulation.schedule(outage.start + outage.length, outage.node, :recovery)

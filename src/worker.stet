@@ -2,13 +2,15 @@
 import ./address { WorkerId }
 import ./book { Book, Fact }
 import ./events { District, Event, Millis }
-import ./layout { Layout, Window }
+import ./layout { Layout, Positive, Window }
 import ./messages { Message, Spread, Term, WorkerMessage, to_every_router }
 
 pub type Load {
+  pub readonly capacity: Positive?,
   pub readonly events: Int = 0,
-  pub readonly peak: Int = 0,    // the most events in one window
-  pub readonly merged: Int = 0,  // the requests that helpers handed back
+  pub readonly peak: Int = 0,                      // the most events in one window
+  pub readonly merged: Int = 0,                    // the requests that helpers handed back
+  pub readonly windows_over: Set<Window> = Set(),  // those with more events than the capacity
   window: Window = 0,
   events_in_window: Int = 0,
   windows: ProofOnly<List<Window>> = proof_only([]),  // when each event was taken
@@ -18,6 +20,9 @@ pub type Load {
   claim @events_in_window == @events_in(@window)
   claim every window: Window { @events_in(window) <= @peak }
   claim any window: Window { @events_in(window) == @peak }
+  claim every window: Window {
+    @windows_over.has(window) == (@capacity is some(capacity) and @events_in(window) > capacity)
+  }
 
 spec fn Load.events_in(self, window: Window) -> Int { @windows.count(each => each == window) }
 
@@ -33,6 +38,7 @@ fn Load.count_event(edit self, window: Window) {
   @events += 1
   @events_in_window += 1
   @peak = max(@peak, @events_in_window)
+  if @capacity is some(capacity) and @events_in_window > capacity { @windows_over.add(window) }
   @windows = proof_only(@windows + [window])
 }
 
@@ -42,13 +48,16 @@ pub type Worker {
   pub readonly home_books: Map<District, Book> = Map(),
   pub readonly helper_books: Map<Spread, Book> = Map(),
   withdrawn: Set<Spread> = Set(),
-  pub readonly load: Load = Load {},
+  pub readonly load: Load,
 }
   // No request is left behind on a helper that was withdrawn.
   claim every spread, _ in @helper_books { not @withdrawn.has(spread) }
   claim every method { @id == old @id and @layout == old @layout }
+  claim every method { @load.capacity == old @load.capacity }
 
-pub fn Worker.new(id: WorkerId, layout: Layout) -> Worker { Worker { id, layout } }
+pub fn Worker.new(id: WorkerId, layout: Layout, capacity: Positive? = none) -> Worker {
+  Worker { id, layout, load: Load { capacity } }
+}
 
 pub spec fn Worker.holds_at_home(self, fact: Fact) -> Bool {
   @home_books.get(fact.district) is some(book) and fact.is_in(book)

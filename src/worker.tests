@@ -37,3 +37,12 @@ test "the peak is the busiest window" {
   for now in [0, 99, 100, 150, 199, 900] { _ = home.handle(now, :record(event(:request, "{now}"))) }
   expect home.load.events == 6 and home.load.peak == 3
 }
+
+test "a window is over capacity once, however far over it is" {
+  var home = Worker(home_id, two_routers, capacity: 2)
+  for now in [0, 99, 100, 150, 199, 900, 901, 902, 903, 904] {
+    _ = home.handle(now, :record(event(:request, "{now}")))
+  }
+
+  expect home.load.windows_over.keys() == [1, 9] and home.load.events == 10
+}
