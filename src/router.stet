@@ -26,6 +26,7 @@ pub type Router {
   // These are lost in a restart.
   meter: Meter,
   traffic: Traffic,
+  sent: Map<WorkerId, Size> = Map(),  // the events sent in the meter's window, even a backlog's
 }
   // Every district that has helpers is watched, or its lead could never fold it.
   claim every district: District {
@@ -110,6 +111,7 @@ pub fn Router.restart(edit self, now: Millis) {
   // It has missed part of this window, so it can't vouch for any district until the next.
   @meter = Meter(@layout.window_at(now), @policy.counters, [])
   @traffic = Traffic(@layout.routers)
+  @sent.clear()
 }
 
 // When the next report is due. An idle router needs no alarm.
@@ -164,6 +166,7 @@ pub fn Router.advance(edit self, now: Millis) -> List<Message> {
   report = @meter.report(@id)
   @reported_through = report.window
   @meter = Meter(window, @policy.counters, @spread_districts.keys())
+  @sent.clear()
   if @layout.is_fully_fed(report.window) { to_leads(@layout, report) } else { [] }
 }
 
@@ -220,13 +223,18 @@ pub fn Router.route(edit self, event: Event) -> Message {
     }
   }
 
-  (worker, body) = match @routes.get_or_insert(event.district, Routes()).steer(event.id) {
-    :home => (@layout.home(event.district), WorkerMessage.record(event))
+  home = @layout.home(event.district)
+  edit routes = @routes.get_or_insert(event.district, Routes())
+  (worker, body) = match routes.steer(event.id, home, other => @sent.get(other) else 0) {
+    :home => (home, WorkerMessage.record(event))
     :helper(helper, term) => (helper, WorkerMessage.help_with(event, term))
   }
 
   // The backlog after a restart would look like a rush if it were all counted now.
   if @layout.window_at(event.at) == @meter.window { @meter.count(event.district, worker) }
+
+  // Without a capacity, every worker's load stays at 0, so they all take turns.
+  if @policy.capacity is not none { @sent.get_or_insert(worker, 0) += 1 }
   @given = proof_only(@given + [event])
   :to_worker(worker, body)
 }

@@ -100,3 +100,36 @@ test "whatever the options, all of a cooldown's reports usually come in time to 
   chance_for_one = 1.0 - (F64(loss) / 100.0).pow(F64(tries_in_time))
   expect chance_for_one.pow(F64(routers * cooldown.ceil_div(window_length))) > 0.5
 }
+
+// A router whose two workers are the arena's home, w1, and its helper, w0.
+fn sharing(policy: Policy) -> Router {
+  var router = Router(0, alone, policy, 20)
+  _ = router.handle(0, :joined(messages.Spread { district: "arena", term: 0 }, 0))
+  router
+}
+
+fn Router.receivers(edit self, times: [Millis]) -> List<Text> {
+  times.map(at => @route(request(at)).receiver().label())
+}
+
+test "with a capacity, new requests make up for all that a worker was sent in this window" {
+  var router = sharing(Policy { ..rules, capacity: 5 })
+  neighbor = try Place.all.first_where(place => alone.home(place.name) == 0)
+  for at in 0..3 {
+    _ = router.route(Event { ..request(at), district: neighbor.name })
+  }
+
+  expect router.receivers([3, 4, 5, 6, 7]) == ["w1", "w1", "w1", "w0", "w1"]
+
+  // These follow their requests, and don't count in the next window.
+  expect router.receivers([3, 4, 5]) == ["w1", "w1", "w1"]
+  _ = router.advance(100)
+  expect router.receivers([100, 101]) == ["w0", "w1"]
+}
+
+test "a backlog counts among the events that were sent in this window" {
+  var router = sharing(Policy { ..rules, capacity: 5 })
+  expect router.receivers([0, 0, 0]) == ["w0", "w0", "w0"]
+  router.restart(250)
+  expect router.receivers([0, 0, 150, 151, 250]) == ["w0", "w0", "w1", "w1", "w0"]
+}

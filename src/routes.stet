@@ -9,6 +9,7 @@ pub type Routes {
   pub readonly term: Term = 0,                // Every earlier term is over.
   pub readonly helpers: List<WorkerId> = [],  // those that have joined for this term
   first_holders: Map<RequestId, Holder> = Map(),
+  turns: Size = 0,  // how many have been taken or passed over
 }
   // A request that has gone home can't be mistaken for one of a later term.
   claim every _, holder in @first_holders {
@@ -25,7 +26,12 @@ pub fn Routes.holder(self, id: RequestId) -> Holder? {
 
 // A request's first event, of whatever kind, chooses its holder. So a request goes where the
 // cancellation that overtook it went.
-pub fn Routes.steer(edit self, id: RequestId) -> Holder {
+pub fn Routes.steer(
+  edit self,
+  id: RequestId,
+  home: WorkerId,
+  load: fn(WorkerId) -> Size,
+) -> Holder {
   claim if (old self).holder(id) is some(holder) { result == holder }
   claim @holder(id) == result
   claim every other: RequestId { other == id or @holder(other) == (old self).holder(other) }
@@ -38,10 +44,26 @@ pub fn Routes.steer(edit self, id: RequestId) -> Holder {
   claim @term == old @term and @helpers == old @helpers
 
   if @holder(id) is some(holder) { return holder }
-  turn = @first_holders.size % (@helpers.size + 1)
-  chosen: Holder = if turn < @helpers.size { :helper(@helpers[turn], @term) } else { :home }
+  @turns += @turns_to_pass(home, load)
+  chosen: Holder = if @helper_at(@turns) is some(worker) { :helper(worker, @term) } else { :home }
+  @turns += 1
   @first_holders[id] = chosen
   chosen
+}
+
+// The helpers take their turns in the order that they joined. Then comes the home's, which is none.
+fn Routes.helper_at(self, turn: Int) -> WorkerId? { @helpers.get(turn % (@helpers.size + 1)) }
+
+// How many turns come before the next of a worker with the least load.
+fn Routes.turns_to_pass(self, home: WorkerId, load: fn(WorkerId) -> Size) -> Size {
+  var best: (Size, Size)? = none
+  for passed in 0..@helpers.size + 1 {
+    own = load(@helper_at(@turns + passed) else home)
+    if own == 0 { return passed }
+    if best is not some((_, least)) or own < least { best = (passed, own) }
+  }
+
+  best?.0 else 0
 }
 
 pub fn Routes.add_helper(edit self, worker: WorkerId, term: Term) {
