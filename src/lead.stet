@@ -9,11 +9,20 @@ import ./traffic { Traffic }
 // When something was decided, and the window whose traffic decided it.
 pub data Decision { at: Millis, window: Window }
 
+// Helpers that were recruited together, when that was, and the window whose traffic needed them.
+pub data Recruitment { at: Millis, window: Window, helpers: List<WorkerId> }
+
 pub data Rush {
   spread: Spread,
-  helpers: List<WorkerId>,
-  recruited: Decision,
+  helpers: List<WorkerId>,  // all of them, in number order
+  recruited: Recruitment,
+  added: List<Recruitment> = [],
   withdrawn: Decision? = none,
+}
+
+// The window is later than each one that recruited helpers.
+fn Rush.was_staffed_before(self, window: Window) -> Bool {
+  @recruited.window < window and @added.all(addition => addition.window < window)
 }
 
 pub type Lead {
@@ -38,10 +47,18 @@ pub spec fn Lead.is_spread(self, district: District) -> Bool {
   @latest(district) is some(rush) and rush.withdrawn is none
 }
 
-// The window is later than the one behind the district's last decision.
+// The window is later than those behind the district's last decisions.
 pub spec fn Lead.is_news(self, district: District, window: Window) -> Bool {
   rush = @latest(district) else return true
-  window > (rush.withdrawn else rush.recruited).window
+  withdrawn = rush.withdrawn else return rush.was_staffed_before(window)
+  window > withdrawn.window
+}
+
+// Whether the window is no later than the one behind the district's last withdrawal.
+fn Lead.is_over(self, district: District, window: Window) -> Bool {
+  rushes = @rushes.get(district) else return false
+  rushes.last_where(rush => rush.withdrawn is not none)?.withdrawn is some(withdrawn)
+    and window <= withdrawn.window
 }
 
 // The message is an order that the reports call for, about the very district that it names.
@@ -59,17 +76,21 @@ pub fn Lead.new(layout: Layout, policy: Policy) -> Lead { Lead { layout, policy 
 
 pub fn Lead.history(self) -> List<Rush> { @rushes.values().flat_map(rushes => rushes) }
 
-// A new rush's helpers are each recruited. Its withdrawal goes to each of them and to every router.
+pub spec fn Rush.last_recruitment(self) -> Recruitment { @added.last() else @recruited }
+spec fn Recruitment.decision(self) -> Decision { Decision { at: @at, window: @window } }
+
+// A rush's newest helpers are each recruited. Its withdrawal goes to all its helpers and routers.
 pub spec fn are_orders_for(messages: [Message], rush: Rush, layout: Layout) -> Bool {
-  count = rush.helpers.size
   is_over = rush.withdrawn is not none
+  helpers = if is_over { rush.helpers } else { rush.last_recruitment().helpers }
+  count = helpers.size
   messages.size == count + (if is_over { layout.routers } else { 0 })
     and every at, message in messages {
       match message {
         :to_worker(to, :recruit(spread)) =>
-          not is_over and spread == rush.spread and rush.helpers.get(at) == to
+          not is_over and spread == rush.spread and helpers.get(at) == to
         :to_worker(to, :withdraw(spread)) =>
-          is_over and spread == rush.spread and rush.helpers.get(at) == to
+          is_over and spread == rush.spread and helpers.get(at) == to
         :to_router(to, :withdraw(spread)) =>
           is_over and spread == rush.spread and at >= count and to == at - count
         else => false
@@ -107,12 +128,12 @@ pub fn Lead.review(
     }
 
   // Each decision is recorded, and sent to all who have to hear of it. Nothing else is sent.
-  claim if @is_spread(district) == (old self).is_spread(district) {
-    result.is_empty() and identical(@latest(district), (old self).latest(district))
+  claim if result.is_empty() {
+    identical(@latest(district), (old self).latest(district))
   } else {
     @latest(district) is some(rush)
       and rush.spread.district == district
-      and (rush.withdrawn else rush.recruited) == Decision { at: now, window }
+      and (rush.withdrawn else rush.last_recruitment().decision()) == Decision { at: now, window }
       and are_orders_for(result, rush, @layout)
   }
 
@@ -131,34 +152,40 @@ pub fn Lead.review(
     other == district or identical(@latest(other), (old self).latest(other))
   }
 
-  decision = Decision { at: now, window }
-  if @rushes.get(district)?.last() is some(latest) {
-    // A late report mustn't undo what a newer one decided.
-    if window <= (latest.withdrawn else latest.recruited).window { return [] }
-    if latest.withdrawn is none {
+  // A late report mustn't bring back a rush that's over, or add to the next one.
+  if @is_over(district, window) { return [] }
+  var helpers = List<WorkerId>()
+  if @rushes.get(district)?.last() is some(latest) and latest.withdrawn is none {
+    // Nor may it withdraw the helpers that a newer one recruited.
+    if latest.was_staffed_before(window) {
       edit holdup = @holdups.get_or_insert(district, window)
-      if not @policy.has_cooled(@layout, traffic, district, window, now, edit holdup) { return [] }
-      return @withdraw(district, decision)
+      if @policy.has_cooled(@layout, traffic, district, window, now, edit holdup) {
+        return @withdraw(district, Decision { at: now, window })
+      }
     }
+
+    if not @policy.can_outgrow_helpers() { return [] }
+    helpers = latest.helpers
   }
 
-  if traffic.at_least(district, window) < @policy.high { return [] }
-  @recruit(district, @policy.choose_helpers(@layout, traffic, district, window), decision)
+  chosen = @policy.choose_helpers(@layout, traffic, district, window, helpers)
+  if chosen.is_empty() { return [] }
+  @recruit(district, Recruitment { at: now, window, helpers: chosen })
 }
 
-fn Lead.recruit(
-  edit self,
-  district: District,
-  helpers: List<WorkerId>,
-  decision: Decision,
-) -> List<Message> {
-  proved require not @is_spread(district)
-
-  if helpers.is_empty() { return [] }
+// Adds to the district's rush, or begins one.
+fn Lead.recruit(edit self, district: District, recruitment: Recruitment) -> List<Message> {
   edit rushes = @rushes.get_or_insert(district, [])
-  spread = Spread { district, term: rushes.size }
-  rushes.push(Rush { spread, helpers, recruited: decision })
-  helpers.map(worker => Message.to_worker(worker, :recruit(spread)))
+  if edit rushes.last() is some(rush) and rush.withdrawn is none {
+    rush.helpers = (rush.helpers + recruitment.helpers).sorted()
+    rush.added.push(recruitment)
+  } else {
+    spread = Spread { district, term: rushes.size }
+    rushes.push(Rush { spread, helpers: recruitment.helpers, recruited: recruitment })
+  }
+
+  current = Spread { district, term: rushes.size - 1 }
+  recruitment.helpers.map(worker => Message.to_worker(worker, :recruit(current)))
 }
 
 fn Lead.withdraw(edit self, district: District, decision: Decision) -> List<Message> {

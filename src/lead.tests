@@ -3,16 +3,21 @@ import ./meter { Report }
 const cluster = Layout { routers: 1, workers: 4, window_length: 100 }
 const rules = Policy { high: 10, low: 4, cooldown: 250, helpers: 2, counters: 4 }
 
-// Reports each window's count in the order given, and returns the windows that decided each rush.
-fn decisions(counts: [(Window, Int)], policy: Policy = rules) -> List<(Window, Window?)> {
-  var lead = Lead(cluster, policy), traffic = Traffic(1), now = 0
+// Reports each window's count in the order given, and returns the rushes that came of them.
+fn rushes_after(counts: [(Window, Int)], policy: Policy, layout: Layout) -> List<Rush> {
+  var lead = Lead(layout, policy), traffic = Traffic(1), now = 0
   for (window, count) in counts {
     now = max(now, (window + 1) * 100)
     traffic.add(Report { router: 0, window, watched: Map.of_pairs([("arena", count)]) })
     _ = lead.review(now, traffic, "arena", window)
   }
 
-  lead.history().map(rush => (rush.recruited.window, rush.withdrawn?.window))
+  lead.history()
+}
+
+// The windows that decided each rush.
+fn decisions(counts: [(Window, Int)], policy: Policy = rules) -> List<(Window, Window?)> {
+  rushes_after(counts, policy, cluster).map(rush => (rush.recruited.window, rush.withdrawn?.window))
 }
 
 fn in_order(counts: [Int]) -> List<(Window, Window?)> {
@@ -47,8 +52,61 @@ test "the helpers are the least loaded workers, apart from the home" {
   home = cluster.home("arena")
   (busy, idle, light) = ((home + 1) % 4, (home + 2) % 4, (home + 3) % 4)
   var traffic = Traffic(1)
-  traffic.add(Report { router: 0, window: 0, loads: Map.of_pairs([(busy, 9), (light, 1)]) })
+  traffic.add(Report {
+    router: 0,
+    window: 0,
+    estimates: Map.of_pairs([("arena", 10)]),
+    loads: Map.of_pairs([(busy, 9), (light, 1)]),
+  })
 
-  expect rules.choose_helpers(cluster, traffic, "arena", 0) == [idle, light].sorted()
-  expect Policy { ..rules, helpers: 9 }.choose_helpers(cluster, traffic, "arena", 0).size == 3
+  expect rules.choose_helpers(cluster, traffic, "arena", 0, []) == [idle, light].sorted()
+  expect Policy { ..rules, helpers: 9 }.choose_helpers(cluster, traffic, "arena", 0, []).size == 3
+}
+
+// How many helpers each of each rush's recruitments took, if ten workers have a capacity of 5.
+fn sizes(counts: [(Window, Int)]) -> List<List<Int>> {
+  rushes = rushes_after(counts, Policy { ..rules, capacity: 5 }, Layout { ..cluster, workers: 10 })
+  rushes.map(rush => ([rush.recruited] + rush.added).map(recruitment => recruitment.helpers.size))
+}
+
+test "a rush gets the chosen number of helpers, or more if its traffic needs them" {
+  expect sizes([(0, 10), (1, 15)]) == [[2]]
+  expect sizes([(0, 16), (1, 20), (2, 21), (3, 10), (4, 25)]) == [[3, 1]]
+  expect sizes([(0, 10), (1, 1000), (2, 2000)]) == [[2, 7]]
+}
+
+test "traffic under the upper threshold gets no helper, however small the capacity" {
+  policy = Policy { ..rules, capacity: 1 }
+  expect decisions([(0, 9)], policy).is_empty()
+}
+
+test "the next rush is sized afresh, even if a report on the last comes late" {
+  expect sizes([(0, 30), (2, 0), (3, 0), (4, 0), (5, 10), (1, 50)]) == [[5], [2]]
+}
+
+test "a report that a newer one overtook still adds helpers" {
+  expect sizes([(1, 10), (0, 20)]) == [[2, 1]]
+}
+
+test "a cooldown from before a helper was added doesn't withdraw it, after a restart either" {
+  var lead = Lead(cluster, Policy { ..rules, cooldown: 100, capacity: 5 })
+  var orders = List<Int>()
+  for (window, count) in [(0, 10), (2, 20), (1, 0), (3, 0)] {
+    var traffic = Traffic(1)
+    traffic.add(Report { router: 0, window, watched: Map.of_pairs([("arena", count)]) })
+    orders.push(lead.review(400, traffic, "arena", window).size)
+  }
+
+  expect orders == [2, 1, 0, 4]
+}
+
+test "each router's report on a window adds what the total now needs" {
+  var lead = Lead(Layout { ..cluster, routers: 3, workers: 10 }, Policy { ..rules, capacity: 5 })
+  var traffic = Traffic(3), orders = List<Int>()
+  for router, count in [12, 3, 6] {
+    traffic.add(Report { router, window: 0, estimates: Map.of_pairs([("arena", count)]) })
+    orders.push(lead.review(100, traffic, "arena", 0).size)
+  }
+
+  expect orders == [2, 0, 2]
 }

@@ -342,3 +342,102 @@ test "--helpers 0 leaves the home over capacity, and nothing is refused" with sc
 
   expect_output("--helpers 0 --capacity 3", input, expected)
 }
+
+test "a rush that outgrows its workers' capacity gets another helper" with scenarios {
+  input = [
+    arena("0.1", "request", "a b c d e f"),
+    arena("1.1", "pickup", "a b c d"),
+    arena("1.2", "request", "g h i j"),
+    arena("2.1", "request", "k l m"),
+  ]
+
+  expected = """
+     time  district  helpers
+    1.001  arena     recruited w2
+    2.001  arena     added w3
+    5.001  arena     withdrew w2 w3
+
+    district  waiting  workers
+    arena           9  w1
+
+    worker  waiting  events  peak  merged  over
+    w0            0       0     0       0     0
+    w1            9      11     6       6     2
+    w2            0       5     4       0     1
+    w3            0       1     1       0     0
+    w4            0       0     0       0     0
+
+    packets: 64 sent, 0 lost, 0 repeated
+    restarts: 0
+
+    """
+
+  expect_output("--helpers 1 --capacity 3", input, expected)
+}
+
+test "a rush takes all the workers that there are, and the next is sized afresh" with scenarios {
+  input = [
+    arena("0.1", "request", "a1 a2 a3 a4 a5 a6 a7"),
+    arena("1.1", "request", "b1 b2 b3 b4 b5 b6 b7 b8 b9 b10 b11 b12 b13 b14 b15 b16 b17 b18"),
+    arena("6.1", "request", "c1 c2 c3 c4"),
+  ]
+
+  expected = """
+      time  district  helpers
+     1.001  arena     recruited w2 w3
+     2.001  arena     added w0 w4
+     4.001  arena     withdrew w0 w2 w3 w4
+     7.001  arena     recruited w2
+    10.001  arena     withdrew w2
+
+    district  waiting  workers
+    arena          29  w1
+
+    worker  waiting  events  peak  merged  over
+    w0            0       0     0       0     0
+    w1           29      17     7      12     3
+    w2            0       6     6       0     1
+    w3            0       6     6       0     1
+    w4            0       0     0       0     0
+
+    packets: 114 sent, 0 lost, 0 repeated
+    restarts: 0
+
+    """
+
+  expect_output("--helpers 1 --capacity 3", input, expected)
+}
+
+test "--until shows the added helpers too" with scenarios {
+  input = [
+    arena("0.1", "request", "a b c d"),
+    arena("1.1", "pickup", "a b c d"),
+    arena("1.2", "cancel", "e"),
+    arena("1.3", "request", "f g h"),
+    arena("2.1", "request", "e"),
+    arena("2.2", "request", "i j k l m"),
+    arena("3.1", "pickup", "f"),
+  ]
+
+  expected = """
+     time  district  helpers
+    1.001  arena     recruited w2
+    2.001  arena     added w3
+
+    district  waiting  workers
+    arena           8  w1 + w2 w3
+
+    worker  waiting  events  peak  merged  over
+    w0            0       0     0       0     0
+    w1            2      10     4       0     2
+    w2            4       6     4       0     1
+    w3            2       2     2       0     0
+    w4            0       0     0       0     0
+
+    packets: 48 sent, 0 lost, 0 repeated
+    restarts: 0
+
+    """
+
+  expect_output("--helpers 1 --capacity 3 --until 2500ms", input, expected)
+}

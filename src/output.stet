@@ -20,7 +20,11 @@ fn timeline(rushes: [Rush]) -> Text {
   var changes = List<(Millis, District, Text)>()
   for rush in rushes {
     district = rush.spread.district
-    changes.push((rush.recruited.at, district, "recruited {labels(rush.helpers)}"))
+    changes.push((rush.recruited.at, district, "recruited {labels(rush.recruited.helpers)}"))
+    for addition in rush.added {
+      changes.push((addition.at, district, "added {labels(addition.helpers)}"))
+    }
+
     if rush.withdrawn is some(withdrawn) {
       changes.push((withdrawn.at, district, "withdrew {labels(rush.helpers)}"))
     }

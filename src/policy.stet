@@ -79,7 +79,19 @@ pub spec fn Policy.shows_new_traffic(
   }
 }
 
-// The workers that were least loaded in the window. Ties go to those that follow the district's
+// How many workers a district needs for a window with this many events, counting its home.
+pub spec fn Policy.workers_needed(self, events: Int) -> Int {
+  if events < @high or @helpers == 0 { return 0 }
+  capacity = @capacity else return 1 + @helpers
+  max(1 + @helpers, events.ceil_div(capacity))
+}
+
+// Otherwise a rush's first helpers are all that it will ever need, or all that there are.
+pub fn Policy.can_outgrow_helpers(self) -> Bool { @capacity is not none }
+
+// The helpers to add to those that a district has, so as to meet its need in the window.
+//
+// They're the workers that were least loaded in it. Ties go to those that follow the district's
 // home, so that districts with different homes don't all choose the same idle workers.
 pub fn Policy.choose_helpers(
   self,
@@ -87,13 +99,22 @@ pub fn Policy.choose_helpers(
   traffic: Traffic,
   district: District,
   window: Window,
+  helpers: [WorkerId],
 ) -> List<WorkerId> {
-  claim result.size == min(@helpers, layout.workers - 1)
   claim every worker in result {
-    0 <= worker < layout.workers and worker != layout.home(district)
+    0 <= worker < layout.workers and worker != layout.home(district) and not helpers.has(worker)
   }
 
+  events = traffic.at_least(district, window)
+  if events < @high or @helpers == 0 { return [] }
+  var needed = 1 + @helpers
+  if @capacity is some(capacity) { needed = max(needed, events.ceil_div(capacity)) }
+
   home = layout.home(district)
+  serving = Set.of([home] + helpers)
+  shortfall = needed - serving.size
+  if shortfall <= 0 { return [] }
   others = List.filled_by(layout.workers - 1, step => (home + 1 + step) % layout.workers)
-  others.sorted_by(worker => traffic.load(worker, window)).first_items(@helpers).sorted()
+  free = others.filter(worker => not serving.has(worker))
+  free.sorted_by(worker => traffic.load(worker, window)).first_items(shortfall).sorted()
 }
