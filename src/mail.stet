@@ -2,6 +2,7 @@
 // packets. A sender numbers its letters, and sends each one again until its receipt comes back.
 import ./address { Address }
 import ./events { Millis }
+import ./waits { Waits }
 
 pub type Contents<M> = letter(M) | receipt
 pub data Packet<M> { from: Address, to: Address, number: Int, contents: Contents<M> }
@@ -51,6 +52,7 @@ pub type Mailbox<M> {
   timing: Timing,
   next_numbers: Map<Address, Int> = Map(),
   pub readonly unconfirmed: Map<(Address, Int), M> = Map(),
+  pub readonly waits: Waits = Waits(),
   retries: Heap<Retry> = Heap(),
   seen: Map<Address, Seen> = Map(),
   pub readonly outgoing: List<Packet<M>> = [],
@@ -58,6 +60,11 @@ pub type Mailbox<M> {
   // No number is used twice, so a new letter never replaces one that's waiting for its receipt.
   claim every (to, number), _ in @unconfirmed { 0 <= number < @next_number(to) }
   claim every _, next in @next_numbers { next >= 0 }
+
+  // It waits for just those nodes that have letters to confirm.
+  claim every node: Address {
+    @waits.letters(node) == @unconfirmed.keys().count(key => key.0 == node)
+  }
 
 pub spec fn Mailbox.next_number<M>(self, to: Address) -> Int { @next_numbers.get(to) else 0 }
 
@@ -93,14 +100,20 @@ pub fn Mailbox.send<M: Copy>(edit self, now: Millis, to: Address, message: M) {
     @next_number(other) == (old self).next_number(other) + if other == to { 1 } else { 0 }
   }
 
+  claim every other: Address {
+    @waits.since(other)
+      == if other == to { (old @waits).since(to) else now } else { (old @waits).since(other) }
+  }
+
   number = @next_numbers.get(to) else 0
   @next_numbers[to] = number + 1
   @unconfirmed[(to, number)] = message
+  @waits.add_letter(now, to)
   @transmit(now, Retry { due: now, first_sent: now, to, number })
 }
 
 // Returns the packet's message, unless it's a repeat or a receipt.
-pub fn Mailbox.receive<M>(edit self, take packet: Packet<M>) -> M? {
+pub fn Mailbox.receive<M>(edit self, now: Millis, take packet: Packet<M>) -> M? {
   claim if (old self).is_new_letter(packet) and packet.contents is :letter(message) {
     result is some(delivered) and identical(delivered, message)
   } else {
@@ -124,18 +137,34 @@ pub fn Mailbox.receive<M>(edit self, take packet: Packet<M>) -> M? {
     }
   }
 
+  // Any packet, even a repeat, ends the wait for its sender or begins it again.
+  claim @waits.since(packet.from) is none or @waits.since(packet.from) == now
+  claim every other: Address {
+    other == packet.from or @waits.since(other) == (old @waits).since(other)
+  }
+
   Packet { from, number, contents, .. } = take packet
   match take contents {
     :receipt => {
-      _ = @unconfirmed.swap_remove((from, number))
+      is_first = @unconfirmed.swap_remove((from, number)) is not none
+      @waits.hear(now, from, confirms_letter: is_first)
       none
     }
     :letter(message) => {
+      @waits.hear(now, from, confirms_letter: false)
+
       // A repeat gets a receipt too, since the first one may have been lost.
       @outgoing.push(Packet { from: @owner, to: from, number, contents: :receipt })
       if @seen.get_or_insert(from, Seen {}).add(number) { message } else { none }
     }
   }
+}
+
+// The node couldn't have heard anything while it was down, so that time isn't held against others.
+pub fn Mailbox.restart<M>(edit self, now: Millis) {
+  claim every node: Address { @waits.since(node) is none or @waits.since(node) == now }
+
+  @waits.begin_again(now)
 }
 
 pub fn Mailbox.resend_overdue<M: Copy>(edit self, now: Millis) {

@@ -20,7 +20,7 @@ fn Link.play(edit self, move: Move) {
   match move {
     :deliver(position) => if @pick(position) is some(packet) {
       edit mailbox = if packet.to is :router(_) { @sender } else { @receiver }
-      if mailbox.receive(packet) is some(message) { @received.push(message) }
+      if mailbox.receive(@now, packet) is some(message) { @received.push(message) }
     }
     :lose(position) => _ = @pick(position)
     :repeat(position) => if @pick(position) is some(packet) { @in_flight += [packet, packet] }
@@ -35,6 +35,7 @@ fn Link.play(edit self, move: Move) {
   }
 
   @in_flight += @sender.take_outgoing() + @receiver.take_outgoing()
+  expect (@sender.waits.since(:worker(0)) is none) == (@sender.unconfirmed_count() == 0)
 }
 
 fn check_delivery(moves: [Move]) {
@@ -86,7 +87,7 @@ test "a letter is still confirmed once its tries have slowed down" {
 test "two senders' numbers are kept apart" {
   var mailbox = Mailbox<Int>(:worker(0), timing)
   for id in 0..2 {
-    expect mailbox.receive(Packet {
+    expect mailbox.receive(0, Packet {
       from: :router(id),
       to: :worker(0),
       number: 0,
@@ -112,4 +113,49 @@ test "tries slow down as a letter ages, but never stop" {
 test "patience grows by a step for each hundredfold of letters" {
   expect [1, 100, 101, 10_000, 10_001].map(letters => timing.patience_for(letters))
     == [30, 30, 60, 60, 90]
+}
+
+// Has sent w0 letters at 0 and 20, and w1 one at 30.
+fn waiting_for_two() -> Mailbox<Int> {
+  var mailbox = Mailbox<Int>(:router(0), timing)
+  for (now, id) in [(0, 0), (20, 0), (30, 1)] { mailbox.send(now, :worker(id), 7) }
+  mailbox
+}
+
+fn from_w0(number: Int, contents: Contents<Int>) -> Packet<Int> {
+  Packet { from: :worker(0), to: :router(0), number, contents }
+}
+
+// The nodes that are silent, with a timeout of 50.
+fn Mailbox.silent<M>(self, now: Millis) -> List<Text> {
+  @waits.silent(now, 50).map(node => node.label()).sorted()
+}
+
+test "a node is silent once its first letter has waited for the timeout" {
+  mailbox = waiting_for_two()
+  expect mailbox.silent(49).is_empty()
+  expect mailbox.silent(50) == ["w0"] and mailbox.silent(80) == ["w0", "w1"]
+}
+
+test "any packet ends a silence, and the wait for what's left begins again" {
+  var mailbox = waiting_for_two()
+  packet = from_w0(each(0, 1), each(Contents<Int>.receipt, :letter(9)))
+
+  // The second time, it's a repeat.
+  for now in [100, 200] {
+    _ = mailbox.receive(now, packet)
+    expect mailbox.silent(now + 49) == ["w1"] and mailbox.silent(now + 50) == ["w0", "w1"]
+  }
+}
+
+test "a node with nothing to confirm is never silent" {
+  var mailbox = waiting_for_two()
+  for number in [1, 0] { _ = mailbox.receive(40, from_w0(number, :receipt)) }
+  expect mailbox.silent(9000) == ["w1"]
+}
+
+test "a restart begins the waits again" {
+  var mailbox = waiting_for_two()
+  mailbox.restart(60)
+  expect mailbox.silent(109).is_empty() and mailbox.silent(110) == ["w0", "w1"]
 }

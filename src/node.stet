@@ -105,13 +105,14 @@ pub fn Node.step(edit self, now: Millis, take input: Input) -> List<Packet<Messa
   }
 
   var messages = List<Message>()
+  if input is :restart { @mailbox.restart(now) }
   if edit @role is :router(router) {
     if input is :restart { router.restart(now) }
     messages += router.advance(now)
     if input is :event(event) { messages.push(router.route(event)) }
   }
 
-  if take input is :packet(packet) and @mailbox.receive(packet) is some(message) {
+  if take input is :packet(packet) and @mailbox.receive(now, packet) is some(message) {
     messages += @role.handle(now, message)
   }
 
