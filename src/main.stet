@@ -35,6 +35,7 @@ data Run {
   cooldown: Span = 10s,    // ...in every window for this long
   helpers: Size = 3,       // how many helpers a district gets, where 0 turns spreading off
   capacity: Positive?,     // add helpers until each takes this many events in a window, or fewer
+  timeout: Span?,          // work around a worker that has been silent for this long
   counters: Positive = 8,  // how many districts each router's summary has room for
   loss: LossPercent = 5,   // the percentage of packets that are lost
   repeats: Percent = 5,    // the percentage of the rest that arrive twice
@@ -74,6 +75,7 @@ fn Run.setup(self, input: [Event]) -> Setup {
       helpers: @helpers,
       counters: @counters,
       capacity: @capacity,
+      timeout: @timeout?.ms(),
     },
     faults: Faults { loss: @loss, repeats: @repeats, max_delay: @delay.ms() },
     outages: @outages + @random_outages(layout, input),

@@ -179,6 +179,7 @@ test "each option reaches its own part of the setup" {
     cooldown: 14ms,
     helpers: 15,
     capacity: 23,
+    timeout: 24ms,
     counters: 16,
     loss: 17,
     repeats: 18,
@@ -194,7 +195,15 @@ test "each option reaches its own part of the setup" {
   plan = RandomOutages { count: 20, earliest: 300, latest: 900, max_length: 21 }
   expect options.setup(input) == Setup {
     layout,
-    policy: Policy { high: 13, low: 12, cooldown: 14, helpers: 15, counters: 16, capacity: 23 },
+    policy: Policy {
+      high: 13,
+      low: 12,
+      cooldown: 14,
+      helpers: 15,
+      counters: 16,
+      capacity: 23,
+      timeout: 24,
+    },
     faults: Faults { loss: 17, repeats: 18, max_delay: 19 },
     outages: plan.draw(layout.addresses(), 22),
     seed: 22,
@@ -248,6 +257,9 @@ const bad_options: List<Text> = [
   "--counters 0",
   "--capacity 0",
   "--capacity 1.5",
+  "--timeout 0s",
+  "--timeout 1500us",
+  "--timeout 86400001ms",
   "--loss 100",
   "--repeats 101",
   "--delay 25h",

@@ -109,7 +109,7 @@ pub fn Node.step(edit self, now: Millis, take input: Input) -> List<Packet<Messa
   if edit @role is :router(router) {
     if input is :restart { router.restart(now) }
     messages += router.advance(now)
-    if input is :event(event) { messages.push(router.route(event)) }
+    if input is :event(event) { messages.push(router.route(now, event, @mailbox.waits)) }
   }
 
   if take input is :packet(packet) and @mailbox.receive(now, packet) is some(message) {

@@ -3,6 +3,7 @@ import ./address { WorkerId }
 import ./events { District, Millis }
 import ./layout { Layout, Positive, Window }
 import ./traffic { Traffic }
+import ./waits { Waits }
 
 // The thresholds are a district's events in one window.
 pub data Policy {
@@ -12,6 +13,7 @@ pub data Policy {
   helpers: Size,
   counters: Positive,          // the size of each router's summary
   capacity: Positive? = none,  // the events that one worker should take in a window
+  timeout: Positive? = none,   // how long a router waits for a worker, in milliseconds
 } where low <= high
 
 pub fn Policy.quiet_windows(self, layout: Layout) -> Int {
@@ -77,6 +79,10 @@ pub spec fn Policy.shows_new_traffic(
   any window in last + 1..now / layout.window_length {
     traffic.reported_total(district, window) >= @low
   }
+}
+
+pub fn Policy.finds_silent(self, waits: Waits, worker: WorkerId, now: Millis) -> Bool {
+  @timeout is some(timeout) and waits.is_silent(:worker(worker), now, timeout)
 }
 
 // How many workers a district needs for a window with this many events, counting its home.

@@ -9,6 +9,7 @@ import ./meter { Meter, Report }
 import ./policy { Policy }
 import ./routes { Holder, Routes, after_ending }
 import ./traffic { Traffic }
+import ./waits { Waits }
 
 pub type Router {
   id: RouterId,
@@ -199,7 +200,7 @@ fn to_leads(layout: Layout, report: Report) -> List<Message> {
   by_lead.map((lead, districts) => Message.to_router(lead, :report(report.about(districts))))
 }
 
-pub fn Router.route(edit self, event: Event) -> Message {
+pub fn Router.route(edit self, now: Millis, event: Event, waits: Waits) -> Message {
   // An event can be late, after an outage, but it can't be early or overtake its window's report.
   require @reported_through < @layout.window_at(event.at) <= @meter.window
   claim @given == old @given + [event]
@@ -225,7 +226,11 @@ pub fn Router.route(edit self, event: Event) -> Message {
 
   home = @layout.home(event.district)
   edit routes = @routes.get_or_insert(event.district, Routes())
-  (worker, body) = match routes.steer(event.id, home, other => @sent.get(other) else 0) {
+  holder = routes.steer(event.id, home, other => {
+    if @policy.finds_silent(waits, other, now) { none } else { @sent.get(other) else 0 }
+  })
+
+  (worker, body) = match holder {
     :home => (home, WorkerMessage.record(event))
     :helper(helper, term) => (helper, WorkerMessage.help_with(event, term))
   }

@@ -7,6 +7,9 @@ const rules = Policy { high: 10, low: 4, cooldown: 250, helpers: 1, counters: 4 
 
 fn request(at: Millis) -> Event { Event { at, kind: :request, district: "arena", id: "{at}" } }
 
+// Routes an event while the router isn't waiting for any worker.
+fn Router.feed(edit self, event: Event) -> Message { @route(event.at, event, Waits()) }
+
 // A router that has a helper for the arena, at the start of window 1.
 fn watching() -> Router {
   var router = Router(0, alone, rules, 20)
@@ -23,19 +26,19 @@ fn Router.next_counts(edit self, now: Millis) -> (Int?, Int?) {
 
 test "a window with a restart in it has no exact count, and a backlog isn't counted later" {
   var router = watching()
-  _ = router.route(request(100))
+  _ = router.feed(request(100))
   router.restart(250)
-  for at in [150, 240, 250] { _ = router.route(request(at)) }
+  for at in [150, 240, 250] { _ = router.feed(request(at)) }
   expect router.next_counts(300) == (none, 2)
 
-  _ = router.route(request(300))
+  _ = router.feed(request(300))
   expect router.next_counts(400) == (1, none)
 }
 
 test "a window is only reported if the feed lasts to its final millisecond" {
   (until, reports) = each((98, 0), (99, 1))
   var router = Router(0, Layout { ..alone, until }, rules, 20)
-  _ = router.route(request(0))
+  _ = router.feed(request(0))
   expect router.advance(100).size == reports
 }
 
@@ -50,7 +53,7 @@ test "reports have the chosen summary's size and accuracy, after a restart too" 
   for start in [0, 100, 200] {
     if start == 200 { router.restart(start) }
     for place in places {
-      _ = router.route(Event { ..request(start), district: place.name })
+      _ = router.feed(Event { ..request(start), district: place.name })
     }
 
     var estimates = Map<District, Int>()
@@ -69,7 +72,7 @@ test "reports have the chosen summary's size and accuracy, after a restart too" 
 test "a window's reports grow with its districts, however many leads they go to" {
   var router = Router(0, Layout { ..alone, routers: 100 }, Policy { ..rules, counters: 300 }, 20)
   for number in 0..300 {
-    _ = router.route(Event { ..request(0), district: "suburb{number}" })
+    _ = router.feed(Event { ..request(0), district: "suburb{number}" })
   }
 
   sizes = router.advance(100).map(message => {
@@ -109,14 +112,14 @@ fn sharing(policy: Policy) -> Router {
 }
 
 fn Router.receivers(edit self, times: [Millis]) -> List<Text> {
-  times.map(at => @route(request(at)).receiver().label())
+  times.map(at => @feed(request(at)).receiver().label())
 }
 
 test "with a capacity, new requests make up for all that a worker was sent in this window" {
   var router = sharing(Policy { ..rules, capacity: 5 })
   neighbor = try Place.all.first_where(place => alone.home(place.name) == 0)
   for at in 0..3 {
-    _ = router.route(Event { ..request(at), district: neighbor.name })
+    _ = router.feed(Event { ..request(at), district: neighbor.name })
   }
 
   expect router.receivers([3, 4, 5, 6, 7]) == ["w1", "w1", "w1", "w0", "w1"]
@@ -132,4 +135,14 @@ test "a backlog counts among the events that were sent in this window" {
   expect router.receivers([0, 0, 0]) == ["w0", "w0", "w0"]
   router.restart(250)
   expect router.receivers([0, 0, 150, 151, 250]) == ["w0", "w0", "w1", "w1", "w0"]
+}
+
+test "a silent helper gets no new requests, but keeps those that it holds" {
+  var router = sharing(Policy { ..rules, timeout: 30 }), waits = Waits()
+  waits.add_letter(0, :worker(0))
+  receivers = [(29, "a"), (30, "b"), (30, "c"), (31, "a"), (32, "d")].map(((at, id)) => {
+    router.route(at, Event { ..request(at), id }, waits).receiver().label()
+  })
+
+  expect receivers == ["w0", "w1", "w1", "w0", "w1"]
 }

@@ -25,12 +25,12 @@ pub fn Routes.holder(self, id: RequestId) -> Holder? {
 }
 
 // A request's first event, of whatever kind, chooses its holder. So a request goes where the
-// cancellation that overtook it went.
+// cancellation that overtook it went. `load` is none for a worker that's silent.
 pub fn Routes.steer(
   edit self,
   id: RequestId,
   home: WorkerId,
-  load: fn(WorkerId) -> Size,
+  load: fn(WorkerId) -> Size?,
 ) -> Holder {
   claim if (old self).holder(id) is some(holder) { result == holder }
   claim @holder(id) == result
@@ -44,9 +44,12 @@ pub fn Routes.steer(
   claim @term == old @term and @helpers == old @helpers
 
   if @holder(id) is some(holder) { return holder }
-  @turns += @turns_to_pass(home, load)
-  chosen: Holder = if @helper_at(@turns) is some(worker) { :helper(worker, @term) } else { :home }
-  @turns += 1
+  var chosen = Holder.home
+  if @next_turn(home, load) is some(turn) {
+    if @helper_at(turn) is some(worker) { chosen = :helper(worker, @term) }
+    @turns = turn + 1
+  }
+
   @first_holders[id] = chosen
   chosen
 }
@@ -54,16 +57,19 @@ pub fn Routes.steer(
 // The helpers take their turns in the order that they joined. Then comes the home's, which is none.
 fn Routes.helper_at(self, turn: Int) -> WorkerId? { @helpers.get(turn % (@helpers.size + 1)) }
 
-// How many turns come before the next of a worker with the least load.
-fn Routes.turns_to_pass(self, home: WorkerId, load: fn(WorkerId) -> Size) -> Size {
-  var best: (Size, Size)? = none
-  for passed in 0..@helpers.size + 1 {
-    own = load(@helper_at(@turns + passed) else home)
-    if own == 0 { return passed }
-    if best is not some((_, least)) or own < least { best = (passed, own) }
+// The next turn of a worker with the least load, or none if they're all silent.
+fn Routes.next_turn(self, home: WorkerId, load: fn(WorkerId) -> Size?) -> Size? {
+  var best: Size? = none, least = 0
+  for turn in @turns..@turns + @helpers.size + 1 {
+    own = load(@helper_at(turn) else home) else continue
+    if own == 0 { return turn }
+    if best is none or own < least {
+      best = turn
+      least = own
+    }
   }
 
-  best?.0 else 0
+  best
 }
 
 pub fn Routes.add_helper(edit self, worker: WorkerId, term: Term) {

@@ -31,8 +31,8 @@ test "a helper that joins after its term has ended is ignored" {
   expect routes.steer_idle("a") == :home
 }
 
-// Who gets six new requests, if the home and two helpers keep these loads.
-fn six_holders(loads: [Size]) -> List<WorkerId> {
+// Who gets six new requests, if the home and two helpers keep these loads. A silent one has none.
+fn six_holders(loads: [Size?]) -> List<WorkerId> {
   var routes = Routes()
   for helper in [1, 2] { routes.add_helper(helper, 0) }
   List.filled_by(6, id => {
@@ -41,9 +41,13 @@ fn six_holders(loads: [Size]) -> List<WorkerId> {
 }
 
 test six_holders {
-  [3, 3, 3] => [1, 2, 0, 1, 2, 0]
-  [2, 3, 3] => [0, 0, 0, 0, 0, 0]
-  [3, 3, 0] => [2, 2, 2, 2, 2, 2]
-  [3, 2, 2] => [1, 2, 1, 2, 1, 2]
-  [0, 3, 0] => [2, 0, 2, 0, 2, 0]
+  [3, 3, 3]          => [1, 2, 0, 1, 2, 0]
+  [2, 3, 3]          => [0, 0, 0, 0, 0, 0]
+  [3, 3, 0]          => [2, 2, 2, 2, 2, 2]
+  [3, 2, 2]          => [1, 2, 1, 2, 1, 2]
+  [0, 3, 0]          => [2, 0, 2, 0, 2, 0]
+  [0, none, 0]       => [2, 0, 2, 0, 2, 0]
+  [none, 0, 0]       => [1, 2, 1, 2, 1, 2]
+  [9, none, 8]       => [2, 2, 2, 2, 2, 2]
+  [none, none, none] => [0, 0, 0, 0, 0, 0]
 }

@@ -452,3 +452,19 @@ test "an outage of thousands of years is waited out" {
       .waiting()["arena"]
     == 10
 }
+
+test "a helper that goes down gets no new requests from its timeout until it's back" {
+  helper = (calm.layout.home("arena") + 1) % 4
+  setup = Setup {
+    ..calm,
+    policy: Policy { ..calm.policy, timeout: 20, capacity: each(none, 25) },
+    outages: [Outage { node: :worker(helper), start: 300, length: 400 }],
+  }
+
+  var simulation = Simulation(setup, requests("arena", 0, 1000, 1))
+  taken = simulation.finish_observed().deliveries.filter(delivery => delivery.to == helper)
+  expect taken.any(delivery => 300 <= delivery.event.at < 320)
+  expect not taken.any(delivery => 350 <= delivery.event.at < 700)
+  expect taken.any(delivery => 700 <= delivery.event.at < 750)
+  expect simulation.waiting()["arena"] == 1000
+}
