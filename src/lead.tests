@@ -110,3 +110,23 @@ test "each router's report on a window adds what the total now needs" {
 
   expect orders == [2, 0, 2]
 }
+
+// The helpers to add to w2, if the arena had this many events and these workers were silent.
+fn replacements(events: Int, silent: List<WorkerId>) -> List<WorkerId> {
+  var traffic = Traffic(1)
+  traffic.add(Report { router: 0, window: 0, watched: Map.of_pairs([("arena", events)]), silent })
+  layout = Layout { ..cluster, workers: 5 }
+  Policy { ..rules, helpers: 1 }.choose_helpers(layout, traffic, "arena", 0, [2])
+}
+
+// The home is w1.
+test replacements {
+  10, []              => []
+  10, [3]             => []
+  10, [2]             => [3]
+  9, [2]              => []
+  10, [1, 3]          => [4]
+  10, [1, 2]          => [3, 4]
+  10, [1, 2, 3, 4]    => [0]
+  10, [0, 1, 2, 3, 4] => []
+}

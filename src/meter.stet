@@ -13,6 +13,7 @@ pub data Report {
   estimates: Map<District, Int> = Map(),  // These are never too high.
   watched: Map<District, Int> = Map(),    // These are exact, for the whole window.
   loads: Map<WorkerId, Int> = Map(),      // the events that were steered to each worker
+  silent: List<WorkerId> = [],            // the workers that were silent at the window's end
 }
 
 pub fn Report.districts(self) -> List<District> { @watched.keys() + @estimates.keys() }
@@ -35,6 +36,7 @@ pub fn Report.about(self, districts: [District]) -> Report {
     estimates: only(@estimates, districts),
     watched: only(@watched, districts),
     loads: @loads,
+    silent: @silent,
   }
 }
 
@@ -53,11 +55,14 @@ fn only(counts: Map<District, Int>, districts: [District]) -> Map<District, Int>
 
 // Of each district, it says either what the whole report does, or nothing.
 pub spec fn Report.is_part_of(self, whole: Report) -> Bool {
-  @router == whole.router and @window == whole.window and every district: District {
-    (not @watched.has(district) and not @estimates.has(district))
-      or (@watched.get(district) == whole.watched.get(district)
-        and @estimates.get(district) == whole.estimates.get(district))
-  }
+  @router == whole.router
+    and @window == whole.window
+    and @silent == whole.silent
+    and every district: District {
+      (not @watched.has(district) and not @estimates.has(district))
+        or (@watched.get(district) == whole.watched.get(district)
+          and @estimates.get(district) == whole.estimates.get(district))
+    }
 }
 
 // Of these events, no estimate counts too many, and each watched count is exact.
@@ -110,8 +115,8 @@ pub fn Meter.count(edit self, district: District, worker: WorkerId) {
 
 pub fn Meter.has_news(self) -> Bool { not @watched.is_empty() or not @summary.counts.is_empty() }
 
-pub fn Meter.report(self, router: RouterId) -> Report {
-  claim result.router == router and result.window == @window
+pub fn Meter.report(self, router: RouterId, silent: List<WorkerId>) -> Report {
+  claim result.router == router and result.window == @window and result.silent == silent
   claim every district: District {
     if @watches(district) {
       result.watched.get(district) is some(count) and count == @times_given(district)
@@ -121,5 +126,12 @@ pub fn Meter.report(self, router: RouterId) -> Report {
     }
   }
 
-  Report { router, window: @window, estimates: @summary.counts, watched: @watched, loads: @loads }
+  Report {
+    router,
+    window: @window,
+    estimates: @summary.counts,
+    watched: @watched,
+    loads: @loads,
+    silent,
+  }
 }

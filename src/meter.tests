@@ -2,12 +2,13 @@ test "a watched district is counted exactly, however crowded the summary is" {
   var meter = Meter(7, 1, ["arena", "park"])
   for district in ["docks", "arena", "docks", "hill", "arena", "docks"] { meter.count(district, 4) }
 
-  expect meter.report(2) == Report {
+  expect meter.report(2, [3]) == Report {
     router: 2,
     window: 7,
     estimates: Map.of_pairs([("docks", 2)]),
     watched: Map.of_pairs([("arena", 2), ("park", 0)]),
     loads: Map.of_pairs([(4, 6)]),
+    silent: [3],
   }
 }
 

@@ -108,7 +108,7 @@ pub fn Node.step(edit self, now: Millis, take input: Input) -> List<Packet<Messa
   if input is :restart { @mailbox.restart(now) }
   if edit @role is :router(router) {
     if input is :restart { router.restart(now) }
-    messages += router.advance(now)
+    messages += router.advance(now, @mailbox.waits)
     if input is :event(event) { messages.push(router.route(now, event, @mailbox.waits)) }
   }
 

@@ -85,6 +85,13 @@ pub fn Policy.finds_silent(self, waits: Waits, worker: WorkerId, now: Millis) ->
   @timeout is some(timeout) and waits.is_silent(:worker(worker), now, timeout)
 }
 
+pub fn Policy.silent_workers(self, waits: Waits, now: Millis) -> List<WorkerId> {
+  claim every worker: WorkerId { result.has(worker) == @finds_silent(waits, worker, now) }
+
+  timeout = @timeout else return []
+  waits.silent(now, timeout).filter_map(node => if node is :worker(id) { id } else { none })
+}
+
 // How many workers a district needs for a window with this many events, counting its home.
 pub spec fn Policy.workers_needed(self, events: Int) -> Int {
   if events < @high or @helpers == 0 { return 0 }
@@ -93,9 +100,10 @@ pub spec fn Policy.workers_needed(self, events: Int) -> Int {
 }
 
 // Otherwise a rush's first helpers are all that it will ever need, or all that there are.
-pub fn Policy.can_outgrow_helpers(self) -> Bool { @capacity is not none }
+pub fn Policy.can_outgrow_helpers(self) -> Bool { @capacity is not none or @timeout is not none }
 
-// The helpers to add to those that a district has, so as to meet its need in the window.
+// The helpers to add to those that a district has, so as to meet its need in the window. A
+// worker that's reported silent doesn't count toward that, and isn't chosen.
 //
 // They're the workers that were least loaded in it. Ties go to those that follow the district's
 // home, so that districts with different homes don't all choose the same idle workers.
@@ -117,10 +125,12 @@ pub fn Policy.choose_helpers(
   if @capacity is some(capacity) { needed = max(needed, events.ceil_div(capacity)) }
 
   home = layout.home(district)
-  serving = Set.of([home] + helpers)
-  shortfall = needed - serving.size
+  serving = [home] + helpers
+  silent = traffic.silent(window)
+  shortfall = needed - serving.count(worker => not silent.has(worker))
   if shortfall <= 0 { return [] }
   others = List.filled_by(layout.workers - 1, step => (home + 1 + step) % layout.workers)
-  free = others.filter(worker => not serving.has(worker))
+  ruled_out = silent.union(Set.of(serving))
+  free = others.filter(worker => not ruled_out.has(worker))
   free.sorted_by(worker => traffic.load(worker, window)).first_items(shortfall).sorted()
 }

@@ -126,13 +126,21 @@ pub fn Router.next_report(self) -> Millis? {
 }
 
 // Reports on the meter's window, if it has ended. Call this before each event or message.
-pub fn Router.advance(edit self, now: Millis) -> List<Message> {
+pub fn Router.advance(edit self, now: Millis, waits: Waits) -> List<Message> {
   require @layout.window_at(now) >= @meter.window
   claim every message in result {
     message is :to_router(_, :report(report))
       and report.router == @id
       and report.window == @reported_through
       and report.is_true_of(@layout, @given)
+  }
+
+  // A report names just the workers that were silent at its window's end.
+  claim every message in result {
+    message is :to_router(_, :report(report)) and every worker: WorkerId {
+      report.silent.has(worker)
+        == @policy.finds_silent(waits, worker, @layout.end_of(report.window))
+    }
   }
 
   // A lead is only sent its own districts, so it never has to keep the others' counts.
@@ -164,7 +172,7 @@ pub fn Router.advance(edit self, now: Millis) -> List<Message> {
 
   window = @layout.window_at(now)
   if window == @meter.window { return [] }
-  report = @meter.report(@id)
+  report = @meter.report(@id, @policy.silent_workers(waits, @layout.end_of(@meter.window)))
   @reported_through = report.window
   @meter = Meter(window, @policy.counters, @spread_districts.keys())
   @sent.clear()
@@ -327,8 +335,16 @@ fn Router.review(edit self, now: Millis, report: Report) -> List<Message> {
 
   // Keep a whole cooldown behind the oldest report that could still be acted on.
   @traffic.forget_before(@layout.window_at(now - @patience) - @policy.quiet_windows(@layout))
+
+  // A silent worker may be serving a district that only other routers have reported on.
+  districts = if report.silent.is_empty() {
+    report.districts()
+  } else {
+    @traffic.districts(report.window)
+  }
+
   var messages = List<Message>()
-  for district in report.districts() {
+  for district in districts {
     if @layout.lead(district) == @id {
       messages += @lead.review(now, @traffic, district, report.window)
     }

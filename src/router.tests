@@ -1,3 +1,4 @@
+import ./layout { Positive }
 import ./messages
 import ./network { Faults, LossPercent }
 import ./node { Node }
@@ -14,13 +15,13 @@ fn Router.feed(edit self, event: Event) -> Message { @route(event.at, event, Wai
 fn watching() -> Router {
   var router = Router(0, alone, rules, 20)
   _ = router.handle(0, :joined(messages.Spread { district: "arena", term: 0 }, 1))
-  _ = router.advance(100)
+  _ = router.advance(100, Waits())
   router
 }
 
 // The arena's exact count and its estimate, in the report that's due at `now`.
 fn Router.next_counts(edit self, now: Millis) -> (Int?, Int?) {
-  [:to_router(0, :report(report))] = @advance(now) else panic("one report is due")
+  [:to_router(0, :report(report))] = @advance(now, Waits()) else panic("one report is due")
   (report.watched.get("arena"), report.estimates.get("arena"))
 }
 
@@ -39,7 +40,7 @@ test "a window is only reported if the feed lasts to its final millisecond" {
   (until, reports) = each((98, 0), (99, 1))
   var router = Router(0, Layout { ..alone, until }, rules, 20)
   _ = router.feed(request(0))
-  expect router.advance(100).size == reports
+  expect router.advance(100, Waits()).size == reports
 }
 
 type Place = arena | docks | hill | park | quay
@@ -57,7 +58,7 @@ test "reports have the chosen summary's size and accuracy, after a restart too" 
     }
 
     var estimates = Map<District, Int>()
-    if router.advance(start + 100) is [:to_router(_, :report(report))] {
+    if router.advance(start + 100, Waits()) is [:to_router(_, :report(report))] {
       estimates = report.estimates
     }
 
@@ -75,7 +76,7 @@ test "a window's reports grow with its districts, however many leads they go to"
     _ = router.feed(Event { ..request(0), district: "suburb{number}" })
   }
 
-  sizes = router.advance(100).map(message => {
+  sizes = router.advance(100, Waits()).map(message => {
     :to_router(_, :report(report)) = message else panic("it only sends reports")
     report.districts().size
   })
@@ -126,7 +127,7 @@ test "with a capacity, new requests make up for all that a worker was sent in th
 
   // These follow their requests, and don't count in the next window.
   expect router.receivers([3, 4, 5]) == ["w1", "w1", "w1"]
-  _ = router.advance(100)
+  _ = router.advance(100, Waits())
   expect router.receivers([100, 101]) == ["w0", "w1"]
 }
 
@@ -145,4 +146,37 @@ test "a silent helper gets no new requests, but keeps those that it holds" {
   })
 
   expect receivers == ["w0", "w1", "w1", "w0", "w1"]
+}
+
+test "a report names the workers that are silent at the window's end, and no routers" {
+  (timeout, silent) = each<(Positive?, List<WorkerId>)>((none, []), (30, [0]), (29, [0, 1]))
+  var router = Router(0, alone, Policy { ..rules, timeout }, 20), waits = Waits()
+  waits.add_letter(0, :router(1))
+  waits.add_letter(70, :worker(0))
+  waits.add_letter(71, :worker(1))
+  _ = router.feed(request(0))
+  expect router.advance(100, waits) is [:to_router(_, :report(report))] and report.silent == silent
+}
+
+test "a silent home is replaced, whichever router reports it, and whenever" {
+  layout = Layout { routers: 2, workers: 5, window_length: 100 }
+  var lead = Router(layout.lead("arena"), layout, Policy { ..rules, timeout: 30 }, 20)
+
+  // The second router had no events in the arena. The home is w1.
+  var reports: List<Report> = [
+    Report { router: 0, window: 0, estimates: Map.of_pairs([("arena", 10)]) },
+    Report { router: 1, window: 0, silent: [1, 3] },
+  ]
+  if each(false, true) { reports.reverse() }
+  var orders = List<Message>()
+  for report in reports { orders += lead.handle(100, :report(report)) }
+  expect orders.map(order => order.receiver().label()) == ["w2", "w4"]
+}
+
+test "a report that's too late adds no helper" {
+  (now, added) = each((220, 1), (221, 0))
+  var lead = Router(0, Layout { ..alone, workers: 5 }, Policy { ..rules, timeout: 30 }, 20)
+  rush = Report { router: 0, window: 0, estimates: Map.of_pairs([("arena", 10)]) }
+  expect lead.handle(100, :report(rush)).size == 1
+  expect lead.handle(now, :report(Report { ..rush, window: 1, silent: [2] })).size == added
 }

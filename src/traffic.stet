@@ -58,6 +58,34 @@ pub fn Traffic.load(self, worker: WorkerId, window: Window) -> Int {
   @total(window, report => report.loads.get(worker) else 0)
 }
 
+pub spec fn Traffic.shows_silent(self, worker: WorkerId, window: Window) -> Bool {
+  any router in 0..@routers {
+    @reports.get((window, router)) is some(report) and report.silent.has(worker)
+  }
+}
+
+// The workers that any router found silent at the window's end.
+pub fn Traffic.silent(self, window: Window) -> Set<WorkerId> {
+  claim every worker: WorkerId { result.has(worker) == @shows_silent(worker, window) }
+
+  var found = Set<WorkerId>()
+  for router in 0..@routers {
+    if @reports.get((window, router)) is some(report) { found.extend(report.silent) }
+  }
+
+  found
+}
+
+// The districts that are in any report on the window.
+pub fn Traffic.districts(self, window: Window) -> List<District> {
+  var found = Set<District>()
+  for router in 0..@routers {
+    if @reports.get((window, router)) is some(report) { found.extend(report.districts()) }
+  }
+
+  found.keys()
+}
+
 fn Traffic.total(self, window: Window, amount: fn(Report) -> Int) -> Int {
   var total = 0
   for router in 0..@routers {
