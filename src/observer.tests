@@ -1,8 +1,10 @@
 // Watches the nodes of a running cluster for the tests, without asking a lead what it decided.
-import ./address { Address, WorkerId }
+import ./address { Address, RouterId, WorkerId }
 import ./events { Event, Millis }
+import ./layout { Window }
 import ./mail { Packet }
 import ./messages { Message, Spread }
+import ./meter { Report }
 import ./node { Role }
 
 // A time during which a router steers to a helper, or the helper keeps a book.
@@ -20,17 +22,37 @@ pub data Delivery { at: Millis, from: Address, to: WorkerId, event: Event }
 pub type Observer {
   pub readonly uses: List<Use> = [],
   pub readonly deliveries: List<Delivery> = [],
+  reports: List<(Millis, RouterId, Report)> = [],  // when each reached a lead, and which lead
   letters: Set<(Address, Address, Int)> = Set(),
 }
 
 pub fn Observer.new() -> Observer { Observer {} }
 
 pub fn Observer.see_arrival(edit self, now: Millis, packet: Packet<Message>) {
+  if packet.contents is :letter(:to_router(lead, :report(report))) {
+    @reports.push((now, lead, report))
+  }
+
   :letter(:to_worker(to, :record(event) | :help_with(event, _))) = packet.contents else return
   key = (packet.from, packet.to, packet.number)
   if @letters.has(key) { return }
   @letters.add(key)
   @deliveries.push(Delivery { at: now, from: packet.from, to, event })
+}
+
+// The workers that the lead had been told were silent in the window, by the given time.
+pub fn Observer.reported_silent(
+  self,
+  lead: RouterId,
+  window: Window,
+  time: Millis,
+) -> Set<WorkerId> {
+  var silent = Set<WorkerId>()
+  for (at, to, report) in @reports {
+    if at <= time and to == lead and report.window == window { silent.extend(report.silent) }
+  }
+
+  silent
 }
 
 // Call this after each of a node's steps.

@@ -1,6 +1,7 @@
 // These tests run whole clusters, and judge them by the input events alone.
 import random
 import ./events { Kind }
+import ./lead { Recruitment }
 import ./observer { Observer }
 import ./outages { RandomOutages }
 import ./output
@@ -62,6 +63,24 @@ fn random_setup(edit rng: random.Rng) -> Setup {
   Setup { layout, policy, faults, outages: plan.draw(layout.addresses(), seed), seed }
 }
 
+// Adds a capacity, a timeout or both. The short timeouts take healthy workers for silent.
+fn with_sizing(setup: Setup, edit rng: random.Rng) -> Setup {
+  var sized = setup
+  sized.layout.workers += rng.below(5)
+  options = rng.below(3)
+  if options != 0 { sized.policy.capacity = rng.between(1, 8) }
+  if options != 1 { sized.policy.timeout = [1, 15, 60, 300][rng.below(4)] }
+  sized
+}
+
+// A test that calls this runs both without sizing and with it.
+fn either_setup(edit rng: random.Rng) -> Setup {
+  setup = random_setup(edit rng)
+  if each(false, true) { with_sizing(setup, edit rng) } else { setup }
+}
+
+fn recruitments(rush: Rush) -> List<Recruitment> { [rush.recruited] + rush.added }
+
 fn Simulation.book_entries(self) -> Int {
   var total = 0
   for id in 0..@layout.workers {
@@ -75,7 +94,7 @@ fn Simulation.book_entries(self) -> Int {
 test "whenever messages have settled, every count is exact" (seed: Int) {
   var rng = random.new(seed)
   events = random_events(edit rng)
-  var simulation = Simulation(random_setup(edit rng), events)
+  var simulation = Simulation(either_setup(edit rng), events)
   while simulation.agenda.peek()?.at is some(time) {
     while simulation.agenda.peek()?.at == time { simulation.step() }
     if simulation.is_settled() {
@@ -142,16 +161,18 @@ fn true_traffic(events: [Event], district: Str, window: Int) -> Int {
 test "helpers come only for a real rush, and go only after real quiet" (seed: Int) {
   var rng = random.new(seed)
   events = random_events(edit rng)
-  setup = random_setup(edit rng)
+  setup = either_setup(edit rng)
   simulation = finished(setup, events)
   for rush in simulation.rushes() {
     district = rush.spread.district
-    expect true_traffic(events, district, rush.recruited.window) >= setup.policy.high
-
     withdrawn = rush.withdrawn else panic("the district was never folded back")
     quiet_end = (withdrawn.window + 1) * 100
     quiet_start = quiet_end - setup.policy.cooldown
-    expect (rush.recruited.window + 1) * 100 <= quiet_start
+    for recruitment in recruitments(rush) {
+      expect true_traffic(events, district, recruitment.window) >= setup.policy.high
+      expect (recruitment.window + 1) * 100 <= quiet_start
+    }
+
     expect quiet_end <= withdrawn.at <= quiet_end + setup.faults.timing().patience
     for window in quiet_start / 100..=withdrawn.window {
       expect true_traffic(events, district, window) < setup.policy.low
@@ -201,7 +222,7 @@ fn first_rush(events: [Event], district: Str, first: Int, policy: Policy) -> Int
 test "no node uses a helper before a real rush, or drops it before real quiet" (seed: Int) {
   var rng = random.new(seed)
   events = random_events(edit rng)
-  setup = random_setup(edit rng)
+  setup = either_setup(edit rng)
   var simulation = Simulation(setup, events)
   for district, uses in simulation.finish_observed().uses.group_by(use => use.spread.district) {
     // Each term needs a rush and then a cooldown of its own, so take the earliest that there are.
@@ -220,7 +241,7 @@ test "no node uses a helper before a real rush, or drops it before real quiet" (
 // The lead's record is what's printed, and what "helpers come only for a real rush" checks.
 test "the nodes use just the helpers in the timeline, and follow its times" (seed: Int) {
   var rng = random.new(seed)
-  setup = random_setup(edit rng)
+  setup = either_setup(edit rng)
   var simulation = Simulation(setup, random_events(edit rng))
   uses = simulation.finish_observed().uses
   rushes = Map.of(simulation.rushes(), rush => (rush.spread, rush))
@@ -228,7 +249,8 @@ test "the nodes use just the helpers in the timeline, and follow its times" (see
     rush = try rushes.get(use.spread)
     (stop, withdrawn) = (try use.stop, (try rush.withdrawn).at)
     expect rush.helpers.has(use.helper) and use.helper != setup.layout.home(use.spread.district)
-    expect use.start > rush.recruited.at and stop > withdrawn
+    recruitment = try recruitments(rush).first_where(own => own.helpers.has(use.helper))
+    expect use.start > recruitment.at and stop > withdrawn
     if setup.faults.loss == 0 and setup.outages.is_empty() {
       expect stop <= withdrawn + setup.faults.max_delay
     }
@@ -276,9 +298,70 @@ test "without faults, every rush gets its helpers, and loses them, right on time
   }
 }
 
+// The ticket's size for a window with this many events, counting the home.
+fn true_need(traffic: Int, policy: Policy) -> Int {
+  if traffic < policy.high { return 0 }
+  var workers = 1 + policy.helpers
+  while policy.capacity is some(capacity) and workers * capacity < traffic { workers += 1 }
+  workers
+}
+
+test "no helper is recruited beyond the real need, once silent workers are left out" (seed: Int) {
+  var rng = random.new(seed)
+  events = random_events(edit rng)
+  setup = with_sizing(random_setup(edit rng), edit rng)
+  var simulation = Simulation(setup, events)
+  observer = simulation.finish_observed()
+  for rush in simulation.rushes() {
+    district = rush.spread.district
+    var serving: List<Int> = [setup.layout.home(district)]
+    for recruitment in recruitments(rush) {
+      serving += recruitment.helpers
+      silent =
+        observer.reported_silent(setup.layout.lead(district), recruitment.window, recruitment.at)
+      expect serving.count(worker => not silent.has(worker))
+        <= true_need(true_traffic(events, district, recruitment.window), setup.policy)
+    }
+
+    expect Set.of(serving).size == serving.size and rush.helpers == serving[1..].sorted()
+  }
+}
+
+test "without faults, a rush grows to each window's need as soon as it's reported" (seed: Int) {
+  var rng = random.new(seed)
+  events = random_events(edit rng)
+  var setup = flawless(with_sizing(random_setup(edit rng), edit rng))
+  setup.policy.timeout = none
+  for rush in finished(setup, events).rushes() {
+    var need = 0
+    for window in rush.recruited.window..=(try rush.withdrawn).window {
+      need = max(need, true_need(true_traffic(events, rush.spread.district, window), setup.policy))
+      so_far = recruitments(rush).filter(recruitment => recruitment.at <= (window + 1) * 100 + 1)
+      expect 1 + so_far.sum(recruitment => recruitment.helpers.size)
+        == min(need, setup.layout.workers)
+    }
+  }
+}
+
+test "a timeout that has nothing to work around changes nothing, not even a packet" (seed: Int) {
+  var rng = random.new(seed)
+  events = random_events(edit rng)
+  var setup = random_setup(edit rng)
+  if each(false, true) {
+    setup.policy.helpers = 0
+  } else {
+    setup.faults.loss = 0
+    setup.outages = []
+  }
+
+  expected = output.describe(finished(setup, events))
+  setup.policy.timeout = 2 * setup.faults.max_delay + 1
+  expect output.describe(finished(setup, events)) == expected
+}
+
 test "in the end, every district is on its home worker alone" (seed: Int) {
   var rng = random.new(seed)
-  setup = random_setup(edit rng)
+  setup = either_setup(edit rng)
   simulation = finished(setup, random_events(edit rng))
   for id in 0..setup.layout.workers {
     expect simulation.worker(id).helper_books.is_empty()
@@ -287,13 +370,16 @@ test "in the end, every district is on its home worker alone" (seed: Int) {
 }
 
 // A line of the workers' table.
-data Row { waiting: Int, events: Int, peak: Int, merged: Int }
+data Row { waiting: Int, events: Int, peak: Int, merged: Int, over: Int? }
 
 fn Simulation.printed_row(self, id: Int) -> Row? {
   text = output.describe(self)
   line = try text.lines().first_where(line => line.starts_with("w{id} "))
-  [waiting, events, peak, merged] = line.words().filter_map(word => word.to_int()) else return none
-  Row { waiting, events, peak, merged }
+  match line.words().filter_map(word => word.to_int()) {
+    [waiting, events, peak, merged] => Row { waiting, events, peak, merged, over: none }
+    [waiting, events, peak, merged, over] => Row { waiting, events, peak, merged, over }
+    else => none
+  }
 }
 
 fn waiting_at_home(events: [Event], layout: Layout, id: Int) -> Int {
@@ -304,10 +390,15 @@ fn most_in_a_window(times: [Millis]) -> Int {
   times.group_by(time => time / 100).map((_, group) => group.size).max() else 0
 }
 
+fn windows_over(times: [Millis], policy: Policy) -> Int? {
+  capacity = try policy.capacity
+  times.group_by(time => time / 100).count((_, group) => group.size > capacity)
+}
+
 test "without helpers or faults, the printed loads follow from the input" (seed: Int) {
   var rng = random.new(seed)
   events = random_events(edit rng)
-  setup = flawless(random_setup(edit rng))
+  setup = flawless(either_setup(edit rng))
   simulation = finished(Setup { ..setup, policy: Policy { ..setup.policy, helpers: 0 } }, events)
   for id in 0..setup.layout.workers {
     own = events.filter(event => setup.layout.home(event.district) == id)
@@ -316,6 +407,7 @@ test "without helpers or faults, the printed loads follow from the input" (seed:
       events: own.size,
       peak: most_in_a_window(own.map(event => event.at + 1)),
       merged: 0,
+      over: windows_over(own.map(event => event.at + 1), setup.policy),
     }
   }
 }
@@ -323,7 +415,7 @@ test "without helpers or faults, the printed loads follow from the input" (seed:
 test "the printed loads count each event where it went, whatever the faults" (seed: Int) {
   var rng = random.new(seed)
   events = random_events(edit rng)
-  setup = random_setup(edit rng)
+  setup = either_setup(edit rng)
   var simulation = Simulation(setup, events)
   deliveries = simulation.finish_observed().deliveries
 
@@ -349,6 +441,7 @@ test "the printed loads count each event where it went, whatever the faults" (se
       events: times.size,
       peak: most_in_a_window(times),
       merged: handed_back.count(request => setup.layout.home(request.0) == id),
+      over: windows_over(times, setup.policy),
     }
   }
 }
