@@ -46,10 +46,32 @@ true_counts 55 > expected
 check --until 55s --loss 30 --restarts 20
 grep -Eq '^stadium .* \+ w' out
 
+# With a timeout, a helper that's down for 20 s is replaced, and comes back to far fewer events.
+true_counts 180 > expected
+check --outage w2@45+20
+swamped=$(highest_peak)
+check --outage w2@45+20 --timeout 500ms
+grep -q ' stadium  *added w' out
+[ $(($(highest_peak) * 4)) -lt "$swamped" ]
+
+# A timeout this short keeps taking healthy workers for silent.
+check --workers 16 --helpers 1 --capacity 2 --timeout 1ms \
+  --high 6 --low 5 --cooldown 1s --loss 30 --restarts 30
+[ "$(grep -c added out)" -gt 50 ]
+[ "$(grep -c recruited out)" -eq "$(grep -c withdrew out)" ]
+
+# A larger crowd gets eight helpers, which keep every worker near its capacity.
+"$PROGRAM" sample --fans 60000 > events
+true_counts 180 > expected
+check --workers 16 --capacity 500
+[ "$(awk '$3 == "withdrew" { print NF - 3 }' out)" -eq 8 ]
+[ "$(highest_peak)" -le 600 ]
+
 # Half a million events.
 "$PROGRAM" sample --fans 250000 > events
 true_counts 180 > expected
 check --restarts 10
+check --restarts 10 --workers 100 --capacity 500 --timeout 500ms
 
 # With no helpers and no faults, a district's home takes each of its events 1 ms after its time.
 check --helpers 0 --loss 0 --repeats 0 --delay 1ms
