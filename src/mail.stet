@@ -2,6 +2,7 @@
 // packets. A sender numbers its letters, and sends each one again until its receipt comes back.
 import ./address { Address }
 import ./events { Millis }
+import ./layout { Positive }
 import ./waits { Waits }
 
 pub type Contents<M> = letter(M) | receipt
@@ -52,7 +53,7 @@ pub type Mailbox<M> {
   timing: Timing,
   next_numbers: Map<Address, Int> = Map(),
   pub readonly unconfirmed: Map<(Address, Int), M> = Map(),
-  pub readonly waits: Waits = Waits(),
+  pub readonly waits: Waits,
   retries: Heap<Retry> = Heap(),
   seen: Map<Address, Seen> = Map(),
   pub readonly outgoing: List<Packet<M>> = [],
@@ -61,8 +62,8 @@ pub type Mailbox<M> {
   claim every (to, number), _ in @unconfirmed { 0 <= number < @next_number(to) }
   claim every _, next in @next_numbers { next >= 0 }
 
-  // It waits for just those nodes that have letters to confirm.
-  claim every node: Address {
+  // With a timeout, it waits for just those nodes that have letters to confirm.
+  claim @waits.timeout is none or every node: Address {
     @waits.letters(node) == @unconfirmed.keys().count(key => key.0 == node)
   }
 
@@ -85,7 +86,9 @@ pub spec fn Mailbox.stands_by<M>(self, packet: Packet<M>) -> Bool {
   }
 }
 
-pub fn Mailbox.new<M>(owner: Address, timing: Timing) -> Mailbox<M> { Mailbox { owner, timing } }
+pub fn Mailbox.new<M>(owner: Address, timing: Timing, timeout: Positive? = none) -> Mailbox<M> {
+  Mailbox { owner, timing, waits: Waits(timeout) }
+}
 
 pub fn Mailbox.send<M: Copy>(edit self, now: Millis, to: Address, message: M) {
   from message
@@ -100,7 +103,7 @@ pub fn Mailbox.send<M: Copy>(edit self, now: Millis, to: Address, message: M) {
     @next_number(other) == (old self).next_number(other) + if other == to { 1 } else { 0 }
   }
 
-  claim every other: Address {
+  claim @waits.timeout is none or every other: Address {
     @waits.since(other)
       == if other == to { (old @waits).since(to) else now } else { (old @waits).since(other) }
   }
@@ -138,7 +141,9 @@ pub fn Mailbox.receive<M>(edit self, now: Millis, take packet: Packet<M>) -> M? 
   }
 
   // Any packet, even a repeat, ends the wait for its sender or begins it again.
-  claim @waits.since(packet.from) is none or @waits.since(packet.from) == now
+  claim @waits.timeout is none
+    or @waits.since(packet.from) is none
+    or @waits.since(packet.from) == now
   claim every other: Address {
     other == packet.from or @waits.since(other) == (old @waits).since(other)
   }

@@ -4,7 +4,7 @@ const timing = Timing { round_trip: 10, patience: 30 }
 type Move = deliver(u8) | lose(u8) | repeat(u8) | pause | send
 
 type Link {
-  sender: Mailbox<Int> = Mailbox(:router(0), timing),
+  sender: Mailbox<Int> = Mailbox(:router(0), timing, timeout: 50),
   receiver: Mailbox<Int> = Mailbox(:worker(0), timing),
   in_flight: List<Packet<Int>> = [],
   now: Millis = 0,
@@ -115,9 +115,9 @@ test "patience grows by a step for each hundredfold of letters" {
     == [30, 30, 60, 60, 90]
 }
 
-// Has sent w0 letters at 0 and 20, and w1 one at 30.
+// Its timeout is 50. It has sent w0 letters at 0 and 20, and w1 one at 30.
 fn waiting_for_two() -> Mailbox<Int> {
-  var mailbox = Mailbox<Int>(:router(0), timing)
+  var mailbox = Mailbox<Int>(:router(0), timing, timeout: 50)
   for (now, id) in [(0, 0), (20, 0), (30, 1)] { mailbox.send(now, :worker(id), 7) }
   mailbox
 }
@@ -126,9 +126,8 @@ fn from_w0(number: Int, contents: Contents<Int>) -> Packet<Int> {
   Packet { from: :worker(0), to: :router(0), number, contents }
 }
 
-// The nodes that are silent, with a timeout of 50.
 fn Mailbox.silent<M>(self, now: Millis) -> List<Text> {
-  @waits.silent(now, 50).map(node => node.label()).sorted()
+  @waits.silent_workers(now).map(id => "w{id}").sorted()
 }
 
 test "a node is silent once its first letter has waited for the timeout" {

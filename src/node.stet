@@ -62,7 +62,8 @@ pub fn Node.new(address: Address, layout: Layout, policy: Policy, timing: Timing
     :worker(id) => :worker(Worker(id, layout, policy.capacity))
   }
 
-  Node { role, mailbox: Mailbox(address, timing) }
+  timeout = if address is :router(_) { policy.timeout } else { none }
+  Node { role, mailbox: Mailbox(address, timing, timeout) }
 }
 
 pub fn Node.step(edit self, now: Millis, take input: Input) -> List<Packet<Message>> {

@@ -3,7 +3,6 @@ import ./address { WorkerId }
 import ./events { District, Millis }
 import ./layout { Layout, Positive, Window }
 import ./traffic { Traffic }
-import ./waits { Waits }
 
 // The thresholds are a district's events in one window.
 pub data Policy {
@@ -79,17 +78,6 @@ pub spec fn Policy.shows_new_traffic(
   any window in last + 1..now / layout.window_length {
     traffic.reported_total(district, window) >= @low
   }
-}
-
-pub fn Policy.finds_silent(self, waits: Waits, worker: WorkerId, now: Millis) -> Bool {
-  @timeout is some(timeout) and waits.is_silent(:worker(worker), now, timeout)
-}
-
-pub fn Policy.silent_workers(self, waits: Waits, now: Millis) -> List<WorkerId> {
-  claim every worker: WorkerId { result.has(worker) == @finds_silent(waits, worker, now) }
-
-  timeout = @timeout else return []
-  waits.silent(now, timeout).filter_map(node => if node is :worker(id) { id } else { none })
 }
 
 // How many workers a district needs for a window with this many events, counting its home.

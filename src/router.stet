@@ -138,8 +138,7 @@ pub fn Router.advance(edit self, now: Millis, waits: Waits) -> List<Message> {
   // A report names just the workers that were silent at its window's end.
   claim every message in result {
     message is :to_router(_, :report(report)) and every worker: WorkerId {
-      report.silent.has(worker)
-        == @policy.finds_silent(waits, worker, @layout.end_of(report.window))
+      report.silent.has(worker) == waits.is_silent(:worker(worker), @layout.end_of(report.window))
     }
   }
 
@@ -172,7 +171,7 @@ pub fn Router.advance(edit self, now: Millis, waits: Waits) -> List<Message> {
 
   window = @layout.window_at(now)
   if window == @meter.window { return [] }
-  report = @meter.report(@id, @policy.silent_workers(waits, @layout.end_of(@meter.window)))
+  report = @meter.report(@id, waits.silent_workers(@layout.end_of(@meter.window)))
   @reported_through = report.window
   @meter = Meter(window, @policy.counters, @spread_districts.keys())
   @sent.clear()
@@ -235,7 +234,7 @@ pub fn Router.route(edit self, now: Millis, event: Event, waits: Waits) -> Messa
   home = @layout.home(event.district)
   edit routes = @routes.get_or_insert(event.district, Routes())
   holder = routes.steer(event.id, home, other => {
-    if @policy.finds_silent(waits, other, now) { none } else { @sent.get(other) else 0 }
+    if waits.is_silent(:worker(other), now) { none } else { @sent.get(other) else 0 }
   })
 
   (worker, body) = match holder {

@@ -139,7 +139,7 @@ test "a backlog counts among the events that were sent in this window" {
 }
 
 test "a silent helper gets no new requests, but keeps those that it holds" {
-  var router = sharing(Policy { ..rules, timeout: 30 }), waits = Waits()
+  var router = sharing(rules), waits = Waits(30)
   waits.add_letter(0, :worker(0))
   receivers = [(29, "a"), (30, "b"), (30, "c"), (31, "a"), (32, "d")].map(((at, id)) => {
     router.route(at, Event { ..request(at), id }, waits).receiver().label()
@@ -150,7 +150,7 @@ test "a silent helper gets no new requests, but keeps those that it holds" {
 
 test "a report names the workers that are silent at the window's end, and no routers" {
   (timeout, silent) = each<(Positive?, List<WorkerId>)>((none, []), (30, [0]), (29, [0, 1]))
-  var router = Router(0, alone, Policy { ..rules, timeout }, 20), waits = Waits()
+  var router = Router(0, alone, rules, 20), waits = Waits(timeout)
   waits.add_letter(0, :router(1))
   waits.add_letter(70, :worker(0))
   waits.add_letter(71, :worker(1))

@@ -1,13 +1,15 @@
 // How long a node has waited for each other node to confirm its letters, hearing nothing from it.
-import ./address { Address }
+import ./address { Address, WorkerId }
 import ./events { Millis }
 import ./layout { Positive }
 
 data Wait { letters: Positive, since: Millis }
 
-pub type Waits { by_node: Map<Address, Wait> = Map() }
+// With no timeout, nobody can be silent, so it keeps no waits.
+pub type Waits { pub readonly timeout: Positive?, by_node: Map<Address, Wait> = Map() }
+  claim every method { @timeout == old @timeout }
 
-pub fn Waits.new() -> Waits { Waits {} }
+pub fn Waits.new(timeout: Positive? = none) -> Waits { Waits { timeout } }
 
 // How many letters the node has yet to confirm.
 pub spec fn Waits.letters(self, node: Address) -> Int { @by_node.get(node)?.letters else 0 }
@@ -15,18 +17,24 @@ pub spec fn Waits.letters(self, node: Address) -> Int { @by_node.get(node)?.lett
 // When the wait for the node began, or none if there's nothing to wait for.
 pub fn Waits.since(self, node: Address) -> Millis? { @by_node.get(node)?.since }
 
-pub fn Waits.is_silent(self, node: Address, now: Millis, timeout: Millis) -> Bool {
-  @since(node) is some(since) and now - since >= timeout
+pub fn Waits.is_silent(self, node: Address, now: Millis) -> Bool {
+  @timeout is some(timeout) and @since(node) is some(since) and now - since >= timeout
 }
 
-pub fn Waits.silent(self, now: Millis, timeout: Millis) -> List<Address> {
-  claim every node: Address { result.has(node) == @is_silent(node, now, timeout) }
+pub fn Waits.silent_workers(self, now: Millis) -> List<WorkerId> {
+  claim every worker: WorkerId { result.has(worker) == @is_silent(:worker(worker), now) }
 
-  @by_node.keys().filter(node => @is_silent(node, now, timeout))
+  var silent = List<WorkerId>()
+  for node, _ in @by_node {
+    if node is :worker(worker) and @is_silent(node, now) { silent.push(worker) }
+  }
+
+  silent
 }
 
 // A further letter doesn't begin the wait again, or a busy node would never be found silent.
 pub fn Waits.add_letter(edit self, now: Millis, to: Address) {
+  if @timeout is none { return }
   if edit @by_node.get(to) is some(wait) {
     wait.letters += 1
   } else {
@@ -35,6 +43,7 @@ pub fn Waits.add_letter(edit self, now: Millis, to: Address) {
 }
 
 pub fn Waits.hear(edit self, now: Millis, from: Address, confirms_letter: Bool) {
+  if @timeout is none { return }
   edit wait = @by_node.get(from) else return
   wait.since = now
   if not confirms_letter { return }
