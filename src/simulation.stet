@@ -21,8 +21,9 @@ type Host {
 
 type Happening = input(Input) | crash | recovery
 
-// `order` keeps what's due at the same time in the order that it was scheduled.
-type Scheduled { at: Millis, order: Int, address: Address, happening: Happening }
+// `order` keeps what's due at the same time in the order that it was scheduled. The happening is
+// boxed, since moving it around the agenda would otherwise take much of a run's time.
+type Scheduled { at: Millis, order: Int, address: Address, happening: Box<Happening> }
 
 fn is_sooner(a: Scheduled, b: Scheduled) -> Bool { (a.at, a.order) < (b.at, b.order) }
 
@@ -110,7 +111,10 @@ pub fn Simulation.rushes(self) -> List<Rush> {
 fn Simulation.schedule(edit self, at: Millis, address: Address, take happening: Happening) {
   require at >= @now
 
-  @agenda.push(Scheduled { at, order: @scheduled_count, address, happening }, is_sooner)
+  @agenda.push(
+    Scheduled { at, order: @scheduled_count, address, happening: Box.of(happening) },
+    is_sooner,
+  )
   @scheduled_count += 1
 }
 
@@ -118,7 +122,7 @@ fn Simulation.step(edit self) {
   next = @agenda.pop(is_sooner) else panic("a message that hasn't settled has a retry scheduled")
   Scheduled { at, address, happening, .. } = take next
   @now = at
-  match take happening {
+  match take happening.value {
     :input(input) => @offer(address, input)
     :crash => @hosts[address].outages += 1
     :recovery => @recover(address)

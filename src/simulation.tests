@@ -116,7 +116,7 @@ test "the packets that are counted as lost or repeated really are" (seed: Int) {
   var rng = random.new(seed)
   var simulation = Simulation(random_setup(edit rng), random_events(edit rng)), arrivals = 0
   while simulation.agenda.peek() is some(next) {
-    if next.happening is :input(:packet(_)) { arrivals += 1 }
+    if next.happening.value is :input(:packet(_)) { arrivals += 1 }
     simulation.step()
   }
 
@@ -184,7 +184,7 @@ fn Simulation.finish_observed(edit self) -> Observer {
   var observer = Observer()
   while @agenda.peek() is some(next) {
     address = next.address
-    if next.happening is :input(:packet(packet)) and @hosts[address].outages == 0 {
+    if next.happening.value is :input(:packet(packet)) and @hosts[address].outages == 0 {
       observer.see_arrival(next.at, packet)
     }
 
