@@ -3,7 +3,7 @@ import ./address { WorkerId }
 import ./events { District, Millis }
 import ./layout { Layout, Window }
 import ./messages { Message, Spread, to_every_router }
-import ./policy { Policy }
+import ./policy { Policy, working }
 import ./traffic { Traffic }
 
 // When something was decided, and the window whose traffic decided it.
@@ -39,12 +39,39 @@ pub type Lead {
         and (term == rushes.size - 1 or rush.withdrawn is not none)
     }
   }
+
+  // A withdrawal's window comes after all that recruited for its rush, and before the next's first.
+  claim every _, rushes in @rushes {
+    every term, rush in rushes {
+      if rush.withdrawn is some(withdrawn) {
+        rush.was_staffed_before(withdrawn.window)
+          and (term == rushes.size - 1 or withdrawn.window < rushes[term + 1].recruited.window)
+      }
+    }
+  }
   claim every method { @layout == old @layout and @policy == old @policy }
 
 pub spec fn Lead.latest(self, district: District) -> Rush? { @rushes.get(district)?.last() }
 
 pub spec fn Lead.is_spread(self, district: District) -> Bool {
   @latest(district) is some(rush) and rush.withdrawn is none
+}
+
+pub spec fn Lead.helpers(self, district: District) -> [WorkerId] {
+  if @latest(district) is some(rush) and rush.withdrawn is none { rush.helpers } else { [] }
+}
+
+// With this many more helpers, the district has no more working than that many events need.
+pub spec fn Lead.has_use_for(
+  self,
+  more: Int,
+  events: Int,
+  traffic: Traffic,
+  district: District,
+  window: Window,
+) -> Bool {
+  working(@layout.home(district), @helpers(district), traffic, window) + more
+    <= @policy.workers_needed(events)
 }
 
 // The window is later than those behind the district's last decisions.
@@ -81,18 +108,18 @@ spec fn Recruitment.decision(self) -> Decision { Decision { at: @at, window: @wi
 
 // A rush's newest helpers are each recruited. Its withdrawal goes to all its helpers and routers.
 pub spec fn are_orders_for(messages: [Message], rush: Rush, layout: Layout) -> Bool {
-  is_over = rush.withdrawn is not none
-  helpers = if is_over { rush.helpers } else { rush.last_recruitment().helpers }
+  has_ended = rush.withdrawn is not none
+  helpers = if has_ended { rush.helpers } else { rush.last_recruitment().helpers }
   count = helpers.size
-  messages.size == count + (if is_over { layout.routers } else { 0 })
+  messages.size == count + (if has_ended { layout.routers } else { 0 })
     and every at, message in messages {
       match message {
         :to_worker(to, :recruit(spread)) =>
-          not is_over and spread == rush.spread and helpers.get(at) == to
+          not has_ended and spread == rush.spread and helpers.get(at) == to
         :to_worker(to, :withdraw(spread)) =>
-          is_over and spread == rush.spread and helpers.get(at) == to
+          has_ended and spread == rush.spread and helpers.get(at) == to
         :to_router(to, :withdraw(spread)) =>
-          is_over and spread == rush.spread and at >= count and to == at - count
+          has_ended and spread == rush.spread and at >= count and to == at - count
         else => false
       }
     }
@@ -124,8 +151,38 @@ pub fn Lead.review(
     } else {
       traffic.reported_total(district, window) >= @policy.high
         and @policy.helpers > 0
-        and @layout.workers > 1
+        and any worker in 0..@layout.workers {
+          worker != @layout.home(district) and not traffic.shows_silent(worker, window)
+        }
     }
+
+  // It never recruits more than the reported traffic needs.
+  claim if result is [:to_worker(_, :recruit(_)), ..] {
+    (old self).has_use_for(
+      result.size,
+      traffic.reported_total(district, window),
+      traffic,
+      district,
+      window,
+    )
+  }
+
+  // It recruits just the shortfall, and a rush keeps all of its helpers until it's withdrawn.
+  claim if @latest(district) is some(rush) and rush.withdrawn is none {
+    before = (old self).helpers(district)
+    chosen = if result.is_empty() { [] } else { rush.last_recruitment().helpers }
+    is_fixed =
+      (old self).is_spread(district) and @policy.capacity is none and @policy.timeout is none
+    is_right = if is_fixed or (old self).is_over(district, window) {
+      chosen.is_empty()
+    } else {
+      @policy.fills_shortfall(@layout, traffic, district, window, before, chosen)
+    }
+
+    is_right and every worker: WorkerId {
+      rush.helpers.has(worker) == (before.has(worker) or chosen.has(worker))
+    }
+  }
 
   // Each decision is recorded, and sent to all who have to hear of it. Nothing else is sent.
   claim if result.is_empty() {
@@ -175,6 +232,8 @@ pub fn Lead.review(
 
 // Adds to the district's rush, or begins one.
 fn Lead.recruit(edit self, district: District, recruitment: Recruitment) -> List<Message> {
+  proved require not @is_over(district, recruitment.window)
+
   edit rushes = @rushes.get_or_insert(district, [])
   if edit rushes.last() is some(rush) and rush.withdrawn is none {
     rush.helpers = (rush.helpers + recruitment.helpers).sorted()
@@ -189,7 +248,7 @@ fn Lead.recruit(edit self, district: District, recruitment: Recruitment) -> List
 }
 
 fn Lead.withdraw(edit self, district: District, decision: Decision) -> List<Message> {
-  proved require @is_spread(district)
+  proved require @is_spread(district), @is_news(district, decision.window)
 
   edit rush = @rushes[district].last() else panic("a district that's spread has a rush")
   rush.withdrawn = decision

@@ -87,6 +87,44 @@ pub spec fn Policy.workers_needed(self, events: Int) -> Int {
   max(1 + @helpers, events.ceil_div(capacity))
 }
 
+// How many of a district's home and helpers count toward its need in the window.
+pub spec fn working(home: WorkerId, helpers: [WorkerId], traffic: Traffic, window: Window) -> Int {
+  ([home] + helpers).count(worker => not traffic.shows_silent(worker, window))
+}
+
+// The worker isn't serving the district already, or reported silent.
+pub spec fn is_free(
+  worker: WorkerId,
+  home: WorkerId,
+  helpers: [WorkerId],
+  traffic: Traffic,
+  window: Window,
+) -> Bool {
+  worker != home and not helpers.has(worker) and not traffic.shows_silent(worker, window)
+}
+
+// The chosen workers are free, and are just the shortfall, or else all of those that are free.
+pub spec fn Policy.fills_shortfall(
+  self,
+  layout: Layout,
+  traffic: Traffic,
+  district: District,
+  window: Window,
+  helpers: [WorkerId],
+  chosen: [WorkerId],
+) -> Bool {
+  home = layout.home(district)
+  shortfall = @workers_needed(traffic.reported_total(district, window))
+    - working(home, helpers, traffic, window)
+  chosen.size <= max(shortfall, 0)
+    and (every worker in chosen {
+      0 <= worker < layout.workers and is_free(worker, home, helpers, traffic, window)
+    })
+    and (chosen.size >= shortfall or every worker in 0..layout.workers {
+      if is_free(worker, home, helpers, traffic, window) { chosen.has(worker) }
+    })
+}
+
 // Otherwise a rush's first helpers are all that it will ever need, or all that there are.
 pub fn Policy.can_outgrow_helpers(self) -> Bool { @capacity is not none or @timeout is not none }
 
@@ -103,9 +141,7 @@ pub fn Policy.choose_helpers(
   window: Window,
   helpers: [WorkerId],
 ) -> List<WorkerId> {
-  claim every worker in result {
-    0 <= worker < layout.workers and worker != layout.home(district) and not helpers.has(worker)
-  }
+  claim @fills_shortfall(layout, traffic, district, window, helpers, result)
 
   events = traffic.at_least(district, window)
   if events < @high or @helpers == 0 { return [] }
@@ -118,7 +154,33 @@ pub fn Policy.choose_helpers(
   shortfall = needed - serving.count(worker => not silent.has(worker))
   if shortfall <= 0 { return [] }
   others = List.filled_by(layout.workers - 1, step => (home + 1 + step) % layout.workers)
+  prove every worker in 0..layout.workers { worker == home or others.has(worker) } by {
+    step = if worker > home { worker - home - 1 } else { worker + layout.workers - home - 1 }
+    prove worker == home or others[step] == worker
+  }
+
   ruled_out = silent.union(Set.of(serving))
   free = others.filter(worker => not ruled_out.has(worker))
-  free.sorted_by(worker => traffic.load(worker, window)).first_items(shortfall).sorted()
+  prove every worker in 0..layout.workers {
+    if is_free(worker, home, helpers, traffic, window) { free.has(worker) }
+  }
+
+  least_loaded(free, shortfall, traffic, window)
+}
+
+// That many of the workers, or all if there are fewer. Ties go to the earlier ones.
+fn least_loaded(
+  workers: [WorkerId],
+  count: Int,
+  traffic: Traffic,
+  window: Window,
+) -> List<WorkerId> {
+  proved require count >= 0
+  claim result.size == min(count, workers.size)
+  claim every worker in result { workers.has(worker) }
+  claim if count >= workers.size {
+    every worker in workers { result.has(worker) }
+  }
+
+  workers.sorted_by(worker => traffic.load(worker, window)).first_items(count).sorted()
 }

@@ -225,6 +225,14 @@ pub fn Router.route(edit self, now: Millis, event: Event, waits: Waits) -> Messa
     (old self).has_helper(event.district, worker) and term == (old self).term(event.district)
   }
 
+  // A new request only goes to a silent worker if that's the home, and every helper is silent too.
+  claim if (old self).holder(event.district, event.id) is none
+      and waits.is_silent(result.receiver(), now) {
+    @holder(event.district, event.id) == :home and every worker: WorkerId {
+      if @has_helper(event.district, worker) { waits.is_silent(:worker(worker), now) }
+    }
+  }
+
   claim every district: District {
     @term(district) == (old self).term(district) and every worker: WorkerId {
       @has_helper(district, worker) == (old self).has_helper(district, worker)

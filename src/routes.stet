@@ -41,9 +41,18 @@ pub fn Routes.steer(
     term == @term and @helpers.has(worker)
   }
 
+  // It goes to one with the least load of those that aren't silent, or home if they all are.
+  claim if (old self).holder(id) is none {
+    worker = if result is :helper(helper, _) { helper } else { home }
+    (result is :home or load(worker) is not none) and every other in @helpers + [home] {
+      if load(other) is some(its_load) { load(worker) is some(least) and least <= its_load }
+    }
+  }
+
   claim @term == old @term and @helpers == old @helpers
 
   if @holder(id) is some(holder) { return holder }
+  proof everyone_gets_a_turn(self, home)
   var chosen = Holder.home
   if @next_turn(home, load) is some(turn) {
     if @helper_at(turn) is some(worker) { chosen = :helper(worker, @term) }
@@ -57,10 +66,41 @@ pub fn Routes.steer(
 // The helpers take their turns in the order that they joined. Then comes the home's, which is none.
 fn Routes.helper_at(self, turn: Int) -> WorkerId? { @helpers.get(turn % (@helpers.size + 1)) }
 
+// One round of turns, wherever it starts, reaches the home and every helper.
+proof fn everyone_gets_a_turn(routes: Routes, home: WorkerId) {
+  spec count = routes.helpers.size + 1
+  claim every worker in routes.helpers + [home] {
+    any turn in routes.turns..routes.turns + count { (routes.helper_at(turn) else home) == worker }
+  }
+
+  prove every seat, worker in routes.helpers + [home] {
+    any turn in routes.turns..routes.turns + count { (routes.helper_at(turn) else home) == worker }
+  } by {
+    round = routes.turns / count + if seat < routes.turns % count { 1 } else { 0 }
+    index_splits(round, seat, count)
+    prove routes.turns <= round * count + seat < routes.turns + count
+    prove (routes.helper_at(round * count + seat) else home) == worker
+  }
+}
+
 // The next turn of a worker with the least load, or none if they're all silent.
 fn Routes.next_turn(self, home: WorkerId, load: fn(WorkerId) -> Size?) -> Size? {
+  claim if result is some(turn) { load(@helper_at(turn) else home) is not none }
+  claim every other in @turns..@turns + @helpers.size + 1 {
+    if load(@helper_at(other) else home) is some(its_load) {
+      result is some(turn) and load(@helper_at(turn) else home) is some(least) and least <= its_load
+    }
+  }
+
   var best: Size? = none, least = 0
   for turn in @turns..@turns + @helpers.size + 1 {
+    invariant if best is some(chosen) { load(@helper_at(chosen) else home) == least }
+    invariant every other in @turns..turn {
+      if load(@helper_at(other) else home) is some(its_load) {
+        best is not none and least <= its_load
+      }
+    }
+
     own = load(@helper_at(turn) else home) else continue
     if own == 0 { return turn }
     if best is none or own < least {

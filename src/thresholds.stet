@@ -35,6 +35,25 @@ pub proof fn recruits_only_for_a_real_rush(
   }
 }
 
+pub proof fn recruits_no_more_than_real_traffic_needs(
+  lead: Lead,
+  traffic: Traffic,
+  feeds: [List<Event>],
+  district: District,
+  window: Window,
+  recruits: Int,
+) {
+  require holds_true_reports(traffic, lead.layout, feeds),
+    lead.has_use_for(recruits, traffic.reported_total(district, window), traffic, district, window)
+  claim lead.has_use_for(
+    recruits,
+    real_traffic(lead.layout, feeds, district, window),
+    traffic,
+    district,
+    window,
+  )
+}
+
 pub proof fn withdraws_only_after_real_quiet(
   lead: Lead,
   traffic: Traffic,

@@ -26,6 +26,10 @@ pub fn Waits.silent_workers(self, now: Millis) -> List<WorkerId> {
 
   var silent = List<WorkerId>()
   for node, _ in @by_node {
+    invariant every worker: WorkerId {
+      silent.has(worker) == (@is_silent(:worker(worker), now) and not _rest.has(:worker(worker)))
+    }
+
     if node is :worker(worker) and @is_silent(node, now) { silent.push(worker) }
   }
 
