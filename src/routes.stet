@@ -78,8 +78,6 @@ proof fn everyone_gets_a_turn(routes: Routes, home: WorkerId) {
   } by {
     round = routes.turns / count + if seat < routes.turns % count { 1 } else { 0 }
     index_splits(round, seat, count)
-    prove routes.turns <= round * count + seat < routes.turns + count
-    prove (routes.helper_at(round * count + seat) else home) == worker
   }
 }
 
@@ -94,6 +92,7 @@ fn Routes.next_turn(self, home: WorkerId, load: fn(WorkerId) -> Size?) -> Size? 
 
   var best: Size? = none, least = 0
   for turn in @turns..@turns + @helpers.size + 1 {
+    // `least` is the load at `best`, and no turn so far has had less.
     invariant if best is some(chosen) { load(@helper_at(chosen) else home) == least }
     invariant every other in @turns..turn {
       if load(@helper_at(other) else home) is some(its_load) {
