@@ -1,8 +1,7 @@
 # Notes
 
 ## Open questions about the spec
-- **Does a router's restart end a silence?** The ticket says both that a worker stays silent until it's heard from, and that a restart begins the waits again. Here the restart wins, so a worker that's still down gets new requests for one more `--timeout`.
-- **Is a report too late once a newer window has been acted on?** Here it can still add helpers, if it meets the deadline and its window is after the district's last withdrawal. So a rush's size doesn't depend on which window's reports came first.
+None.
 
 ## Rules that must always hold
 1. Once messages settle, a district's count is its requests that haven't been canceled or picked up, whether or not it's spread.
@@ -14,6 +13,8 @@
 7. When the rush and the faults are over, every district is back on its home worker.
 8. Rules 1 to 7 hold even if a worker was wrongly taken for silent, or news of an added helper comes late.
 9. Without `--capacity` and `--timeout`, nothing that they add has any effect on what a run prints.
+10. A hand-back has every request that's waiting with that helper for that rush, and no other.
+11. `merged` counts each request that's handed back once, however often the network repeats the message.
 
 ## Other rules
 
@@ -25,6 +26,14 @@
 - A lead doesn't act on a report that's too late (0.6 s by default). That deadline is five times the tries a message needs on average, and as much again for each hundredfold that a cooldown's reports go beyond 100.
 - No router stands in for another. A district isn't spread, given more helpers or folded while its lead is down, or folded while any router is. Counts stay exact, but the home may take a whole rush.
 - A rush may be missed, so that no district gets helpers without one. With more active districts than `--counters`, a summary counts too few: by default, 166 events a second go unnoticed among 834 from 200 other districts. More counters find them.
+- A router's restart ends a silence, so a worker that's still down gets new requests for one more `--timeout`.
+- A report that meets its deadline can still add helpers after a newer window was acted on, if its window is after the district's last withdrawal. So a rush's size doesn't depend on which window's reports came first.
+
+### Handing back
+- A helper hands back the requests that are waiting with it when it hears of its withdrawal. With nobody waiting, it sends nothing.
+- `merged` adds up over all of a home's rushes. A later pickup or cancellation doesn't lower it, even one that reaches the home before the hand-back.
+- Rule 2 holds although the home never hears of the requests that a helper closed. If such a request comes late or comes again, it counts in the home's load, and adds no rider.
+- An event that a withdrawn helper passes on isn't handed back, so it doesn't count in `merged`.
 
 ### Silence, with `--timeout`
 - A worker is silent to a router once that router has waited the timeout for it to confirm a message, hearing nothing from it meanwhile. A lead's orders count as messages.
