@@ -10,8 +10,11 @@ import ./meter { Report }
 pub type Term = Int
 pub data Spread { district: District, term: Term }
 
+// A request is stale if a withdrawn helper was given an earlier event with its id. It's a repeat or
+// already closed, so it adds no rider, but the home's own book may not show that.
 pub type WorkerMessage =
   | record(Event)           // from a router to a district's home
+  | stale(Event)            // to a district's home, which only counts it in its load
   | help_with(Event, Term)  // from a router to a helper
   | recruit(Spread)
   | withdraw(Spread)
@@ -21,7 +24,7 @@ pub spec fn WorkerMessage.carries(self, fact: Fact) -> Bool {
   match self {
     :record(event) | :help_with(event, _) => fact.follows_from(event)
     :merge(district, book) => district == fact.district and fact.is_in(book)
-    :recruit(_) | :withdraw(_) => false
+    :stale(_) | :recruit(_) | :withdraw(_) => false
   }
 }
 

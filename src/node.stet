@@ -33,10 +33,12 @@ spec fn is_sending(mailbox: Mailbox<Message>, fact: Fact) -> Bool {
   any _, message in mailbox.unconfirmed { message.carries(fact) }
 }
 
-// The fact comes from a router's feed, or in a letter that hasn't come before.
+// The fact comes from a router's feed, or in a letter that hasn't come before. A stale request
+// tells nothing new, since the router has already sent an event with its id to a helper.
 pub spec fn Node.is_told(self, input: Input, fact: Fact) -> Bool {
   match input {
-    :event(event) => @role is :router(_) and fact.follows_from(event)
+    :event(event) =>
+      @role is :router(router) and not router.is_stale(event) and fact.follows_from(event)
     :packet(packet) => @mailbox.is_new_letter(packet)
       and packet.contents is :letter(message)
       and message.carries(fact)

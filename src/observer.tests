@@ -33,7 +33,8 @@ pub fn Observer.see_arrival(edit self, now: Millis, packet: Packet<Message>) {
     @reports.push((now, lead, report))
   }
 
-  :letter(:to_worker(to, :record(event) | :help_with(event, _))) = packet.contents else return
+  :letter(:to_worker(to, :record(event) | :stale(event) | :help_with(event, _))) =
+    packet.contents else return
   key = (packet.from, packet.to, packet.number)
   if @letters.has(key) { return }
   @letters.add(key)

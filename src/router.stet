@@ -80,12 +80,25 @@ pub spec fn Router.has_helper(self, district: District, worker: WorkerId) -> Boo
 
 pub spec fn Router.term(self, district: District) -> Term { @routes.get(district)?.term else 0 }
 
+pub spec fn Router.has_moved_home(self, district: District, id: RequestId) -> Bool {
+  @routes.get(district) is some(routes) and routes.has_moved_home(id)
+}
+
+pub spec fn Router.is_stale(self, event: Event) -> Bool {
+  event.kind == :request and @has_moved_home(event.district, event.id)
+}
+
 // The message takes the event to the worker that the routes name for its request.
 pub spec fn Router.is_addressed_to_holder(self, message: Message, event: Event) -> Bool {
   :to_worker(to, body) = message else return false
   match @holder(event.district, event.id) {
     none => false
-    some(:home) => to == @layout.home(event.district) and body is :record(sent) and sent == event
+    some(:home) => to == @layout.home(event.district)
+      and if @is_stale(event) {
+        body is :stale(sent) and sent == event
+      } else {
+        body is :record(sent) and sent == event
+      }
     some(:helper(helper, term)) =>
       to == helper and body is :help_with(sent, its_term) and sent == event and its_term == term
   }
@@ -220,6 +233,12 @@ pub fn Router.route(edit self, now: Millis, event: Event, waits: Waits) -> Messa
     }
   }
 
+  claim every district: District {
+    every id: RequestId {
+      @has_moved_home(district, id) == (old self).has_moved_home(district, id)
+    }
+  }
+
   claim if (old self).holder(event.district, event.id) is none
       and @holder(event.district, event.id) is some(:helper(worker, term)) {
     (old self).has_helper(event.district, worker) and term == (old self).term(event.district)
@@ -246,6 +265,8 @@ pub fn Router.route(edit self, now: Millis, event: Event, waits: Waits) -> Messa
   })
 
   (worker, body) = match holder {
+    :home if event.kind == :request and routes.has_moved_home(event.id) =>
+      (home, WorkerMessage.stale(event))
     :home => (home, WorkerMessage.record(event))
     :helper(helper, term) => (helper, WorkerMessage.help_with(event, term))
   }
@@ -290,6 +311,16 @@ pub fn Router.handle(edit self, now: Millis, message: RouterMessage) -> List<Mes
         } else {
           (old self).holder(district, id)
         }
+    }
+  }
+
+  // The router remembers each request that has moved, and takes no other for one.
+  claim every district: District {
+    every id: RequestId {
+      @has_moved_home(district, id)
+        == ((old self).has_moved_home(district, id)
+          or ((old self).holder(district, id) is some(:helper(_, _))
+            and @holder(district, id) == :home))
     }
   }
 

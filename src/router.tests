@@ -1,3 +1,4 @@
+import ./events
 import ./layout { Positive }
 import ./messages
 import ./network { Faults, LossPercent }
@@ -179,4 +180,24 @@ test "a report that's too late adds no helper" {
   rush = Report { router: 0, window: 0, estimates: Map.of_pairs([("arena", 10)]) }
   expect lead.handle(100, :report(rush)).size == 1
   expect lead.handle(now, :report(Report { ..rush, window: 1, silent: [2] })).size == added
+}
+
+test "a request is stale once the term of the helper that had its id is over" {
+  var router = watching()
+  (helped, kept) = (request(100), request(101))
+  home = alone.home("arena")
+  first = Event { ..helped, kind: each(events.Kind.all) }
+  expect router.feed(first) == :to_worker(1, :help_with(first, 0))
+  expect router.feed(kept) == :to_worker(home, :record(kept))
+  expect router.feed(helped) == :to_worker(1, :help_with(helped, 0))
+
+  // The withdrawal ends the term, and so does news of the next.
+  rush = messages.Spread { district: "arena", term: 0 }
+  next = messages.Spread { ..rush, term: 1 }
+  _ = router.handle(110, each(RouterMessage.withdraw(rush), RouterMessage.joined(next, 1)))
+  if each(false, true) { router.restart(120) }
+  expect router.feed(helped) == :to_worker(home, :stale(helped))
+  for event in [kept, Event { ..helped, kind: :cancel }, Event { ..helped, kind: :pickup }] {
+    expect router.feed(event) == :to_worker(home, :record(event))
+  }
 }

@@ -24,6 +24,11 @@ pub fn Routes.holder(self, id: RequestId) -> Holder? {
   if first is :helper(_, term) and term < @term { :home } else { first }
 }
 
+// Whether the request was given to a helper whose term is over.
+pub fn Routes.has_moved_home(self, id: RequestId) -> Bool {
+  @first_holders.get(id) is some(:helper(_, term)) and term < @term
+}
+
 // A request's first event, of whatever kind, chooses its holder. So a request goes where the
 // cancellation that overtook it went. `load` is none for a worker that's silent.
 pub fn Routes.steer(
@@ -35,6 +40,7 @@ pub fn Routes.steer(
   claim if (old self).holder(id) is some(holder) { result == holder }
   claim @holder(id) == result
   claim every other: RequestId { other == id or @holder(other) == (old self).holder(other) }
+  claim every other: RequestId { @has_moved_home(other) == (old self).has_moved_home(other) }
 
   // A new request only goes to a helper that has joined for this term.
   claim if (old self).holder(id) is none and result is :helper(worker, term) {

@@ -124,13 +124,13 @@ pub fn Worker.handle(edit self, now: Millis, message: WorkerMessage) -> List<Mes
     } else {
       identical(result, to_every_router(@layout, :joined(spread, @id)))
     }
-    :record(_) | :merge(_, _) => result.is_empty()
+    :record(_) | :stale(_) | :merge(_, _) => result.is_empty()
   }
 
   // Each event counts once in the load, in the window that it's taken, and so does each request
   // in a book that's handed back.
   claim @load.windows
-    == if message is :record(_) | :help_with(_, _) {
+    == if message is :record(_) | :stale(_) | :help_with(_, _) {
       old @load.windows + [now / @layout.window_length]
     } else {
       old @load.windows
@@ -143,6 +143,10 @@ pub fn Worker.handle(edit self, now: Millis, message: WorkerMessage) -> List<Mes
     :record(event) => {
       @load.count_event(@layout.window_at(now))
       @home_books.get_or_insert(event.district, Book()).record(event.id, event.kind)
+      []
+    }
+    :stale(_) => {
+      @load.count_event(@layout.window_at(now))
       []
     }
     :help_with(event, term) => {

@@ -32,6 +32,12 @@ test "a cancellation that misses its helper still cancels, even if it overtakes 
   expect home.waiting()["arena"] == 1 and home.load.merged == 2
 }
 
+test "a stale request counts in the home's load, and adds no rider" {
+  var home = Worker(home_id, two_routers)
+  expect home.handle(0, :stale(event(:request, "ann"))).is_empty()
+  expect home.waiting().is_empty() and home.load.events == 1
+}
+
 test "the peak is the busiest window" {
   var home = Worker(home_id, two_routers)
   for now in [0, 99, 100, 150, 199, 900] { _ = home.handle(now, :record(event(:request, "{now}"))) }
