@@ -17,6 +17,7 @@ pub fn Book.new() -> Book { Book {} }
 
 pub fn Book.knows(self, id: Str) -> Bool { @statuses.has(id) }
 pub fn Book.is_closed(self, id: Str) -> Bool { @statuses.get(id) == :closed }
+pub spec fn Book.is_waiting(self, id: Str) -> Bool { @statuses.get(id) == :waiting }
 
 // One thing that can be learned of a request: that it exists, or that it's closed. A request is
 // waiting if only the first is known, so a count is exact if no fact is lost or made up.
@@ -52,6 +53,20 @@ pub fn Book.merge(edit self, other: Book) {
   }
 
   for id, status in other.statuses { @advance(id, status) }
+}
+
+// The part of the book that has this status.
+pub fn Book.only(self, wanted: Status) -> Book {
+  claim every id: RequestId {
+    result.statuses.get(id) == if @statuses.get(id) == wanted { some(wanted) } else { none }
+  }
+
+  var part = Book()
+  for id, status in @statuses {
+    if status == wanted { part.advance(id, status) }
+  }
+
+  part
 }
 
 fn Book.advance(edit self, id: RequestId, status: Status) {

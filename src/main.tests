@@ -60,7 +60,7 @@ test "a rush is shown from its start to its end" with scenarios {
 
     worker  waiting  events  peak  merged
     w0            0       4     3       0
-    w1            3       3     2       2
+    w1            3       3     2       0
 
     """
 
@@ -476,7 +476,7 @@ test "a helper that goes silent is replaced, and shares the work again once it's
 
     worker  waiting  events  peak  merged
     w0            0       0     0       0
-    w1           11      10     4       4
+    w1           11      10     4       3
     w2            0       3     3       0
     w3            0       2     1       0
     w4            0       0     0       0

@@ -18,7 +18,7 @@ pub type WorkerMessage =
   | help_with(Event, Term)  // from a router to a helper
   | recruit(Spread)
   | withdraw(Spread)
-  | merge(District, Book)  // from a helper to the district's home
+  | merge(District, Book)  // a helper's waiting requests, to the district's home
 
 pub spec fn WorkerMessage.carries(self, fact: Fact) -> Bool {
   match self {

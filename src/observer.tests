@@ -3,7 +3,7 @@ import ./address { Address, RouterId, WorkerId }
 import ./events { Event, Millis }
 import ./layout { Window }
 import ./mail { Packet }
-import ./messages { Message, Spread }
+import ./messages { Message, Spread, WorkerMessage }
 import ./meter { Report }
 import ./node { Role }
 
@@ -22,6 +22,7 @@ pub data Delivery { at: Millis, from: Address, to: WorkerId, event: Event }
 pub type Observer {
   pub readonly uses: List<Use> = [],
   pub readonly deliveries: List<Delivery> = [],
+  pub readonly worker_mail: List<(Address, WorkerId, WorkerMessage)> = [],  // without repeats
   reports: List<(Millis, RouterId, Report)> = [],  // when each reached a lead, and which lead
   letters: Set<(Address, Address, Int)> = Set(),
 }
@@ -33,12 +34,14 @@ pub fn Observer.see_arrival(edit self, now: Millis, packet: Packet<Message>) {
     @reports.push((now, lead, report))
   }
 
-  :letter(:to_worker(to, :record(event) | :stale(event) | :help_with(event, _))) =
-    packet.contents else return
+  :letter(:to_worker(to, message)) = packet.contents else return
   key = (packet.from, packet.to, packet.number)
   if @letters.has(key) { return }
   @letters.add(key)
-  @deliveries.push(Delivery { at: now, from: packet.from, to, event })
+  @worker_mail.push((packet.from, to, message))
+  if message is :record(event) | :stale(event) | :help_with(event, _) {
+    @deliveries.push(Delivery { at: now, from: packet.from, to, event })
+  }
 }
 
 // The workers that the lead had been told were silent in the window, by the given time.

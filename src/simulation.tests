@@ -1,19 +1,26 @@
 // These tests run whole clusters, and judge them by the input events alone.
 import random
-import ./events { Kind }
+import ./book { Book }
+import ./events { Kind, RequestId }
 import ./lead { Recruitment }
+import ./messages { Spread }
 import ./observer { Observer }
 import ./outages { RandomOutages }
 import ./output
 
-// The spec's count: a district's requests that haven't been canceled or picked up.
-fn true_counts(events: [Event]) -> Map<District, Int> {
+// The requests that haven't been canceled or picked up.
+fn open_requests(events: [Event]) -> Set<(District, RequestId)> {
   ended =
     Set.of(events.filter(event => event.kind != :request).map(event => (event.district, event.id)))
   asked =
     Set.of(events.filter(event => event.kind == :request).map(event => (event.district, event.id)))
+  asked.difference(ended)
+}
+
+// The spec's count: a district's open requests.
+fn true_counts(events: [Event]) -> Map<District, Int> {
   var counts = Map.of(events, event => (event.district, 0))
-  for request in asked.difference(ended) { counts.increment(request.0) }
+  for request in open_requests(events) { counts.increment(request.0) }
   counts
 }
 
@@ -81,14 +88,28 @@ fn either_setup(edit rng: random.Rng) -> Setup {
 
 fn recruitments(rush: Rush) -> List<Recruitment> { [rush.recruited] + rush.added }
 
-fn Simulation.book_entries(self) -> Int {
-  var total = 0
+fn entries(district: District, book: Book) -> List<(District, RequestId)> {
+  book.statuses.keys().map(id => (district, id))
+}
+
+// The requests in the books of homes, and of helpers that haven't been withdrawn.
+fn Simulation.book_entries(self) -> List<(District, RequestId)> {
+  var found = List<(District, RequestId)>()
   for id in 0..@layout.workers {
-    for _, book in @worker(id).home_books { total += book.statuses.size }
-    for _, book in @worker(id).helper_books { total += book.statuses.size }
+    for district, book in @worker(id).home_books { found += entries(district, book) }
+    for spread, book in @worker(id).helper_books { found += entries(spread.district, book) }
   }
 
-  total
+  found
+}
+
+fn Simulation.left_with_helpers(self) -> List<(District, RequestId)> {
+  var found = List<(District, RequestId)>()
+  for id in 0..@layout.workers {
+    for spread, book in @worker(id).withdrawn { found += entries(spread.district, book) }
+  }
+
+  found
 }
 
 test "whenever messages have settled, every count is exact" (seed: Int) {
@@ -102,8 +123,13 @@ test "whenever messages have settled, every count is exact" (seed: Int) {
       expect simulation.waiting() == true_counts(played)
 
       // No request is in two books, so all of its events reached the one that holds it.
-      expect simulation.book_entries()
-        == Set.of(played.map(event => (event.district, event.id))).size
+      held = simulation.book_entries()
+      expect Set.of(held).size == held.size
+
+      // The others were closed when their helpers were withdrawn.
+      left = simulation.left_with_helpers()
+      expect Set.of(held + left) == Set.of(played.map(event => (event.district, event.id)))
+      expect Set.of(left).size == left.size and not open_requests(played).has_any(Set.of(left))
     }
   }
 
@@ -424,7 +450,7 @@ test "the printed loads count each event where it went, whatever the faults" (se
   expect routed.map(delivery => delivery.event.line()).sorted()
     == events.map(event => event.line()).sorted()
 
-  // A helper either passes an event home, or keeps it until it hands back its book.
+  // A helper either passes an event home, or records it. It hands back what that leaves waiting.
   var kept = routed.filter(delivery => delivery.to != setup.layout.home(delivery.event.district))
   for passed in deliveries.filter(delivery => delivery.from is :worker(_)) {
     expect passed.to == setup.layout.home(passed.event.district)
@@ -433,7 +459,7 @@ test "the printed loads count each event where it went, whatever the faults" (se
     )
   }
 
-  handed_back = Set.of(kept.map(delivery => (delivery.event.district, delivery.event.id)))
+  handed_back = open_requests(kept.map(delivery => delivery.event))
   for id in 0..setup.layout.workers {
     times = deliveries.filter(delivery => delivery.to == id).map(delivery => delivery.at)
     expect simulation.printed_row(id) == Row {
@@ -444,6 +470,29 @@ test "the printed loads count each event where it went, whatever the faults" (se
       over: windows_over(times, setup.policy),
     }
   }
+}
+
+test "a helper hands back just who is waiting when it hears of its withdrawal" (seed: Int) {
+  var rng = random.new(seed)
+  setup = either_setup(edit rng)
+  var simulation = Simulation(setup, random_events(edit rng))
+  var given = Map<(Int, Spread), List<Event>>(), expected = List<Text>(), sent = List<Text>()
+  for (from, to, message) in simulation.finish_observed().worker_mail {
+    match message {
+      :help_with(event, term) =>
+        given.get_or_insert((to, Spread { district: event.district, term }), []).push(event)
+      :withdraw(spread) => {
+        waiting = open_requests(given.get_or_insert((to, spread), [])).keys().sorted()
+        home = setup.layout.home(spread.district)
+        if not waiting.is_empty() { expected.push("w{to} to w{home}: {waiting}") }
+      }
+      :merge(district, book) =>
+        sent.push("{from.label()} to w{to}: {entries(district, book).sorted()}")
+      else => {}
+    }
+  }
+
+  expect sent.sorted() == expected.sorted()
 }
 
 // A request every `gap` milliseconds.

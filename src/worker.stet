@@ -1,7 +1,7 @@
 // A worker's rules. It keeps the books of the districts that it's home to, and of those it helps.
 import ./address { WorkerId }
 import ./book { Book, Fact }
-import ./events { District, Event, Millis }
+import ./events { District, Event, Millis, RequestId }
 import ./layout { Layout, Positive, Window }
 import ./messages { Message, Spread, Term, WorkerMessage, to_every_router }
 
@@ -47,11 +47,14 @@ pub type Worker {
   layout: Layout,
   pub readonly home_books: Map<District, Book> = Map(),
   pub readonly helper_books: Map<Spread, Book> = Map(),
-  withdrawn: Set<Spread> = Set(),
+  pub readonly withdrawn: Map<Spread, Book> = Map(),  // with the requests that were closed by then
   pub readonly load: Load,
 }
-  // No request is left behind on a helper that was withdrawn.
+  // No waiting request is left behind on a helper that was withdrawn.
   claim every spread, _ in @helper_books { not @withdrawn.has(spread) }
+  claim every _, book in @withdrawn {
+    every id: RequestId { not book.is_waiting(id) }
+  }
   claim every method { @id == old @id and @layout == old @layout }
   claim every method { @load.capacity == old @load.capacity }
 
@@ -67,8 +70,13 @@ pub spec fn Worker.holds_as_helper(self, fact: Fact, term: Term) -> Bool {
   @helper_books.get(Spread { district: fact.district, term }) is some(book) and fact.is_in(book)
 }
 
+pub spec fn Worker.holds_as_closed(self, fact: Fact, term: Term) -> Bool {
+  @withdrawn.get(Spread { district: fact.district, term }) is some(book) and fact.is_in(book)
+}
+
 pub spec fn Worker.holds(self, fact: Fact) -> Bool {
-  @holds_at_home(fact) or any term: Term { @holds_as_helper(fact, term) }
+  @holds_at_home(fact)
+    or any term: Term { @holds_as_helper(fact, term) or @holds_as_closed(fact, term) }
 }
 
 pub fn Worker.handle(edit self, now: Millis, message: WorkerMessage) -> List<Message> {
@@ -102,20 +110,37 @@ pub fn Worker.handle(edit self, now: Millis, message: WorkerMessage) -> List<Mes
       == ((old @withdrawn).has(spread) or (message is :withdraw(ended) and ended == spread))
   }
 
-  // A withdrawn helper sends its whole book to the district's home, and then each late event.
+  // A withdrawn helper remembers just the requests that it had closed, and never forgets them.
+  claim every spread, closed in @withdrawn {
+    every id: RequestId {
+      closed.is_closed(id)
+        == (((old @withdrawn).get(spread) is some(before) and before.is_closed(id))
+          or ((old @helper_books).get(spread) is some(book) and book.is_closed(id)))
+    }
+  }
+
+  // It sends the district's home just its waiting requests, if it has any, and then each late
+  // event. A late request that it had closed is marked as stale.
   claim match message {
-    :withdraw(spread) => if (old @helper_books).get(spread) is some(book) {
+    :withdraw(spread) => if (old @helper_books).get(spread) is some(book) and book.waiting > 0 {
       result is [:to_worker(to, :merge(district, sent))]
         and to == @layout.home(spread.district)
         and district == spread.district
-        and identical(sent, book)
+        and every id: RequestId {
+          sent.knows(id) == book.is_waiting(id) and not sent.is_closed(id)
+        }
     } else {
       result.is_empty()
     }
-    :help_with(event, term) => if @withdrawn.has(Spread { district: event.district, term }) {
-      result is [:to_worker(to, :record(sent))]
+    :help_with(event, term) => if @withdrawn.get(Spread { district: event.district, term })
+        is some(closed) {
+      result is [:to_worker(to, body)]
         and to == @layout.home(event.district)
-        and sent == event
+        and if event.kind == :request and closed.is_closed(event.id) {
+          body is :stale(sent) and sent == event
+        } else {
+          body is :record(sent) and sent == event
+        }
     } else {
       result.is_empty()
     }
@@ -169,20 +194,25 @@ fn Worker.join(self, spread: Spread) -> List<Message> {
 }
 
 fn Worker.help_with(edit self, event: Event, spread: Spread) -> List<Message> {
-  if @withdrawn.has(spread) {
-    // The withdrawal overtook this event, so the event follows its request home.
-    return [:to_worker(@layout.home(spread.district), :record(event))]
+  if @withdrawn.get(spread) is some(closed) {
+    // The withdrawal overtook this event, so the event follows its request home. If a request's
+    // cancellation or pickup overtook it too, only this helper knows that.
+    is_stale = event.kind == :request and closed.is_closed(event.id)
+    body: WorkerMessage = if is_stale { :stale(event) } else { :record(event) }
+    return [:to_worker(@layout.home(spread.district), body)]
   }
 
   @helper_books.get_or_insert(spread, Book()).record(event.id, event.kind)
   []
 }
 
-// The book isn't lost on the way, since the mailbox saves it until the home confirms it.
+// The hand-back isn't lost on the way, since the mailbox saves it until the home confirms it.
 fn Worker.leave(edit self, spread: Spread) -> List<Message> {
-  @withdrawn.add(spread)
-  book = @helper_books.swap_remove(spread) else return []
-  [:to_worker(@layout.home(spread.district), :merge(spread.district, book))]
+  if @withdrawn.has(spread) { return [] }
+  book = @helper_books.swap_remove(spread) else Book()
+  @withdrawn[spread] = book.only(:closed)
+  if book.waiting == 0 { return [] }
+  [:to_worker(@layout.home(spread.district), :merge(spread.district, book.only(:waiting)))]
 }
 
 pub spec fn Worker.waiting_in(self, district: District) -> Int {

@@ -32,6 +32,23 @@ test "a cancellation that misses its helper still cancels, even if it overtakes 
   expect home.waiting()["arena"] == 1 and home.load.merged == 2
 }
 
+test "a helper with nobody waiting sends no hand-back" {
+  var helper = Worker(helper_id, two_routers)
+  for kind in [Kind.request, :pickup] { _ = helper.handle(0, :help_with(event(kind, "ann"), 0)) }
+  _ = helper.handle(0, :help_with(event(:cancel, "bo"), 0))
+  expect helper.handle(0, :withdraw(rush)).is_empty()
+}
+
+test "a request that both its closing and the withdrawal overtook stays closed" {
+  var helper = Worker(helper_id, two_routers)
+  _ = helper.handle(0, :help_with(event(each(Kind.cancel, Kind.pickup), "ann"), 0))
+  for _ in 0..each(1, 2) { expect helper.handle(0, :withdraw(rush)).is_empty() }
+
+  (ann, bo) = (event(:request, "ann"), event(:request, "bo"))
+  expect helper.handle(0, :help_with(ann, 0)) == [:to_worker(home_id, :stale(ann))]
+  expect helper.handle(0, :help_with(bo, 0)) == [:to_worker(home_id, :record(bo))]
+}
+
 test "a stale request counts in the home's load, and adds no rider" {
   var home = Worker(home_id, two_routers)
   expect home.handle(0, :stale(event(:request, "ann"))).is_empty()
