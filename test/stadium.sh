@@ -67,6 +67,11 @@ check --workers 16 --capacity 500
 [ "$(awk '$3 == "withdrew" { print NF - 3 }' out)" -eq 8 ]
 [ "$(highest_peak)" -le 600 ]
 
+# They hand back about 1,100 waiting riders, and not the 52,000 that they saw.
+merged=$(awk '/^w[0-9]/ { total += $5 } END { print total }' out)
+[ "$merged" -ge 1050 ]
+[ "$merged" -le 1150 ]
+
 # Half a million events.
 "$PROGRAM" sample --fans 250000 > events
 true_counts 180 > expected
