@@ -152,6 +152,16 @@ pub fn Worker.handle(edit self, now: Millis, message: WorkerMessage) -> List<Mes
     :record(_) | :stale(_) | :merge(_, _) => result.is_empty()
   }
 
+  // Nothing that it passes on can bring back a request that it had closed.
+  claim if message is :help_with(event, term) {
+    closing = Fact { district: event.district, id: event.id, is_closed: true }
+    every sent in result {
+      if @holds_as_closed(closing, term) and sent.carries(Fact { ..closing, is_closed: false }) {
+        sent.carries(closing)
+      }
+    }
+  }
+
   // Each event counts once in the load, in the window that it's taken, and so does each request
   // in a book that's handed back.
   claim @load.windows
