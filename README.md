@@ -24,12 +24,12 @@ That prints, with most districts left out here:
     w2           55    6237   180       0
     w3          140    2740    28       0
     w4           35    5527   183       0
-    w5          275    7344   200    7356
+    w5          275    7344   200     171
 
     packets: 65469 sent, 3325 lost, 3143 repeated
     restarts: 0
 
-A worker's `peak` is the most events that it took in one window, and `merged` is the requests that helpers handed back to it.
+A worker's `peak` is the most events that it took in one window, and `merged` is the waiting riders that withdrawn helpers handed back to it, over all its rushes. A later pickup or cancellation doesn't lower that.
 
     tmp/hotspot run tmp/evening --helpers 0     # no spreading: w5 peaks at 696
     tmp/hotspot run tmp/evening --until 55s     # the middle of the rush
@@ -69,7 +69,7 @@ The highest peak falls from 1060 to 544. With most rows left out, that prints:
     worker  waiting  events  peak  merged  over
     w2            0   15857   544       0     5
     w11           0    8823   441       0     0
-    w13        1297   17145   536   52046     5
+    w13        1297   17145   536    1094     5
 
 An `added` row names just the new helpers, and all are withdrawn together. `over` is the number of windows in which a worker took more than N events. Nothing is refused for that.
 
@@ -87,7 +87,8 @@ A hash gives each district a *home* worker and a *lead* router, and each request
 1. **Spot.** Each router counts a window's events in a Misra-Gries summary, and reports each district to its lead (summary, meter).
 2. **Recruit.** When a district's reports add up to `--high`, its lead recruits the least loaded workers, and later more if the options call for them. Each tells the routers that it has joined (traffic, policy, lead).
 3. **Steer.** New requests are shared among the helpers and the home, leaving out any that are silent. A request's later events follow its first (routes, router).
-4. **Fold.** A summary can count too few, so routers count a spread district exactly. Once their total has stayed under `--low` for `--cooldown`, the lead withdraws the helpers. They send their books home to be merged, and pass on any stragglers (worker, book).
+4. **Fold.** A summary can count too few, so routers count a spread district exactly. Once their total has stayed under `--low` for `--cooldown`, the lead withdraws the helpers. Each hands the home just the requests that are still waiting with it, if there are any, and passes on any stragglers (worker, book).
+5. **Keep closed requests closed.** The home isn't told which requests a helper closed. So a request is marked *stale* if its router gave that id to a helper whose term is over, or if it reaches a withdrawn helper that had closed it. The home counts it in its load, and adds no rider (routes, worker).
 
 Every message is sent again until it's confirmed, and repeats are dropped (mail). A router notices silence from those same confirmations, and tells the leads in its reports (waits). Those names are modules in src/. node.stet puts them together, and simulation.stet supplies the clock, the network and the restarts.
 
@@ -100,10 +101,12 @@ Each proof is about one node, for any input that it's given. What the cluster do
 **Counts**
 - A book's count is the number of its waiting requests. A cancellation or a pickup closes a request even if it comes first, and nothing opens it again. A merge loses no request, and makes none up.
 - A router sends each event to the holder that its routes name. A request keeps its holder, across restarts too, until its helper's term ends, and then it belongs to the home. Only a helper that has joined is given new requests.
-- A worker records each event that it's given, or passes it to the district's home if its help was withdrawn. A withdrawn helper sends its whole book to the home and keeps none, and the home merges it. A worker's count for a district is the sum of its books for it.
-- In every step, a node keeps each request and each closing that it's told of, in a book or in a letter, until that letter's receipt comes. It makes none up. It takes each letter once, and only confirms letters that it has taken. A repeat or a restart leaves a worker as it was.
+- A worker records each event that it's given, or passes it to the district's home if its help was withdrawn. A stale request is only counted in the load. A worker's count for a district is the sum of its home and helper books for it.
+- A withdrawn helper hands the home every request that's waiting with it for that rush, and no other. It sends nothing if there are none. The home merges what it's handed.
+- A withdrawn helper keeps no waiting request, and remembers just those that it had closed. It passes a late request on as stale exactly if it's one of those. A router marks a request as stale exactly if its id had moved home from a helper, even before a restart.
+- In every step, a node keeps each request and each closing that it's told of, in a book or in a letter, until that letter's receipt comes. That leaves out stale requests, and a withdrawn helper's closed requests count as a book. It makes none up. It takes each letter once, and only confirms letters that it has taken. A repeat or a restart leaves a worker as it was.
 
-These stop short of the cluster's total. That letters get through, that a request ends up in just one book, and adding up the workers are only tested.
+These stop short of the cluster's total. That letters get through, that a waiting request ends up in just one book, that the stale marks together keep every closed request out of the count, and adding up the workers are only tested.
 
 **Helpers**
 - In each report, a watched count is exactly the district's events in that window that the router was given, before or after any restart. An estimate is never too high. A window that `--until` cuts short or leaves out is never reported. Each window that a router starts with helpers in a district is watched, unless the router restarts in it.
@@ -127,7 +130,7 @@ That reports carry the summary's estimates, are sent on time, arrive unchanged a
 It's only tested that a wait of `--timeout` makes a worker silent, that a node hands its waits and restarts on, and that the loads are the events sent in this window. So is which windows are out of date (those up to the district's last withdrawal), that ties take turns, and that no worker is chosen twice.
 
 **Loads**
-- A worker's `events` counts each event that it takes once, `peak` is the most of those in one window, and `merged` adds up the sizes of the books that it's handed. `over` counts just the windows in which it took more than its capacity. Passing on `--capacity`, and printing them, are only tested.
+- A worker's `events` counts each event that it takes once, `peak` is the most of those in one window, and `merged` adds up the requests in the hand-backs that it takes. A repeated letter adds nothing. `over` counts just the windows in which it took more than its capacity. Passing on `--capacity`, and printing them, are only tested.
 
 ### Checked at run time
 
@@ -136,7 +139,8 @@ The proofs about reports and loads rely on two things from the simulation, and t
 ### Tested
 
 On generated clusters, events, faults and restarts, with and without a capacity and a timeout, which may be far too short:
-- Whenever messages have settled, every count is exact and no request is in two books, even while a district is spread.
+- Whenever messages have settled, every count is exact, even while a district is spread. No request is in two books, apart from the closed ones that withdrawn helpers remember.
+- Each hand-back has just the requests that were waiting with its helper when the withdrawal arrived, and none is empty.
 - No router or worker starts using a helper before the input has a rush, or stops before it has a cooldown. They use only the helpers in the timeline, and the timeline's own rushes and cooldowns are in the input.
 - With neither option, a rush that outlasts the outages gets all its helpers, on every router. Without faults too, every router starts and stops at the very millisecond that a plain model gives.
 - No helper is recruited beyond what the input's traffic needs, once workers reported silent are left out. Without faults or a timeout, a rush grows to each window's need as soon as it's reported.
