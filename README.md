@@ -94,43 +94,67 @@ Every message is sent again until it's confirmed, and repeats are dropped (mail)
 
 ## What's proved, and what's tested
 
-Each proof is about one node, for any input that it's given. What the cluster does as a whole is only tested.
+Each proof is about one node, for any input that it's given. What the cluster does as a whole is only tested. So are these, which several of the rules below rely on:
+- Events and options are read correctly and reach the nodes, and the results are printed correctly.
+- All of a request's events go to the same router.
+- A node hands each new message to its router or worker just once, and sends on all that they answer.
+- Messages get through, unchanged.
 
 ### Proved
 
+A *book* is a worker's record of one district's requests. A request is *closed* once it's canceled or picked up. A *watched* count is a router's exact count of a spread district, and an *estimate* comes from its summary.
+
 **Counts**
-- A book's count is the number of its waiting requests. A cancellation or a pickup closes a request even if it comes first, and nothing opens it again. A merge loses no request, and makes none up.
-- A router sends each event to the holder that its routes name. A request keeps its holder, across restarts too, until its helper's term ends, and then it belongs to the home. Only a helper that has joined is given new requests.
-- A worker records each event that it's given, or passes it to the district's home if its help was withdrawn. A stale request is only counted in the load. A worker's count for a district is the sum of its home and helper books for it.
-- A withdrawn helper hands the home every request that's waiting with it for that rush, and no other. It sends nothing if there are none. The home merges what it's handed.
-- A withdrawn helper keeps no waiting request, and remembers just those that it had closed. It passes a late request on as stale exactly if it's one of those. A router marks a request as stale exactly if its id had moved home from a helper, even before a restart.
-- In every step, a node keeps each request and each closing that it's told of, in a book or in a letter, until that letter's receipt comes. That leaves out stale requests, and a withdrawn helper's closed requests count as a book. It makes none up. It takes each letter once, and only confirms letters that it has taken. A repeat or a restart leaves a worker as it was.
+- A worker's count for a district is the number of waiting requests in its books for it.
+- A cancellation or a pickup closes a request even if it comes first, and nothing opens it again in that book.
+- A router sends each event to the worker that holds its request. That holder doesn't change, even in a restart, until the router learns that its help is over. The request then belongs to the home.
+- A worker records each event that it's given, or passes it to the district's home if its help was withdrawn. A stale request is only counted in the load.
+- A node makes up no request, cancellation or pickup. Apart from stale requests, it forgets none until another node has confirmed receiving it, even in a restart.
+- A node only confirms messages that it has received. A repeated message or a restart leaves a worker as it was.
 
-These stop short of the cluster's total. That letters get through, that a waiting request ends up in just one book, that the stale marks together keep every closed request out of the count, and adding up the workers are only tested.
+**Handing back**
+- A withdrawn helper hands the home every request that's waiting with it for that rush, and no other. It sends nothing if there are none.
+- The home adds those to its book, losing none and reopening none.
+- The helper then remembers just the requests that it had closed. It passes a late request on as stale exactly if it's one of those.
+- A router marks a request as stale exactly if it gave that id to a helper whose help it knows to be over.
 
-**Helpers**
-- In each report, a watched count is exactly the district's events in that window that the router was given, before or after any restart. An estimate is never too high. A window that `--until` cuts short or leaves out is never reported. Each window that a router starts with helpers in a district is watched, unless the router restarts in it.
-- A router sends a recruitment only if the reports that it holds reach the upper threshold for the district that it names. It sends a withdrawal only if it has every router's watched count of the district that it names, for every window of the cooldown, and each window's total is under the lower threshold.
-- If each of those reports is true of its own router's events, then both rules hold of the real traffic (src/thresholds.stet).
-- When a lead reviews a district, it does start or end a rush if the reports call for it, and addresses every helper, and for a withdrawal every router. It holds back only if it has already decided on that window or a later one, there's no helper to be had, or a later report shows that the quiet is over.
-- A router lists a helper as available from when that says it has joined, until the router hears of its withdrawal or of a later term.
+These stop short of the cluster's total. That a waiting request ends up in just one book, that the stale marks together keep every closed request out of the count, and adding up the workers are only tested.
+
+**Measuring traffic**
+- In each report, a watched count is exactly the district's events in that window that the router was given, whatever its restarts. An estimate is never too high.
+- A summary keeps to its `--counters`, k. Its count of a district can be short by at most 1/(k + 1) of the events that it's given *for all districts together*, which may be all of that district's.
+- A router watches a district in each window that it starts with helpers there, unless it restarts in that window.
+- A window that `--until` cuts short or leaves out is never reported.
 - A lead is only sent the counts of its own districts.
-- A router's summary keeps to the chosen number of counters, k, never counts too many, and misses at most one in k + 1 of the events that it's given.
 
-That reports carry the summary's estimates, are sent on time, arrive unchanged and lead to a review is only tested. So is that the lead's orders get through, which helpers are chosen, and that they're given any requests. So the proofs alone don't show that a rush is spread.
+**Recruiting and withdrawing**
+- A lead recruits for a district only if its reports on a window add up to `--high` or more.
+- It withdraws helpers only if it has every router's watched count for every window of the cooldown, and each window's total is under `--low`.
+- If each report is true of its router's events, both rules hold of the real traffic in those windows (src/thresholds.stet). Traffic may have risen since.
+- When a lead acts on a report, it does start or end a rush if the reports call for it. It holds back only if it has already decided on that window or a later one, there's no helper to be had, or a later report shows that the quiet is over.
+- It sends its order to every helper concerned, and a withdrawal to every router too.
+- A router only gives new requests to a helper that has said it has joined, and stops when it hears of the withdrawal or of the district's next rush.
 
-**Size and silence**
-- A review recruits just the district's shortfall for the reported traffic, or every free worker if there are too few. It takes none that's serving the district or reported silent. It holds back only for a window that's out of date, or in mid-rush with neither `--capacity` nor `--timeout`.
-- If each report is true of its router's events, a review never recruits beyond what the real traffic needs, once workers reported silent are left out.
-- A rush keeps all its helpers until they're withdrawn together, and that's for a later window than any that recruited them.
-- With a timeout, a router waits for just the workers that have messages to confirm. A further message doesn't begin a wait again, and any packet from the worker does, as does restarting the mailbox.
-- A report names just the workers that the router's waits show silent at its window's end. A new request goes to a silent worker only if that's the home and every helper is silent too.
-- Given each worker's load, a district's routes choose one with the least.
+It's only tested that reports carry the summary's estimates, are sent on time, and are acted on unless they're too late. So is which helpers are chosen, and that they're given any requests. So the proofs alone don't show that a rush is spread.
 
-It's only tested that a wait of `--timeout` makes a worker silent, that a node hands its waits and restarts on, and that the loads are the events sent in this window. So is which windows are out of date (those up to the district's last withdrawal), that ties take turns, and that no worker is chosen twice.
+**A rush's size**
+- A lead recruits just as many helpers as the district lacks for its reported traffic, or every free worker if there are too few. It takes none that's serving the district or reported silent. It holds back only for a window that's out of date, or in mid-rush with neither `--capacity` nor `--timeout`.
+- If each report is true of its router's events, it never recruits beyond what the real traffic needs, once workers reported silent are left out.
+- A rush keeps all its helpers until they're withdrawn together.
+
+It's only tested that no worker is chosen twice, that the windows up to the district's last withdrawal are the ones that are out of date, and that a withdrawal is for a later window than any that added helpers. Each district is sized alone, so none of this keeps a worker within `--capacity`.
+
+**Silence and steering**
+- With a timeout, a router waits for just the workers that have messages to confirm. Sending another doesn't begin a wait again, but any packet from the worker does, and so does a restart.
+- A report names just the workers that are silent at its window's end.
+- A new request goes to a silent worker only if that's the home and every helper is silent too. Otherwise it goes to one with the least load of those that aren't silent.
+
+It's only tested that a wait of `--timeout` makes a worker silent, that a node passes its restarts to its waits and its waits to its router, that the loads compared are the events sent in this window (with `--capacity`), and that ties take turns.
 
 **Loads**
-- A worker's `events` counts each event that it takes once, `peak` is the most of those in one window, and `merged` adds up the requests in the hand-backs that it takes. A repeated letter adds nothing. `over` counts just the windows in which it took more than its capacity. Passing on `--capacity`, and printing them, are only tested.
+- A worker's `events` counts each event that it takes once, `peak` is the most of those in one window, and `over` counts just the windows with more than its capacity.
+- `merged` adds up the requests in the hand-backs that it takes. Those don't count in the other three.
+- A repeated message adds to none of them.
 
 ### Checked at run time
 
