@@ -18,6 +18,10 @@ pub data Report {
 
 pub fn Report.districts(self) -> List<District> { @watched.keys() + @estimates.keys() }
 
+pub spec fn Report.names(self, district: District) -> Bool {
+  @watched.has(district) or @estimates.has(district)
+}
+
 pub fn Report.at_least(self, district: District) -> Int {
   @watched.get(district) else @estimates.get(district) else 0
 }

@@ -302,6 +302,11 @@ pub fn Router.handle(edit self, now: Millis, message: RouterMessage) -> List<Mes
       or (message is :report(report) and identical(held, report))
   }
 
+  // A review can read every router's report, so there's none for each quiet district at each one.
+  claim before Lead.review(district: reviewed) {
+    message is :report(report) and (report.names(reviewed) or (old @lead).is_spread(reviewed))
+  }
+
   // A request only moves when its helper's term is shown to be over, and then it moves home.
   claim every district: District {
     every id: RequestId {

@@ -1,3 +1,4 @@
+import random
 import ./events
 import ./layout { Positive }
 import ./messages
@@ -199,5 +200,52 @@ test "a request is stale once the term of the helper that had its id is over" {
   expect router.feed(helped) == :to_worker(home, :stale(helped))
   for event in [kept, Event { ..helped, kind: :cancel }, Event { ..helped, kind: :pickup }] {
     expect router.feed(event) == :to_worker(home, :record(event))
+  }
+}
+
+fn random_report(
+  router: RouterId,
+  window: Window,
+  districts: [District],
+  edit rng: random.Rng,
+) -> Report {
+  var report = Report { router, window }
+  for district in districts {
+    match rng.below(4) {
+      0 => {}
+      1 => report.estimates[district] = rng.between(1, 12)
+      else => report.watched[district] = [0, 1, 9][rng.below(3)]
+    }
+  }
+
+  for worker in 0..8 {
+    if rng.below(2) == 0 { report.loads[worker] = rng.between(1, 12) }
+    if rng.below(10) == 0 { report.silent.push(worker) }
+  }
+
+  report
+}
+
+test "a lead acts as promptly as one that reviews every district at every report" (seed: Int) {
+  var rng = random.new(seed)
+  layout = Layout { routers: rng.between(1, 3), workers: 8, window_length: 100 }
+  policy = Policy { ..rules, cooldown: 100, timeout: 30, capacity: each(none, 5) }
+  districts = List.filled_by(9, number => "suburb{number}").filter(name => layout.lead(name) == 0)
+  var router = Router(0, layout, policy, 1000)
+  var plain = Lead(layout, policy), traffic = Traffic(layout.routers)
+  for first in 0..12 by 2 {
+    // Two windows' reports come in any order.
+    now = layout.end_of(first + 1)
+    var reports = List.filled_by(2 * layout.routers, number => {
+      random_report(number / 2, first + number % 2, districts, edit rng)
+    })
+
+    rng.shuffle(edit reports)
+    for report in reports {
+      traffic.add(report)
+      expected = districts.flat_map(district => plain.review(now, traffic, district, report.window))
+      orders = router.handle(now, :report(report))
+      expect orders.size == expected.size and expected.all(order => orders.has(order))
+    }
   }
 }
