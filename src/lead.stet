@@ -29,6 +29,7 @@ pub type Lead {
   pub readonly layout: Layout,
   pub readonly policy: Policy,
   rushes: Map<District, List<Rush>> = Map(),
+  pub readonly spread_districts: Set<District> = Set(),
   holdups: Map<District, Window> = Map(),  // These only speed up `Policy.has_cooled`.
 }
   // A rush's position is its term, and each one is withdrawn before the next begins.
@@ -49,6 +50,7 @@ pub type Lead {
       }
     }
   }
+  claim every district: District { @spread_districts.has(district) == @is_spread(district) }
   claim every method { @layout == old @layout and @policy == old @policy }
 
 pub spec fn Lead.latest(self, district: District) -> Rush? { @rushes.get(district)?.last() }
@@ -241,6 +243,7 @@ fn Lead.recruit(edit self, district: District, recruitment: Recruitment) -> List
   } else {
     spread = Spread { district, term: rushes.size }
     rushes.push(Rush { spread, helpers: recruitment.helpers, recruited: recruitment })
+    @spread_districts.add(district)
   }
 
   current = Spread { district, term: rushes.size - 1 }
@@ -252,6 +255,7 @@ fn Lead.withdraw(edit self, district: District, decision: Decision) -> List<Mess
 
   edit rush = @rushes[district].last() else panic("a district that's spread has a rush")
   rush.withdrawn = decision
+  @spread_districts.swap_remove(district)
   rush.helpers.map(worker => Message.to_worker(worker, :withdraw(rush.spread)))
     + to_every_router(@layout, :withdraw(rush.spread))
 }

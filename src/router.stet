@@ -379,19 +379,29 @@ fn Router.review(edit self, now: Millis, report: Report) -> List<Message> {
   // Keep a whole cooldown behind the oldest report that could still be acted on.
   @traffic.forget_before(@layout.window_at(now - @patience) - @policy.quiet_windows(@layout))
 
-  // A silent worker may be serving a district that only other routers have reported on.
-  districts = if report.silent.is_empty() {
-    report.districts()
-  } else {
-    @traffic.districts(report.window)
-  }
-
   var messages = List<Message>()
-  for district in districts {
+  for district in @districts_to_review(report) {
     if @layout.lead(district) == @id {
       messages += @lead.review(now, @traffic, district, report.window)
     }
   }
 
   messages
+}
+
+// Those for which the report may change something. Rushes that one report begins are printed in
+// this order.
+fn Router.districts_to_review(self, report: Report) -> List<District> {
+  claim every district in result { report.names(district) or @lead.is_spread(district) }
+
+  if report.silent.is_empty() { return report.districts() }
+
+  // A silent worker may be serving a rush that only other routers have reported on.
+  busy = report.districts()
+    .filter(district => @traffic.at_least(district, report.window) >= @policy.high)
+  mentions = Set.of(busy).union(@lead.spread_districts).filter_map(district => {
+    (try @traffic.first_mention(district, report.window), copy district)
+  })
+
+  mentions.sorted().map(((_, district)) => district)
 }

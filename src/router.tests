@@ -175,6 +175,18 @@ test "a silent home is replaced, whichever router reports it, and whenever" {
   expect orders.map(order => order.receiver().label()) == ["w2", "w4"]
 }
 
+test "a report with a silent worker begins rushes in the order of the routers' reports" {
+  layout = Layout { routers: 2, workers: 5, window_length: 100 }
+  districts = List.filled_by(9, number => "suburb{number}").filter(name => layout.lead(name) == 0)
+  var lead = Router(0, layout, Policy { ..rules, timeout: 30 }, 20)
+  for router, names in [districts, districts.reversed()] {
+    estimates = Map.of(names, name => (name, 5))
+    _ = lead.handle(100, :report(Report { router, window: 0, estimates, silent: [0] }))
+  }
+
+  expect districts.size > 1 and lead.lead.history().map(rush => rush.spread.district) == districts
+}
+
 test "a report that's too late adds no helper" {
   (now, added) = each((220, 1), (221, 0))
   var lead = Router(0, Layout { ..alone, workers: 5 }, Policy { ..rules, timeout: 30 }, 20)

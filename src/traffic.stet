@@ -76,14 +76,13 @@ pub fn Traffic.silent(self, window: Window) -> Set<WorkerId> {
   found
 }
 
-// The districts that are in any report on the window.
-pub fn Traffic.districts(self, window: Window) -> List<District> {
-  var found = Set<District>()
+// The first router whose report on the window has the district, and its position in that report.
+pub fn Traffic.first_mention(self, district: District, window: Window) -> (RouterId, Int)? {
   for router in 0..@routers {
-    if @reports.get((window, router)) is some(report) { found.extend(report.districts()) }
+    if @reports.get((window, router))?.position(district) is some(at) { return (router, at) }
   }
 
-  found.keys()
+  none
 }
 
 fn Traffic.total(self, window: Window, amount: fn(Report) -> Int) -> Int {
