@@ -318,13 +318,15 @@ fn arena(seconds: Str, kind: Str, ids: Str) -> Text {
   ids.words().map(id => "{seconds} {kind} arena {id}\n").join("")
 }
 
-// The arena's home is w1.
-const five_workers =
-  "--routers 1 --workers 5 --high 4 --low 2 --cooldown 2s --loss 0 --repeats 0 --delay 1ms"
+// Among five workers, the arena's home is w1.
+fn small_cluster(routers: Int = 1, workers: Int = 5) -> Text {
+  "--routers {routers} --workers {workers}"
+    + " --high 4 --low 2 --cooldown 2s --loss 0 --repeats 0 --delay 1ms"
+}
 
-fn expect_output(options: Str, input: [Text], expected: Str) {
+fn expect_output(options: Str, input: [Text], expected: Str, routers: Int = 1, workers: Int = 5) {
   with_tool(() => {
-    expect run_command("run {five_workers} {options}", input: input.join(""))
+    expect run_command("run {small_cluster(routers, workers)} {options}", input: input.join(""))
       == CommandResult { stdout: expected }
   })
 }
@@ -756,11 +758,7 @@ test "added helpers hand back only their waiting riders too" with scenarios {
 
     """
 
-  cluster = five_workers.replace("--routers 1", "--routers 2")
-  with_tool(() => {
-    expect run_command("run {cluster} --helpers 1 --capacity 3", input: input.join(""))
-      == CommandResult { stdout: expected }
-  })
+  expect_output("--helpers 1 --capacity 3", input, expected, routers: 2)
 }
 
 test "a request that its helper had closed adds no rider after the withdrawal" with scenarios {
@@ -773,8 +771,72 @@ test "a request that its helper had closed adds no rider after the withdrawal" w
   ]
 
   with_tool(() => {
-    outcome = run_command("run {five_workers} --helpers 1", input: input.join(""))
+    outcome = run_command("run {small_cluster()} --helpers 1", input: input.join(""))
     expect outcome.stdout.contains("arena           4  w1\n")
     expect outcome.stdout.contains("w1            4       5     4       0\n")
   })
+}
+
+test "a helper that never joined is withdrawn on time" with scenarios {
+  input = [
+    arena("0.1", "request", "a1 a2 a3 a4"),
+    arena("1.1", "request", "b1 b2 b3 b4"),
+    arena("2.1", "pickup", "a1"),
+    arena("2.2", "cancel", "b1"),
+  ]
+
+  expected = """
+     time  district  helpers
+    1.001  arena     recruited w2
+    5.001  arena     withdrew w2
+
+    district  waiting  workers
+    arena           6  w1
+
+    worker  waiting  events  peak  merged
+    w0            0       0     0       0
+    w1            6      10     4       0
+    w2            0       0     0       0
+    w3            0       0     0       0
+    w4            0       0     0       0
+
+    packets: 326 sent, 0 lost, 0 repeated
+    restarts: 1
+
+    """
+
+  expect_output("--helpers 1 --outage w2@0.5+9", input, expected)
+}
+
+test "a helper that missed a whole rush comes back to just the next one" with scenarios {
+  input = [
+    arena("0.1", "request", "a1 a2 a3 a4"),
+    arena("6.1", "request", "g1 g2 g3 g4"),
+    arena("7.1", "request", "h1 h2"),
+    arena("8.1", "request", "i1 i2 i3 i4"),
+  ]
+
+  expected = """
+      time  district  helpers
+     1.001  arena     recruited w2
+     4.001  arena     withdrew w2
+     7.001  arena     recruited w2
+    11.001  arena     withdrew w2
+
+    district  waiting  workers
+    arena          14  w1
+
+    worker  waiting  events  peak  merged
+    w0            0       0     0       0
+    w1           14      11     4       3
+    w2            0       3     3       0
+    w3            0       0     0       0
+    w4            0       0     0       0
+
+    packets: 450 sent, 0 lost, 0 repeated
+    restarts: 1
+
+    """
+
+  expect_output("--helpers 1 --outage w2@0.5+7", input, expected, routers: 2)
 }

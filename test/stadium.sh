@@ -54,6 +54,12 @@ check --outage w2@45+20 --timeout 500ms
 grep -q ' stadium  *added w' out
 [ $(($(highest_peak) * 4)) -lt "$swamped" ]
 
+# The only helper is withdrawn on time, whether it goes down before it joins or after.
+for at in 34 36; do
+  check --helpers 1 --outage "w0@$at+600"
+  grep -q '^101\..* withdrew w0$' out
+done
+
 # A timeout this short keeps taking healthy workers for silent.
 check --workers 16 --helpers 1 --capacity 2 --timeout 1ms \
   --high 6 --low 5 --cooldown 1s --loss 30 --restarts 30
