@@ -324,6 +324,19 @@ test "without faults, every rush gets its helpers, and loses them, right on time
   }
 }
 
+test "no worker's outage delays a withdrawal" (seed: Int) {
+  var rng = random.new(seed)
+  events = random_events(edit rng)
+  var setup = flawless(either_setup(edit rng))
+  plan = RandomOutages { count: 8, earliest: 0, latest: rng.below(3000), max_length: 6000 }
+  setup.outages = plan.draw(setup.layout.addresses().filter(node => node is :worker(_)), setup.seed)
+  for rush in finished(setup, events).rushes() {
+    // The routers hear of a rush just after the next window begins, so they watch the one after.
+    last = first_cooled(events, rush.spread.district, rush.recruited.window + 2, setup.policy)
+    expect rush.withdrawn?.at == (last + 1) * 100 + 1
+  }
+}
+
 // The ticket's size for a window with this many events, counting the home.
 fn true_need(traffic: Int, policy: Policy) -> Int {
   if traffic < policy.high { return 0 }
