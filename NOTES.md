@@ -15,6 +15,7 @@ None.
 9. Without `--capacity` and `--timeout`, nothing that they add has any effect on what a run prints.
 10. A hand-back has every request that's waiting with that helper for that rush, and no other.
 11. `merged` counts each request that's handed back once, however often the network repeats the message.
+12. A helper's outage never delays the decision to withdraw it.
 
 ## Other rules
 
@@ -28,6 +29,11 @@ None.
 - A rush may be missed, so that no district gets helpers without one. With more active districts than `--counters`, a summary counts too few: by default, 166 events a second go unnoticed among 834 from 200 other districts. More counters find them.
 - A router's restart ends a silence, so a worker that's still down gets new requests for one more `--timeout`.
 - A report that meets its deadline can still add helpers after a newer window was acted on, if its window is after the district's last withdrawal. So a rush's size doesn't depend on which window's reports came first.
+
+### A rush's start and end
+- When a lead recruits a rush's first helpers, it sends one message to each router, itself included. Adding helpers sends none.
+- A router reports on a spread district for each window that begins after it hears of the rush, whether or not a helper has joined.
+- A helper that comes back after its withdrawal doesn't revive its rush. A later rush begins afresh, and may recruit it again.
 
 ### Handing back
 - A helper hands back the requests that are waiting with it when it hears of its withdrawal. With nobody waiting, it sends nothing.

@@ -85,9 +85,9 @@ The rest of that peak is mostly the later events of requests that w2 already hel
 A hash gives each district a *home* worker and a *lead* router, and each request a router.
 
 1. **Spot.** Each router counts a window's events in a Misra-Gries summary, and reports each district to its lead (summary, meter).
-2. **Recruit.** When a district's reports add up to `--high`, its lead recruits the least loaded workers, and later more if the options call for them. Each tells the routers that it has joined (traffic, policy, lead).
+2. **Recruit.** When a district's reports add up to `--high`, its lead recruits the least loaded workers, and later more if the options call for them. The lead tells every router that the rush has begun, and each helper tells them when it has joined (traffic, policy, lead).
 3. **Steer.** New requests are shared among the helpers and the home, leaving out any that are silent. A request's later events follow its first (routes, router).
-4. **Fold.** A summary can count too few, so routers count a spread district exactly. Once their total has stayed under `--low` for `--cooldown`, the lead withdraws the helpers. Each hands the home just the requests that are still waiting with it, if there are any, and passes on any stragglers (worker, book).
+4. **Fold.** A summary can count too few, so routers count a spread district exactly. Once their total has stayed under `--low` for `--cooldown`, the lead withdraws the helpers, even if none ever joined. Each hands the home just the requests that are still waiting with it, if there are any, and passes on any stragglers (worker, book).
 5. **Keep closed requests closed.** The home isn't told which requests a helper closed. So a request is marked *stale* if its router gave that id to a helper whose term is over, or if it reaches a withdrawn helper that had closed it. The home counts it in its load, and adds no rider (routes, worker).
 
 Every message is sent again until it's confirmed, and repeats are dropped (mail). A router notices silence from those same confirmations, and tells the leads in its reports (waits). Those names are modules in src/. node.stet puts them together, and simulation.stet supplies the clock, the network and the restarts.
@@ -123,7 +123,8 @@ These stop short of the cluster's total. That a waiting request ends up in just 
 **Measuring traffic**
 - In each report, a watched count is exactly the district's events in that window that the router was given, whatever its restarts. An estimate is never too high.
 - A summary keeps to its `--counters`, k. Its count of a district can be short by at most 1/(k + 1) of the events that it's given *for all districts together*, which may be all of that district's.
-- A router watches a district in each window that it starts with helpers there, unless it restarts in that window.
+- A router takes a district for spread from when the lead or a helper says so, until it hears that the rush is over. Late news of that rush doesn't change that.
+- It watches a district in each window that it starts with the district spread, unless it restarts in that window. No helper has to have joined.
 - A window that `--until` cuts short or leaves out is never reported.
 - A lead is only sent the counts of its own districts.
 
@@ -132,7 +133,7 @@ These stop short of the cluster's total. That a waiting request ends up in just 
 - It withdraws helpers only if it has every router's watched count for every window of the cooldown, and each window's total is under `--low`.
 - If each report is true of its router's events, both rules hold of the real traffic in those windows (src/thresholds.stet). Traffic may have risen since.
 - When a lead acts on a report, it does start or end a rush if the reports call for it. It holds back only if it has already decided on that window or a later one, there's no helper to be had, or a later report shows that the quiet is over.
-- It sends its order to every helper concerned, and a withdrawal to every router too.
+- It sends its order to every helper concerned, and tells every router when a rush begins or ends.
 - A router only gives new requests to a helper that has said it has joined, and stops when it hears of the withdrawal or of the district's next rush.
 
 It's only tested that reports carry the summary's estimates, are sent on time, and are acted on unless they're too late. So is which helpers are chosen, and that they're given any requests. So the proofs alone don't show that a rush is spread.
@@ -167,6 +168,7 @@ On generated clusters, events, faults and restarts, with and without a capacity 
 - Each hand-back has just the requests that were waiting with its helper when the withdrawal arrived, and none is empty.
 - No router or worker starts using a helper before the input has a rush, or stops before it has a cooldown. They use only the helpers in the timeline, and the timeline's own rushes and cooldowns are in the input.
 - With neither option, a rush that outlasts the outages gets all its helpers, on every router. Without faults too, every router starts and stops at the very millisecond that a plain model gives.
+- With any workers down and no other faults, each withdrawal comes at the very millisecond that its rush's cooldown gives.
 - No helper is recruited beyond what the input's traffic needs, once workers reported silent are left out. Without faults or a timeout, a rush grows to each window's need as soon as it's reported.
 - A timeout that has nothing to work around changes nothing that's printed, not even the count of packets.
 - The routers deliver each event of the input once, and the printed `events`, `peak`, `merged` and `over` match where and when the events arrived. Without faults or helpers, they're worked out from the input alone.

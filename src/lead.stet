@@ -93,7 +93,7 @@ fn Lead.is_over(self, district: District, window: Window) -> Bool {
 // The message is an order that the reports call for, about the very district that it names.
 pub spec fn Lead.may_send(self, message: Message, traffic: Traffic, window: Window) -> Bool {
   match message {
-    :to_worker(_, :recruit(spread)) =>
+    :to_worker(_, :recruit(spread)) | :to_router(_, :begin(spread)) =>
       traffic.reported_total(spread.district, window) >= @policy.high
     :to_worker(_, :withdraw(spread)) | :to_router(_, :withdraw(spread)) =>
       @policy.shows_cooldown(@layout, traffic, spread.district, window)
@@ -108,18 +108,21 @@ pub fn Lead.history(self) -> List<Rush> { @rushes.values().flat_map(rushes => ru
 pub spec fn Rush.last_recruitment(self) -> Recruitment { @added.last() else @recruited }
 spec fn Recruitment.decision(self) -> Decision { Decision { at: @at, window: @window } }
 
-// A rush's newest helpers are each recruited. Its withdrawal goes to all its helpers and routers.
+// A rush's newest helpers are each recruited, and every router hears if they're its first. Its
+// withdrawal goes to all its helpers and routers.
 pub spec fn are_orders_for(messages: [Message], rush: Rush, layout: Layout) -> Bool {
   has_ended = rush.withdrawn is not none
   helpers = if has_ended { rush.helpers } else { rush.last_recruitment().helpers }
   count = helpers.size
-  messages.size == count + (if has_ended { layout.routers } else { 0 })
+  messages.size == count + (if has_ended or rush.added.is_empty() { layout.routers } else { 0 })
     and every at, message in messages {
       match message {
         :to_worker(to, :recruit(spread)) =>
           not has_ended and spread == rush.spread and helpers.get(at) == to
         :to_worker(to, :withdraw(spread)) =>
           has_ended and spread == rush.spread and helpers.get(at) == to
+        :to_router(to, :begin(spread)) =>
+          not has_ended and spread == rush.spread and at >= count and to == at - count
         :to_router(to, :withdraw(spread)) =>
           has_ended and spread == rush.spread and at >= count and to == at - count
         else => false
@@ -160,13 +163,14 @@ pub fn Lead.review(
 
   // It never recruits more than the reported traffic needs.
   claim if result is [:to_worker(_, :recruit(_)), ..] {
-    (old self).has_use_for(
-      result.size,
-      traffic.reported_total(district, window),
-      traffic,
-      district,
-      window,
-    )
+    @latest(district) is some(rush)
+      and (old self).has_use_for(
+        rush.last_recruitment().helpers.size,
+        traffic.reported_total(district, window),
+        traffic,
+        district,
+        window,
+      )
   }
 
   // It recruits just the shortfall, and a rush keeps all of its helpers until it's withdrawn.
@@ -236,6 +240,7 @@ pub fn Lead.review(
 fn Lead.recruit(edit self, district: District, recruitment: Recruitment) -> List<Message> {
   proved require not @is_over(district, recruitment.window)
 
+  var notices = List<Message>()
   edit rushes = @rushes.get_or_insert(district, [])
   if edit rushes.last() is some(rush) and rush.withdrawn is none {
     rush.helpers = (rush.helpers + recruitment.helpers).sorted()
@@ -244,10 +249,11 @@ fn Lead.recruit(edit self, district: District, recruitment: Recruitment) -> List
     spread = Spread { district, term: rushes.size }
     rushes.push(Rush { spread, helpers: recruitment.helpers, recruited: recruitment })
     @spread_districts.add(district)
+    notices = to_every_router(@layout, :begin(spread))
   }
 
   current = Spread { district, term: rushes.size - 1 }
-  recruitment.helpers.map(worker => Message.to_worker(worker, :recruit(current)))
+  recruitment.helpers.map(worker => Message.to_worker(worker, :recruit(current))) + notices
 }
 
 fn Lead.withdraw(edit self, district: District, decision: Decision) -> List<Message> {

@@ -97,7 +97,8 @@ test "a cooldown from before a helper was added doesn't withdraw it, after a res
     orders.push(lead.review(400, traffic, "arena", window).size)
   }
 
-  expect orders == [2, 1, 0, 4]
+  // The first and the last each have a message for the router too.
+  expect orders == [3, 1, 0, 4]
 }
 
 test "each router's report on a window adds what the total now needs" {
@@ -108,7 +109,8 @@ test "each router's report on a window adds what the total now needs" {
     orders.push(lead.review(100, traffic, "arena", 0).size)
   }
 
-  expect orders == [2, 0, 2]
+  // The first has a message for each router too.
+  expect orders == [2 + 3, 0, 2]
 }
 
 // The helpers to add to w2, if the arena had this many events and these workers were silent.

@@ -381,7 +381,7 @@ test "a rush that outgrows its workers' capacity gets another helper" with scena
     w3            0       1     1       0     0
     w4            0       0     0       0     0
 
-    packets: 64 sent, 0 lost, 0 repeated
+    packets: 66 sent, 0 lost, 0 repeated
     restarts: 0
 
     """
@@ -414,7 +414,7 @@ test "a rush takes all the workers that there are, and the next is sized afresh"
     w3            0       6     6       0     1
     w4            0       0     0       0     0
 
-    packets: 114 sent, 0 lost, 0 repeated
+    packets: 118 sent, 0 lost, 0 repeated
     restarts: 0
 
     """
@@ -448,7 +448,7 @@ test "--until shows the added helpers too" with scenarios {
     w3            2       2     2       0     0
     w4            0       0     0       0     0
 
-    packets: 48 sent, 0 lost, 0 repeated
+    packets: 50 sent, 0 lost, 0 repeated
     restarts: 0
 
     """
@@ -483,7 +483,7 @@ test "a helper that goes silent is replaced, and shares the work again once it's
     w3            0       2     1       0
     w4            0       0     0       0
 
-    packets: 267 sent, 0 lost, 0 repeated
+    packets: 269 sent, 0 lost, 0 repeated
     restarts: 1
 
     """
@@ -514,7 +514,7 @@ test "a rush whose home is silent gets an extra helper from the start" with scen
     w3            0       2     1       0
     w4            0       0     0       0
 
-    packets: 601 sent, 0 lost, 0 repeated
+    packets: 603 sent, 0 lost, 0 repeated
     restarts: 1
 
     """
@@ -546,7 +546,7 @@ test "a helper that never confirms its recruitment is replaced in the next busy 
     w3            0       5     4       0     1
     w4            0       0     0       0     0
 
-    packets: 187 sent, 0 lost, 0 repeated
+    packets: 189 sent, 0 lost, 0 repeated
     restarts: 1
 
     """
@@ -580,7 +580,7 @@ test "only the riders who are still waiting are handed back" with scenarios {
     w3            0       0     0       0
     w4            0       0     0       0
 
-    packets: 50 sent, 0 lost, 0 repeated
+    packets: 52 sent, 0 lost, 0 repeated
     restarts: 0
 
     """
@@ -603,7 +603,7 @@ test "nothing is merged before the withdrawal" with scenarios {
     w3            0       0     0       0
     w4            0       0     0       0
 
-    packets: 36 sent, 0 lost, 0 repeated
+    packets: 38 sent, 0 lost, 0 repeated
     restarts: 0
 
     """
@@ -627,7 +627,7 @@ test "a helper that's down at its withdrawal hands back once it hears of it" wit
     w3            0       0     0       0
     w4            0       0     0       0
 
-    packets: 145 sent, 0 lost, 0 repeated
+    packets: 147 sent, 0 lost, 0 repeated
     restarts: 1
 
     """
@@ -652,7 +652,7 @@ test "a pickup after the hand-back doesn't lower merged" with scenarios {
     w3            0       0     0       0
     w4            0       0     0       0
 
-    packets: 58 sent, 0 lost, 0 repeated
+    packets: 60 sent, 0 lost, 0 repeated
     restarts: 0
 
     """
@@ -683,7 +683,7 @@ test "a helper with nobody waiting costs no packets for a hand-back" with scenar
     w3            0       0     0       0
     w4            0       0     0       0
 
-    packets: 44 sent, 0 lost, 0 repeated
+    packets: 46 sent, 0 lost, 0 repeated
     restarts: 0
 
     """
@@ -719,7 +719,7 @@ test "merged adds up over a home's rushes" with scenarios {
     w3            0       0     0       0
     w4            0       0     0       0
 
-    packets: 92 sent, 0 lost, 0 repeated
+    packets: 96 sent, 0 lost, 0 repeated
     restarts: 0
 
     """
@@ -753,7 +753,7 @@ test "added helpers hand back only their waiting riders too" with scenarios {
     w3            0       3     2       0     0
     w4            0       0     0       0     0
 
-    packets: 118 sent, 0 lost, 0 repeated
+    packets: 122 sent, 0 lost, 0 repeated
     restarts: 0
 
     """

@@ -30,6 +30,7 @@ pub spec fn WorkerMessage.carries(self, fact: Fact) -> Bool {
 
 pub type RouterMessage =
   | report(Report)            // to the lead of a district that's in it
+  | begin(Spread)             // from the district's lead, when it recruits the first helpers
   | joined(Spread, WorkerId)  // from a helper
   | withdraw(Spread)          // from the district's lead
 

@@ -19,7 +19,7 @@ pub type Router {
 
   // These are saved.
   pub readonly routes: Map<District, Routes> = Map(),
-  spread_districts: Set<District> = Set(),  // those whose routes have helpers
+  spread_districts: Set<District> = Set(),  // those whose routes are spread
   pub readonly lead: Lead,
   reported_through: Window = -1,                   // the last window that the meter finished
   given: ProofOnly<List<Event>> = proof_only([]),  // every event, from before any restart too
@@ -29,11 +29,8 @@ pub type Router {
   traffic: Traffic,
   sent: Map<WorkerId, Size> = Map(),  // the events sent in the meter's window, even a backlog's
 }
-  // Every district that has helpers is watched, or its lead could never fold it.
-  claim every district: District {
-    @spread_districts.has(district)
-      == (@routes.get(district) is some(routes) and not routes.helpers.is_empty())
-  }
+  // A spread district is watched even if no helper has joined, or its lead could never fold it.
+  claim every district: District { @spread_districts.has(district) == @is_spread(district) }
 
   // The meter has counted all of a watched district's events in its window, and no others.
   claim every district: District {
@@ -72,6 +69,10 @@ pub type Router {
 pub spec fn Router.holder(self, district: District, id: RequestId) -> Holder? {
   routes = @routes.get(district) else return none
   routes.holder(id)
+}
+
+pub spec fn Router.is_spread(self, district: District) -> Bool {
+  @routes.get(district) is some(routes) and routes.is_spread
 }
 
 pub spec fn Router.has_helper(self, district: District, worker: WorkerId) -> Bool {
@@ -165,7 +166,7 @@ pub fn Router.advance(edit self, now: Millis, waits: Waits) -> List<Message> {
     }
   }
 
-  // Each district that was watched is reported to its lead, and each that has helpers is watched.
+  // Each district that was watched is reported to its lead, and each that's spread is watched.
   claim if @meter.window != old @meter.window {
     every district: District {
       @meter.watches(district) == @spread_districts.has(district)
@@ -253,9 +254,11 @@ pub fn Router.route(edit self, now: Millis, event: Event, waits: Waits) -> Messa
   }
 
   claim every district: District {
-    @term(district) == (old self).term(district) and every worker: WorkerId {
-      @has_helper(district, worker) == (old self).has_helper(district, worker)
-    }
+    @term(district) == (old self).term(district)
+      and @is_spread(district) == (old self).is_spread(district)
+      and every worker: WorkerId {
+        @has_helper(district, worker) == (old self).has_helper(district, worker)
+      }
   }
 
   home = @layout.home(event.district)
@@ -284,7 +287,7 @@ pub fn Router.route(edit self, now: Millis, event: Event, waits: Waits) -> Messa
 spec fn ended_term(message: RouterMessage, district: District) -> Int? {
   match message {
     :withdraw(spread) if spread.district == district => spread.term
-    :joined(spread, _) if spread.district == district => spread.term - 1
+    :begin(spread) | :joined(spread, _) if spread.district == district => spread.term - 1
     else => none
   }
 }
@@ -329,6 +332,16 @@ pub fn Router.handle(edit self, now: Millis, message: RouterMessage) -> List<Mes
     }
   }
 
+  // A district is spread from when its lead or a helper says so, until its term is shown to be
+  // over.
+  claim every district: District {
+    @is_spread(district)
+      == (((old self).is_spread(district) and @term(district) == (old self).term(district))
+        or (message is :begin(spread) | :joined(spread, _)
+          and spread.district == district
+          and spread.term == @term(district)))
+  }
+
   // A helper is in use from when it says that it has joined, until its term is shown to be over.
   claim every district: District {
     every worker: WorkerId {
@@ -353,6 +366,8 @@ pub fn Router.handle(edit self, now: Millis, message: RouterMessage) -> List<Mes
 
   match message {
     :report(report) => return @review(now, report)
+    :begin(spread) =>
+      @change_routes(spread.district, (edit routes) => routes.begin_term(spread.term))
     :joined(spread, worker) =>
       @change_routes(spread.district, (edit routes) => routes.add_helper(worker, spread.term))
     :withdraw(spread) =>
@@ -365,10 +380,10 @@ pub fn Router.handle(edit self, now: Millis, message: RouterMessage) -> List<Mes
 inline fn Router.change_routes(edit self, district: District, change: fn(edit Routes)) {
   edit routes = @routes.get_or_insert(district, Routes())
   change(edit routes)
-  if routes.helpers.is_empty() {
-    @spread_districts.swap_remove(district)
-  } else {
+  if routes.is_spread {
     @spread_districts.add(district)
+  } else {
+    @spread_districts.swap_remove(district)
   }
 }
 

@@ -38,6 +38,19 @@ test "a window with a restart in it has no exact count, and a backlog isn't coun
   expect router.next_counts(400) == (1, none)
 }
 
+test "a district is watched from its lead's news, and late news doesn't revive its rush" {
+  rush = messages.Spread { district: "arena", term: 0 }
+  var router = Router(0, alone, rules, 20)
+  _ = router.handle(0, :begin(rush))
+  if each(false, true) { router.restart(50) }
+  _ = router.advance(100, Waits())
+  expect router.feed(request(100)) == :to_worker(alone.home("arena"), :record(request(100)))
+  _ = router.handle(110, :withdraw(rush))
+  _ = router.handle(120, each(RouterMessage.begin(rush), RouterMessage.joined(rush, 0)))
+  expect router.next_counts(200) == (1, none)
+  expect router.next_report() is none
+}
+
 test "a window is only reported if the feed lasts to its final millisecond" {
   (until, reports) = each((98, 0), (99, 1))
   var router = Router(0, Layout { ..alone, until }, rules, 20)
@@ -169,10 +182,12 @@ test "a silent home is replaced, whichever router reports it, and whenever" {
     Report { router: 0, window: 0, estimates: Map.of_pairs([("arena", 10)]) },
     Report { router: 1, window: 0, silent: [1, 3] },
   ]
-  if each(false, true) { reports.reverse() }
+  is_silence_first = each(false, true)
+  if is_silence_first { reports.reverse() }
   var orders = List<Message>()
   for report in reports { orders += lead.handle(100, :report(report)) }
-  expect orders.map(order => order.receiver().label()) == ["w2", "w4"]
+  expect orders.map(order => order.receiver().label())
+    == if is_silence_first { ["w2", "w4", "r0", "r1"] } else { ["w2", "r0", "r1", "w4"] }
 }
 
 test "a report with a silent worker begins rushes in the order of the routers' reports" {
@@ -191,7 +206,7 @@ test "a report that's too late adds no helper" {
   (now, added) = each((220, 1), (221, 0))
   var lead = Router(0, Layout { ..alone, workers: 5 }, Policy { ..rules, timeout: 30 }, 20)
   rush = Report { router: 0, window: 0, estimates: Map.of_pairs([("arena", 10)]) }
-  expect lead.handle(100, :report(rush)).size == 1
+  expect lead.handle(100, :report(rush)) is [:to_worker(2, :recruit(_)), :to_router(0, :begin(_))]
   expect lead.handle(now, :report(Report { ..rush, window: 1, silent: [2] })).size == added
 }
 

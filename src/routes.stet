@@ -7,10 +7,13 @@ pub type Holder = home | helper(WorkerId, Term)
 
 pub type Routes {
   pub readonly term: Term = 0,                // Every earlier term is over.
+  pub readonly is_spread: Bool = false,       // This term's rush is known to have begun.
   pub readonly helpers: List<WorkerId> = [],  // those that have joined for this term
   first_holders: Map<RequestId, Holder> = Map(),
   turns: Size = 0,  // how many have been taken or passed over
 }
+  claim @is_spread or @helpers.is_empty()
+
   // A request that has gone home can't be mistaken for one of a later term.
   claim every _, holder in @first_holders {
     if holder is :helper(_, term) { term <= @term }
@@ -55,7 +58,7 @@ pub fn Routes.steer(
     }
   }
 
-  claim @term == old @term and @helpers == old @helpers
+  claim @term == old @term and @is_spread == old @is_spread and @helpers == old @helpers
 
   if @holder(id) is some(holder) { return holder }
   proof everyone_gets_a_turn(self, home)
@@ -117,6 +120,12 @@ fn Routes.next_turn(self, home: WorkerId, load: fn(WorkerId) -> Size?) -> Size? 
   best
 }
 
+pub fn Routes.begin_term(edit self, term: Term) {
+  // News of a term may overtake the withdrawal that ended the one before.
+  @advance_to(term)
+  if term == @term { @is_spread = true }
+}
+
 pub fn Routes.add_helper(edit self, worker: WorkerId, term: Term) {
   claim every id: RequestId { @holder(id) == after_ending((old self).holder(id), term - 1) }
   claim @term == max(old @term, term)
@@ -129,8 +138,8 @@ pub fn Routes.add_helper(edit self, worker: WorkerId, term: Term) {
       [worker]
     }
 
-  // News of a term may overtake the withdrawal that ended the one before.
-  @advance_to(term)
+  // A helper's news may overtake the lead's.
+  @begin_term(term)
   if term == @term { @helpers.push(worker) }
 }
 
@@ -150,5 +159,6 @@ pub spec fn after_ending(holder: Holder?, ended: Int) -> Holder? {
 fn Routes.advance_to(edit self, term: Term) {
   if term <= @term { return }
   @term = term
+  @is_spread = false
   @helpers.clear()
 }
