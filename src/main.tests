@@ -840,3 +840,199 @@ test "a helper that missed a whole rush comes back to just the next one" with sc
 
   expect_output("--helpers 1 --outage w2@0.5+7", input, expected, routers: 2)
 }
+
+// This many requests in each of two districts, which take turns.
+fn pairs(seconds: Str, prefix: Str, count: Int) -> Text {
+  List
+    .filled_by(count, at => {
+      ["arena", "stadium"].map(name => "{seconds} request {name} {prefix}{at + 1}\n").join("")
+    })
+    .join("")
+}
+
+// Both districts have this many requests in each of three windows, and the stadium two more.
+fn twin_rushes(count: Int) -> List<Text> {
+  [
+    pairs("0.1", "a", count),
+    pairs("1.1", "b", count),
+    pairs("2.1", "c", count),
+    "3.1 request stadium d1\n3.1 request stadium d2\n",
+  ]
+}
+
+test "rushes that overload a shared helper each get another" with scenarios {
+  expected = """
+     time  district  helpers
+    1.001  arena     recruited w0 w1
+    1.001  stadium   recruited w0 w6
+    2.001  arena     added w2
+    2.001  stadium   added w2
+    5.001  arena     withdrew w0 w1 w2
+    6.001  stadium   withdrew w0 w2 w6
+
+    district  waiting  workers
+    arena          18  w7
+    stadium        20  w5
+
+    worker  waiting  events  peak  merged  over
+    w0            0       5     3       0     1
+    w1            0       4     2       0     0
+    w2            0       3     2       0     0
+    w3            0       0     0       0     0
+    w4            0       0     0       0     0
+    w5           20      11     6       9     1
+    w6            0       5     3       0     1
+    w7           18      10     6       8     1
+
+    packets: 144 sent, 0 lost, 0 repeated
+    restarts: 0
+
+    """
+
+  expect_output("--helpers 1 --capacity 2", twin_rushes(6), expected, workers: 8)
+}
+
+test "without a capacity, sharing a helper adds none" with scenarios {
+  expected = """
+     time  district  helpers
+    1.001  arena     recruited w0 w1
+    1.001  stadium   recruited w0 w6
+    5.001  arena     withdrew w0 w1
+    6.001  stadium   withdrew w0 w6
+
+    district  waiting  workers
+    arena          18  w7
+    stadium        20  w5
+
+    worker  waiting  events  peak  merged
+    w0            0       9     4       0
+    w1            0       4     2       0
+    w2            0       0     0       0
+    w3            0       0     0       0
+    w4            0       0     0       0
+    w5           20      10     6      10
+    w6            0       5     2       0
+    w7           18      10     6       8
+
+    packets: 130 sent, 0 lost, 0 repeated
+    restarts: 0
+
+    """
+
+  expect_output("--helpers 2", twin_rushes(6), expected, workers: 8)
+}
+
+test "a rush is sized by what all the routers sent its workers" with scenarios {
+  expected = """
+     time  district  helpers
+    1.001  stadium   recruited w0 w6
+    1.001  arena     recruited w0
+    1.001  arena     added w1
+    2.001  stadium   added w2
+    2.001  arena     added w2
+    3.001  stadium   added w3
+    3.001  arena     added w3
+    5.001  arena     withdrew w0 w1 w2 w3
+    6.001  stadium   withdrew w0 w2 w3 w6
+
+    district  waiting  workers
+    arena          36  w7
+    stadium        38  w5
+
+    worker  waiting  events  peak  merged  over
+    w0            0      12     6       0     2
+    w1            0       8     5       0     1
+    w2            0       5     5       0     1
+    w3            0       0     0       0     0
+    w4            0       0     0       0     0
+    w5           38      20    12      18     1
+    w6            0       9     5       0     1
+    w7           36      20    12      16     1
+
+    packets: 292 sent, 0 lost, 0 repeated
+    restarts: 0
+
+    """
+
+  expect_output("--helpers 1 --capacity 4", twin_rushes(12), expected, routers: 2, workers: 8)
+}
+
+test "a quiet district that shares a rush's home counts toward its size" with scenarios {
+  input = [pairs("0.1", "a", 3), arena("0.1", "request", "a4"), arena("1.1", "request", "b1 b2 b3")]
+  expected = """
+     time  district  helpers
+    1.001  arena     recruited w0 w1
+    4.001  arena     withdrew w0 w1
+
+    district  waiting  workers
+    arena           7  w5
+    stadium         3  w5
+
+    worker  waiting  events  peak  merged  over
+    w0            0       1     1       0     0
+    w1            0       1     1       0     0
+    w2            0       0     0       0     0
+    w3            0       0     0       0     0
+    w4            0       0     0       0     0
+    w5           10       8     7       2     1
+
+    packets: 50 sent, 0 lost, 0 repeated
+    restarts: 0
+
+    """
+
+  expect_output("--helpers 1 --capacity 3", input, expected, workers: 6)
+}
+
+test "a shared home's events that just fit the capacity add no helper" with scenarios {
+  input = [
+    pairs("0.1", "a", 2),
+    arena("0.1", "request", "a3 a4"),
+    arena("1.1", "request", "b1 b2 b3"),
+  ]
+  expected = """
+     time  district  helpers
+    1.001  arena     recruited w0
+    4.001  arena     withdrew w0
+
+    district  waiting  workers
+    arena           7  w5
+    stadium         2  w5
+
+    worker  waiting  events  peak  merged  over
+    w0            0       2     2       0     0
+    w1            0       0     0       0     0
+    w2            0       0     0       0     0
+    w3            0       0     0       0     0
+    w4            0       0     0       0     0
+    w5            9       7     6       2     1
+
+    packets: 40 sent, 0 lost, 0 repeated
+    restarts: 0
+
+    """
+
+  expect_output("--helpers 1 --capacity 3", input, expected, workers: 6)
+}
+
+test "a silent home gets no helper for districts that have no rush" with scenarios {
+  input = [pairs("0.1", "a", 3), pairs("1.1", "b", 3)]
+  expected = """
+    district  waiting  workers
+    arena           6  w1
+    stadium         6  w0
+
+    worker  waiting  events  peak  merged
+    w0            6       6     3       0
+    w1            6       6     6       0
+    w2            0       0     0       0
+    w3            0       0     0       0
+    w4            0       0     0       0
+
+    packets: 706 sent, 0 lost, 0 repeated
+    restarts: 1
+
+    """
+
+  expect_output("--helpers 1 --timeout 300ms --outage w1@0+2.5", input, expected, routers: 2)
+}

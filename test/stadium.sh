@@ -78,6 +78,17 @@ merged=$(awk '/^w[0-9]/ { total += $5 } END { print total }' out)
 [ "$merged" -ge 1050 ]
 [ "$merged" -le 1150 ]
 
+# Two rushes begin together and choose the same helpers, but the overload ends within five windows.
+awk 'BEGIN {
+  for (id = 0; id < 80000; id++) {
+    print int(id / 4) / 1000, "request stadium", id
+    print int(id / 4) / 1000, "request arena", id
+  }
+}' > events
+true_counts 20 > expected
+check --workers 17 --capacity 520
+awk '/^w[0-9]/ && $6 > 5 { print; exit 1 }' out
+
 # Half a million events.
 "$PROGRAM" sample --fans 250000 > events
 true_counts 180 > expected
