@@ -534,6 +534,28 @@ test "whatever the faults, a rush that outlasts them puts all its helpers to wor
   for id in 0..setup.layout.routers { expect uses.count(use => use.node == :router(id)) == helpers }
 }
 
+test "steady rushes don't stay over capacity while there's room for them" (seed: Int) {
+  var rng = random.new(seed), events = List<Event>()
+  windows = 9
+  for number in 0..rng.between(1, 3) {
+    gap = [2, 4, 5][rng.below(3)]
+    events += requests("d{number}-{rng.below(50)}", rng.below(2) * 100, windows * 100, gap)
+  }
+
+  capacity = rng.between(10, 25)
+  enough = events.count(event => event.at / 100 == 1).ceil_div(capacity)
+  layout = Layout { ..calm.layout, routers: rng.between(1, 2), workers: enough + rng.below(4) }
+  policy = Policy { ..calm.policy, helpers: 1, capacity }
+  var simulation = Simulation(Setup { ..calm, layout, policy }, events)
+  last =
+    simulation.finish_observed().deliveries.filter(taken => taken.event.at / 100 == windows - 1)
+
+  // Each router shares out its own events, so a worker may get the odd one from each.
+  for id in 0..layout.workers {
+    expect last.count(taken => taken.to == id) < capacity + layout.routers
+  }
+}
+
 test "a rush is shared evenly, and pickups find the worker that holds each request" {
   asked = requests("arena", 0, 2000, 1)
   picked_up = asked.map(event => Event { ..event, at: event.at + 2000, kind: :pickup })
