@@ -8,7 +8,7 @@ None.
 2. A cancellation that arrives first still cancels its request, and nothing brings a closed request back.
 3. A request's later events reach the worker that holds it.
 4. Helpers are withdrawn only after traffic stays below the lower threshold for the chosen time, counting from after the latest window that recruited any.
-5. A helper is recruited only for a window whose real traffic reached the upper threshold, and never beyond what that traffic needs, once workers reported silent are left out.
+5. A helper is recruited only for a window whose real traffic reached the upper threshold, and never beyond what `--helpers`, that traffic or its workers' real events call for, once workers reported silent are left out.
 6. No lost, repeated or late message, and no restart, loses an event or counts one twice.
 7. When the rush and the faults are over, every district is back on its home worker.
 8. Rules 1 to 7 hold even if a worker was wrongly taken for silent, or news of an added helper comes late.
@@ -47,7 +47,10 @@ None.
 - Silence costs no packets. It travels in the reports that a router sends anyway, so a lead doesn't hear of it from a router that has nothing to report on that lead's districts.
 
 ### Size
-- In each window whose reports reach `--high`, a district needs its home plus `--helpers` workers, or the reported traffic divided by `--capacity`, rounded up, if that's more. `--helpers 0` turns spreading off, whatever the capacity.
+- In each window whose reports reach `--high`, a district needs its home plus `--helpers` workers, or more if `--capacity` calls for them. `--helpers 0` turns spreading off, whatever the capacity.
+- A capacity calls for the larger of two reported numbers, divided by it and rounded up. One is the district's own traffic. The other is all districts' events that were steered in that window to its home, and to the helpers that this rush recruited for earlier windows, silent or not.
+- That second number comes from the reports that the lead gets anyway, even those about its other districts. It leaves out a router that had nothing to report to that lead, a router's backlog from earlier windows, and events that a withdrawn helper passes on.
+- Only a district's own traffic makes it a rush or folds it. Districts may share helpers.
 - A home or a helper doesn't count if any report that the lead holds on that window found it silent at the window's end, even a report about its other districts.
 - The lead recruits the shortfall as each report comes, so one window can recruit several times. It takes the least loaded workers that aren't serving the district or reported silent, and all of them if there are too few.
 - No helper is released when traffic dips or a silent worker comes back. All are withdrawn together, and the next rush is sized afresh.

@@ -50,7 +50,7 @@ It exits with 1 for a bad line, 2 for a bad option or an unreadable file, 3 if o
 
 By default a rush keeps its first helpers, however it grows and whoever goes down. Two options change that, alone or together.
 
-**`--capacity N`** is the events that one worker should take in a window, at least 1. A district then needs its traffic divided by N, rounded up, if that's more workers than its home plus `--helpers`. Each router gives a new request to whichever of them it has sent the fewest events in this window.
+**`--capacity N`** is the events that one worker should take in a window, at least 1. A rush is then sized by its own traffic or, if that's larger, by all the events that its home and earlier helpers were sent, from any district. It needs that number divided by N, rounded up, if that's more workers than its home plus `--helpers`. So rushes that share a helper get more until there's room. Each router gives a new request to whichever of them it has sent the fewest events in this window.
 
     tmp/hotspot sample --fans 60000 > tmp/final
     tmp/hotspot run tmp/final --workers 16 --capacity 500
@@ -71,7 +71,13 @@ The highest peak falls from 1060 to 544. With most rows left out, that prints:
     w11           0    8823   441       0     0
     w13        1297   17145   536    1094     5
 
-An `added` row names just the new helpers, and all are withdrawn together. `over` is the number of windows in which a worker took more than N events. Nothing is refused for that.
+An `added` row names just the new helpers, and all are withdrawn together. `over` is the number of windows in which a worker took more than N events. Nothing is refused for that. N is an aim, and a worker can still go over it:
+- In a rush's first window and while it grows, since helpers come after the window that needed them. Rushes that choose the same helpers can take a few windows more.
+- When many of the requests that it holds are picked up or canceled at once, since those events can't go elsewhere.
+- When there are too few workers, or others are silent. Without `--timeout`, a helper that's down isn't replaced.
+- When its districts get no helpers, because none of them reaches `--high` in the reports, their lead is down, or `--helpers` is 0.
+- When a backlog arrives after an outage, or the network delays events into the next window.
+- When the load only just fits, since each router shares out its own events, and reports can be short or late.
 
 **`--timeout TIME`**, from 1ms to 24h, is how long a router waits for a worker to confirm a message. If it hears nothing from the worker for that long, the worker is *silent* until it's heard from. New requests go to the district's other workers, or to its home if all are silent, and the lead recruits another in its place if the rush goes on.
 
@@ -139,11 +145,11 @@ These stop short of the cluster's total. That a waiting request ends up in just 
 It's only tested that reports carry the summary's estimates, are sent on time, and are acted on unless they're too late. So is which helpers are chosen, and that they're given any requests. So the proofs alone don't show that a rush is spread.
 
 **A rush's size**
-- A lead recruits just as many helpers as the district lacks for its reported traffic, or every free worker if there are too few. It takes none that's serving the district or reported silent. It holds back only for a window that's out of date, or in mid-rush with neither `--capacity` nor `--timeout`.
+- A lead recruits just as many helpers as the district lacks for its reported traffic, or for the reported loads of its home and the helpers of its earlier windows if they're larger. It takes every free worker if there are too few. It takes none that's serving the district or reported silent. It holds back only for a window that's out of date, or in mid-rush with neither `--capacity` nor `--timeout`.
 - If each report is true of its router's events, it never recruits beyond what the real traffic needs, once workers reported silent are left out.
 - A rush keeps all its helpers until they're withdrawn together.
 
-It's only tested that no worker is chosen twice, that the windows up to the district's last withdrawal are the ones that are out of date, and that a withdrawal is for a later window than any that added helpers. Each district is sized alone, so none of this keeps a worker within `--capacity`.
+It's only tested that no worker is chosen twice, that the windows up to the district's last withdrawal are the ones that are out of date, and that a withdrawal is for a later window than any that added helpers. None of this proves that a worker stays within `--capacity`.
 
 **Silence and steering**
 - With a timeout, a router waits for just the workers that have messages to confirm. Sending another doesn't begin a wait again, but any packet from the worker does, and so does a restart.
@@ -159,7 +165,7 @@ It's only tested that a wait of `--timeout` makes a worker silent, that a node p
 
 ### Checked at run time
 
-The proofs about reports and loads rely on two things from the simulation, and the program stops if either is false: a router's or a worker's clock never goes back to an earlier window, and no event reaches a router before its window begins or after that window was reported. Overflow and indexes are checked too, where they aren't proved.
+The proofs about reports and loads rely on three things from the simulation, and the program stops if any is false: a router's or a worker's clock never goes back to an earlier window, no event reaches a router before its window begins or after that window was reported, and each report that a lead gets is from one of the routers, and isn't one that it already holds. Overflow and indexes are checked too, where they aren't proved.
 
 ### Tested
 
@@ -169,7 +175,8 @@ On generated clusters, events, faults and restarts, with and without a capacity 
 - No router or worker starts using a helper before the input has a rush, or stops before it has a cooldown. They use only the helpers in the timeline, and the timeline's own rushes and cooldowns are in the input.
 - With neither option, a rush that outlasts the outages gets all its helpers, on every router. Without faults too, every router starts and stops at the very millisecond that a plain model gives.
 - With any workers down and no other faults, each withdrawal comes at the very millisecond that its rush's cooldown gives.
-- No helper is recruited beyond what the input's traffic needs, once workers reported silent are left out. Without faults or a timeout, a rush grows to each window's need as soon as it's reported.
+- No helper is recruited beyond what the input's traffic or the events delivered to the district's workers need, once workers reported silent are left out. Without faults or a timeout, a rush grows to each window's need as soon as it's reported.
+- Without faults or a timeout, and with enough workers, up to three steady rushes are within the capacity by their ninth window, give or take an event for each router.
 - A timeout that has nothing to work around changes nothing that's printed, not even the count of packets.
 - The routers deliver each event of the input once, and the printed `events`, `peak`, `merged` and `over` match where and when the events arrived. Without faults or helpers, they're worked out from the input alone.
 - With neither option, the timeline that `--until` prints matches the full run's up to that time, and its rushes and cooldowns are in the input.

@@ -3,7 +3,7 @@ import ./address { WorkerId }
 import ./events { District, Millis }
 import ./layout { Layout, Window }
 import ./messages { Message, Spread, to_every_router }
-import ./policy { Policy, working }
+import ./policy { Policy, combined_load, working }
 import ./traffic { Traffic }
 
 // When something was decided, and the window whose traffic decided it.
@@ -23,6 +23,25 @@ pub data Rush {
 // The window is later than each one that recruited helpers.
 fn Rush.was_staffed_before(self, window: Window) -> Bool {
   @recruited.window < window and @added.all(addition => addition.window < window)
+}
+
+// The helpers that were recruited for windows before this one.
+spec fn Rush.earlier_helpers(self, window: Window) -> [WorkerId] {
+  ([@recruited] + @added)
+    .filter(recruitment => recruitment.window < window)
+    .flat_map(recruitment => recruitment.helpers)
+}
+
+fn Rush.list_earlier_helpers(self, window: Window) -> List<WorkerId> {
+  claim result == @earlier_helpers(window)
+
+  var helpers = List<WorkerId>()
+  if @recruited.window < window { helpers.extend(@recruited.helpers) }
+  for addition in @added {
+    if addition.window < window { helpers.extend(addition.helpers) }
+  }
+
+  helpers
 }
 
 pub type Lead {
@@ -63,17 +82,26 @@ pub spec fn Lead.helpers(self, district: District) -> [WorkerId] {
   if @latest(district) is some(rush) and rush.withdrawn is none { rush.helpers } else { [] }
 }
 
-// With this many more helpers, the district has no more working than that many events need.
+pub spec fn Lead.earlier_helpers(self, district: District, window: Window) -> [WorkerId] {
+  if @latest(district) is some(rush) and rush.withdrawn is none {
+    rush.earlier_helpers(window)
+  } else {
+    []
+  }
+}
+
+// With this many more helpers, the district has no more working than its events or that load need.
 pub spec fn Lead.has_use_for(
   self,
   more: Int,
   events: Int,
+  load: Int,
   traffic: Traffic,
   district: District,
   window: Window,
 ) -> Bool {
   working(@layout.home(district), @helpers(district), traffic, window) + more
-    <= @policy.workers_needed(events)
+    <= @policy.workers_needed(events, load)
 }
 
 // The window is later than those behind the district's last decisions.
@@ -161,12 +189,18 @@ pub fn Lead.review(
         }
     }
 
-  // It never recruits more than the reported traffic needs.
+  // It never recruits more than the reported traffic or loads need.
   claim if result is [:to_worker(_, :recruit(_)), ..] {
     @latest(district) is some(rush)
       and (old self).has_use_for(
         rush.last_recruitment().helpers.size,
         traffic.reported_total(district, window),
+        combined_load(
+          @layout.home(district),
+          (old self).earlier_helpers(district, window),
+          traffic,
+          window,
+        ),
         traffic,
         district,
         window,
@@ -176,13 +210,14 @@ pub fn Lead.review(
   // It recruits just the shortfall, and a rush keeps all of its helpers until it's withdrawn.
   claim if @latest(district) is some(rush) and rush.withdrawn is none {
     before = (old self).helpers(district)
+    earlier = (old self).earlier_helpers(district, window)
     chosen = if result.is_empty() { [] } else { rush.last_recruitment().helpers }
     is_fixed =
       (old self).is_spread(district) and @policy.capacity is none and @policy.timeout is none
     is_right = if is_fixed or (old self).is_over(district, window) {
       chosen.is_empty()
     } else {
-      @policy.fills_shortfall(@layout, traffic, district, window, before, chosen)
+      @policy.fills_shortfall(@layout, traffic, district, window, before, earlier, chosen)
     }
 
     is_right and every worker: WorkerId {
@@ -217,7 +252,7 @@ pub fn Lead.review(
 
   // A late report mustn't bring back a rush that's over, or add to the next one.
   if @is_over(district, window) { return [] }
-  var helpers = List<WorkerId>()
+  var helpers = List<WorkerId>(), earlier_helpers = List<WorkerId>()
   if @rushes.get(district)?.last() is some(latest) and latest.withdrawn is none {
     // Nor may it withdraw the helpers that a newer one recruited.
     if latest.was_staffed_before(window) {
@@ -229,9 +264,10 @@ pub fn Lead.review(
 
     if not @policy.can_outgrow_helpers() { return [] }
     helpers = latest.helpers
+    earlier_helpers = latest.list_earlier_helpers(window)
   }
 
-  chosen = @policy.choose_helpers(@layout, traffic, district, window, helpers)
+  chosen = @policy.choose_helpers(@layout, traffic, district, window, helpers, earlier_helpers)
   if chosen.is_empty() { return [] }
   @recruit(district, Recruitment { at: now, window, helpers: chosen })
 }

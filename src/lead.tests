@@ -59,8 +59,9 @@ test "the helpers are the least loaded workers, apart from the home" {
     loads: Map.of_pairs([(busy, 9), (light, 1)]),
   })
 
-  expect rules.choose_helpers(cluster, traffic, "arena", 0, []) == [idle, light].sorted()
-  expect Policy { ..rules, helpers: 9 }.choose_helpers(cluster, traffic, "arena", 0, []).size == 3
+  expect rules.choose_helpers(cluster, traffic, "arena", 0, [], []) == [idle, light].sorted()
+  expect Policy { ..rules, helpers: 9 }.choose_helpers(cluster, traffic, "arena", 0, [], []).size
+    == 3
 }
 
 // How many helpers each of each rush's recruitments took, if ten workers have a capacity of 5.
@@ -113,12 +114,40 @@ test "each router's report on a window adds what the total now needs" {
   expect orders == [2 + 3, 0, 2]
 }
 
+// How many helpers each recruitment took. Each report has the arena's events, and the load that
+// all of ten workers had, with a capacity of 5.
+fn sizes_under_load(reports: [(Window, Int, Int)]) -> List<Int> {
+  layout = Layout { ..cluster, routers: reports.size, workers: 10 }
+  var lead = Lead(layout, Policy { ..rules, capacity: 5 }), traffic = Traffic(layout.routers)
+  for router, (window, events, load) in reports {
+    loads = Map.of(List.filled_by(10, worker => worker), worker => (worker, load))
+    traffic.add(Report { router, window, estimates: Map.of_pairs([("arena", events)]), loads })
+    _ = lead.review(300, traffic, "arena", window)
+  }
+
+  recruitments = lead.history().flat_map(rush => [rush.recruited] + rush.added)
+  recruitments.map(recruitment => recruitment.helpers.size)
+}
+
+test "the loads of a rush's home and helpers size it, but only its own traffic makes it a rush" {
+  expect sizes_under_load([(0, 10, 16)]) == [3]
+  expect sizes_under_load([(0, 10, 0), (1, 10, 5), (2, 10, 6)]) == [2, 1]
+  expect sizes_under_load([(0, 9, 99)]).is_empty()
+  expect sizes_under_load([(0, 10, 0), (1, 9, 99)]) == [2]
+}
+
+test "a helper's load only counts in windows after the one that recruited it" {
+  expect sizes_under_load([(0, 10, 6), (0, 0, 0)]) == [2]
+  expect sizes_under_load([(1, 10, 0), (0, 10, 6)]) == [2]
+  expect sizes_under_load([(2, 10, 0), (0, 20, 0), (1, 10, 11)]) == [2, 1, 1]
+}
+
 // The helpers to add to w2, if the arena had this many events and these workers were silent.
 fn replacements(events: Int, silent: List<WorkerId>) -> List<WorkerId> {
   var traffic = Traffic(1)
   traffic.add(Report { router: 0, window: 0, watched: Map.of_pairs([("arena", events)]), silent })
   layout = Layout { ..cluster, workers: 5 }
-  Policy { ..rules, helpers: 1 }.choose_helpers(layout, traffic, "arena", 0, [2])
+  Policy { ..rules, helpers: 1 }.choose_helpers(layout, traffic, "arena", 0, [2], [2])
 }
 
 // The home is w1.

@@ -34,7 +34,7 @@ data Run {
   low: Positive = 30,      // fold it back once it has had fewer than this many...
   cooldown: Span = 10s,    // ...in every window for this long
   helpers: Size = 3,       // how many helpers a district gets, where 0 turns spreading off
-  capacity: Positive?,     // add helpers until each takes this many events in a window, or fewer
+  capacity: Positive?,     // aim at this many events per worker in a window, though some go over
   timeout: Span?,          // work around a worker that has been silent for this long
   counters: Positive = 8,  // how many districts each router's summary has room for
   loss: LossPercent = 5,   // the percentage of packets that are lost

@@ -44,6 +44,13 @@ pub fn Observer.see_arrival(edit self, now: Millis, packet: Packet<Message>) {
   }
 }
 
+// The routers whose reports on the window reached the lead.
+pub fn Observer.reporters(self, lead: RouterId, window: Window) -> List<Address> {
+  @reports.filter_map(((_, to, report)) => {
+    if to == lead and report.window == window { Address.router(report.router) } else { none }
+  })
+}
+
 // The workers that the lead had been told were silent in the window, by the given time.
 pub fn Observer.reported_silent(
   self,

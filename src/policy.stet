@@ -80,11 +80,22 @@ pub spec fn Policy.shows_new_traffic(
   }
 }
 
-// How many workers a district needs for a window with this many events, counting its home.
-pub spec fn Policy.workers_needed(self, events: Int) -> Int {
+// How many workers a district needs, counting its home, for a window in which it had this many
+// events, and its workers were sent `load` by all districts together.
+pub spec fn Policy.workers_needed(self, events: Int, load: Int) -> Int {
   if events < @high or @helpers == 0 { return 0 }
   capacity = @capacity else return 1 + @helpers
-  max(1 + @helpers, events.ceil_div(capacity))
+  max(1 + @helpers, max(events, load).ceil_div(capacity))
+}
+
+// All districts' events that were reported as steered to the home and these helpers.
+pub spec fn combined_load(
+  home: WorkerId,
+  helpers: [WorkerId],
+  traffic: Traffic,
+  window: Window,
+) -> Int {
+  traffic.reported_load(home, window) + helpers.sum(worker => traffic.reported_load(worker, window))
 }
 
 // How many of a district's home and helpers count toward its need in the window.
@@ -111,10 +122,12 @@ pub spec fn Policy.fills_shortfall(
   district: District,
   window: Window,
   helpers: [WorkerId],
+  earlier_helpers: [WorkerId],
   chosen: [WorkerId],
 ) -> Bool {
   home = layout.home(district)
-  shortfall = @workers_needed(traffic.reported_total(district, window))
+  load = combined_load(home, earlier_helpers, traffic, window)
+  shortfall = @workers_needed(traffic.reported_total(district, window), load)
     - working(home, helpers, traffic, window)
   chosen.size <= max(shortfall, 0)
     and (every worker in chosen {
@@ -131,7 +144,10 @@ pub fn Policy.can_outgrow_helpers(self) -> Bool { @capacity is not none or @time
 // The helpers to add to those that a district has, so as to meet its need in the window. A
 // worker that's reported silent doesn't count toward that, and isn't chosen.
 //
-// They're the workers that were least loaded in it. Ties go to those that follow the district's
+// Only the loads of its home and `earlier_helpers`, which were recruited for earlier windows, add
+// to that need. Otherwise recruiting one busy worker would call for the next.
+//
+// It takes the window's least loaded workers. Ties go to those that follow the district's
 // home, so that districts with different homes don't all choose the same idle workers.
 pub fn Policy.choose_helpers(
   self,
@@ -140,15 +156,20 @@ pub fn Policy.choose_helpers(
   district: District,
   window: Window,
   helpers: [WorkerId],
+  earlier_helpers: [WorkerId],
 ) -> List<WorkerId> {
-  claim @fills_shortfall(layout, traffic, district, window, helpers, result)
+  claim @fills_shortfall(layout, traffic, district, window, helpers, earlier_helpers, result)
 
   events = traffic.at_least(district, window)
   if events < @high or @helpers == 0 { return [] }
-  var needed = 1 + @helpers
-  if @capacity is some(capacity) { needed = max(needed, events.ceil_div(capacity)) }
-
   home = layout.home(district)
+  var needed = 1 + @helpers
+  if @capacity is some(capacity) {
+    load = traffic.load(home, window) + earlier_helpers.sum(worker => traffic.load(worker, window))
+    prove load == combined_load(home, earlier_helpers, traffic, window)
+    needed = max(needed, max(events, load).ceil_div(capacity))
+  }
+
   serving = [home] + helpers
   silent = traffic.silent(window)
   shortfall = needed - serving.count(worker => not silent.has(worker))

@@ -409,9 +409,14 @@ fn Router.review(edit self, now: Millis, report: Report) -> List<Message> {
 fn Router.districts_to_review(self, report: Report) -> List<District> {
   claim every district in result { report.names(district) or @lead.is_spread(district) }
 
-  if report.silent.is_empty() { return report.districts() }
+  if report.silent.is_empty() {
+    if @policy.capacity is none { return report.districts() }
 
-  // A silent worker may be serving a rush that only other routers have reported on.
+    // Its loads count toward every rush, even one that only other routers have reported on.
+    return Set.of(report.districts()).union(@lead.spread_districts).keys()
+  }
+
+  // A silent worker may be serving any of the rushes too.
   busy = report.districts()
     .filter(district => @traffic.at_least(district, report.window) >= @policy.high)
   mentions = Set.of(busy).union(@lead.spread_districts).filter_map(district => {

@@ -337,12 +337,27 @@ test "no worker's outage delays a withdrawal" (seed: Int) {
   }
 }
 
-// The ticket's size for a window with this many events, counting the home.
-fn true_need(traffic: Int, policy: Policy) -> Int {
+// A district's size, counting the home, for its own traffic in a window and its workers' load.
+fn true_need(traffic: Int, load: Int, policy: Policy) -> Int {
   if traffic < policy.high { return 0 }
   var workers = 1 + policy.helpers
-  while policy.capacity is some(capacity) and workers * capacity < traffic { workers += 1 }
+  while policy.capacity is some(capacity) and workers * capacity < max(traffic, load) {
+    workers += 1
+  }
+
   workers
+}
+
+// The window's events, of any district, that went to the rush's home or to the helpers of its
+// earlier windows. They only count if their router sent the lead a report on that window.
+fn true_load(observer: Observer, layout: Layout, rush: Rush, window: Int) -> Int {
+  district = rush.spread.district
+  earlier = recruitments(rush).filter(recruitment => recruitment.window < window)
+  workers = [layout.home(district)] + earlier.flat_map(recruitment => recruitment.helpers)
+  routers = observer.reporters(layout.lead(district), window)
+  observer.deliveries.count(delivery => {
+    delivery.event.at / 100 == window and routers.has(delivery.from) and workers.has(delivery.to)
+  })
 }
 
 test "no helper is recruited beyond the real need, once silent workers are left out" (seed: Int) {
@@ -358,8 +373,9 @@ test "no helper is recruited beyond the real need, once silent workers are left 
       serving += recruitment.helpers
       silent =
         observer.reported_silent(setup.layout.lead(district), recruitment.window, recruitment.at)
+      load = true_load(observer, setup.layout, rush, recruitment.window)
       expect serving.count(worker => not silent.has(worker))
-        <= true_need(true_traffic(events, district, recruitment.window), setup.policy)
+        <= true_need(true_traffic(events, district, recruitment.window), load, setup.policy)
     }
 
     expect Set.of(serving).size == serving.size and rush.helpers == serving[1..].sorted()
@@ -371,10 +387,14 @@ test "without faults, a rush grows to each window's need as soon as it's reporte
   events = random_events(edit rng)
   var setup = flawless(with_sizing(random_setup(edit rng), edit rng))
   setup.policy.timeout = none
-  for rush in finished(setup, events).rushes() {
+  var simulation = Simulation(setup, events)
+  observer = simulation.finish_observed()
+  for rush in simulation.rushes() {
     var need = 0
     for window in rush.recruited.window..=(try rush.withdrawn).window {
-      need = max(need, true_need(true_traffic(events, rush.spread.district, window), setup.policy))
+      traffic = true_traffic(events, rush.spread.district, window)
+      load = true_load(observer, setup.layout, rush, window)
+      need = max(need, true_need(traffic, load, setup.policy))
       so_far = recruitments(rush).filter(recruitment => recruitment.at <= (window + 1) * 100 + 1)
       expect 1 + so_far.sum(recruitment => recruitment.helpers.size)
         == min(need, setup.layout.workers)

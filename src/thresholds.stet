@@ -42,12 +42,21 @@ pub proof fn recruits_no_more_than_real_traffic_needs(
   district: District,
   window: Window,
   recruits: Int,
+  load: Int,
 ) {
   require holds_true_reports(traffic, lead.layout, feeds),
-    lead.has_use_for(recruits, traffic.reported_total(district, window), traffic, district, window)
+    lead.has_use_for(
+      recruits,
+      traffic.reported_total(district, window),
+      load,
+      traffic,
+      district,
+      window,
+    )
   claim lead.has_use_for(
     recruits,
     real_traffic(lead.layout, feeds, district, window),
+    load,
     traffic,
     district,
     window,

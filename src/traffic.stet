@@ -7,23 +7,53 @@ import ./meter { Report }
 pub type Traffic {
   pub readonly routers: Positive,
   pub readonly reports: Map<(Window, RouterId), Report> = Map(),
+  loads: Map<Window, Map<WorkerId, Int>> = Map(),  // added up once, since each review needs many
   size_after_sweep: Size = 0,
 }
   // No report is taken for another window's, or another router's.
   claim every (window, router), report in @reports {
     report.window == window and report.router == router
   }
+  claim every window: Window {
+    every worker: WorkerId {
+      (@loads.get(window)?.get(worker) else 0) == @reported_load(worker, window)
+    }
+  }
   claim every method { @routers == old @routers }
 
 pub fn Traffic.new(routers: Positive) -> Traffic { Traffic { routers } }
 
 pub fn Traffic.add(edit self, report: Report) {
+  require 0 <= report.router < @routers, not @reports.has((report.window, report.router))
   claim @reports.get((report.window, report.router)) is some(held) and identical(held, report)
   claim every key, held in @reports {
     identical(held, report) or identical((old @reports).get(key), some(held))
   }
 
   @reports[(report.window, report.router)] = report
+  add_loads(edit @loads.get_or_insert(report.window, Map()), report.loads)
+  prove every window: Window {
+    every worker: WorkerId {
+      @reported_load(worker, window)
+        == (old self).reported_load(worker, window)
+          + if window == report.window { report.loads.get(worker) else 0 } else { 0 }
+    }
+  } by {
+    sum_differs_at(
+      range_list(0, @routers),
+      report.router,
+      router => @reports.get((window, router))?.loads.get(worker) else 0,
+      router => (old @reports).get((window, router))?.loads.get(worker) else 0,
+    )
+  }
+}
+
+fn add_loads(edit totals: Map<WorkerId, Int>, loads: Map<WorkerId, Int>) {
+  claim every worker: WorkerId {
+    (totals.get(worker) else 0) == ((old totals).get(worker) else 0) + (loads.get(worker) else 0)
+  }
+
+  for worker, events in loads { totals.get_or_insert(worker, 0) += events }
 }
 
 // A sweep visits every report, so it waits until their number has doubled.
@@ -33,6 +63,7 @@ pub fn Traffic.forget_before(edit self, window: Window) {
 
   if @reports.size < 2 * @size_after_sweep { return }
   @reports.retain((_, report) => report.window >= window)
+  @loads.retain((held, _) => held >= window)
   @size_after_sweep = @reports.size
 }
 
@@ -50,12 +81,23 @@ pub spec fn Traffic.reported_total(self, district: District, window: Window) -> 
 pub fn Traffic.at_least(self, district: District, window: Window) -> Int {
   claim result == @reported_total(district, window)
 
-  @total(window, report => report.at_least(district))
+  var total = 0
+  for router in 0..@routers {
+    if @reports.get((window, router)) is some(report) { total += report.at_least(district) }
+  }
+
+  total
+}
+
+pub spec fn Traffic.reported_load(self, worker: WorkerId, window: Window) -> Int {
+  range_list(0, @routers).sum(router => @reports.get((window, router))?.loads.get(worker) else 0)
 }
 
 // The worker was sent at least this many events in the window.
 pub fn Traffic.load(self, worker: WorkerId, window: Window) -> Int {
-  @total(window, report => report.loads.get(worker) else 0)
+  claim result == @reported_load(worker, window)
+
+  @loads.get(window)?.get(worker) else 0
 }
 
 pub spec fn Traffic.shows_silent(self, worker: WorkerId, window: Window) -> Bool {
@@ -83,15 +125,6 @@ pub fn Traffic.first_mention(self, district: District, window: Window) -> (Route
   }
 
   none
-}
-
-fn Traffic.total(self, window: Window, amount: fn(Report) -> Int) -> Int {
-  var total = 0
-  for router in 0..@routers {
-    if @reports.get((window, router)) is some(report) { total += amount(report) }
-  }
-
-  total
 }
 
 pub spec fn Traffic.exact_count(
