@@ -127,7 +127,7 @@ A *book* is a worker's record of one district's requests. A request is *closed* 
 These stop short of the cluster's total. That a waiting request ends up in just one book, that the stale marks together keep every closed request out of the count, and adding up the workers are only tested.
 
 **Measuring traffic**
-- In each report, a watched count is exactly the district's events in that window that the router was given, whatever its restarts. An estimate is never too high.
+- In each report, a watched count is exactly the district's events in that window that the router was given, whatever its restarts. An estimate is never too high, and nor is a worker's load, which counts that window's events that the router steered to it.
 - A summary keeps to its `--counters`, k. Its count of a district can be short by at most 1/(k + 1) of the events that it's given *for all districts together*, which may be all of that district's.
 - A router takes a district for spread from when the lead or a helper says so, until it hears that the rush is over. Late news of that rush doesn't change that.
 - It watches a district in each window that it starts with the district spread, unless it restarts in that window. No helper has to have joined.
@@ -146,7 +146,7 @@ It's only tested that reports carry the summary's estimates, are sent on time, a
 
 **A rush's size**
 - A lead recruits just as many helpers as the district lacks for its reported traffic, or for the reported loads of its home and the helpers of its earlier windows if they're larger. It takes every free worker if there are too few. It takes none that's serving the district or reported silent. It holds back only for a window that's out of date, or in mid-rush with neither `--capacity` nor `--timeout`.
-- If each report is true of its router's events, it never recruits beyond what the real traffic needs, once workers reported silent are left out.
+- If each report is true of its router's events, it never recruits beyond what `--helpers`, the real traffic or those workers' real events call for, once workers reported silent are left out.
 - A rush keeps all its helpers until they're withdrawn together.
 
 It's only tested that no worker is chosen twice, that the windows up to the district's last withdrawal are the ones that are out of date, and that a withdrawal is for a later window than any that added helpers. None of this proves that a worker stays within `--capacity`.

@@ -67,6 +67,7 @@ pub spec fn Report.is_part_of(self, whole: Report) -> Bool {
   @router == whole.router
     and @window == whole.window
     and @silent == whole.silent
+    and identical(@loads, whole.loads)
     and every district: District {
       (not @watched.has(district) and not @estimates.has(district))
         or (@watched.get(district) == whole.watched.get(district)
@@ -85,6 +86,20 @@ pub spec fn Report.is_true_of(self, layout: Layout, events: [Event]) -> Bool {
   }
 }
 
+// The worker that an event was steered to, and the window in which the event happened.
+pub data Steering { worker: WorkerId, window: Window }
+
+pub spec fn times_steered(steered: [Steering], worker: WorkerId, window: Window) -> Int {
+  steered.count(steering => steering.worker == worker and steering.window == window)
+}
+
+// No load counts more events than were steered to its worker.
+pub spec fn Report.has_real_loads(self, steered: [Steering]) -> Bool {
+  every worker: WorkerId {
+    (@loads.get(worker) else 0) <= times_steered(steered, worker, @window)
+  }
+}
+
 pub type Meter {
   pub readonly window: Window,
   summary: Summary,
@@ -93,6 +108,7 @@ pub type Meter {
 }
 
 pub spec fn Meter.counters(self) -> Int { @summary.capacity }
+pub spec fn Meter.load(self, worker: WorkerId) -> Int { @loads.get(worker) else 0 }
 pub spec fn Meter.watches(self, district: District) -> Bool { @watched.has(district) }
 
 // How many of the district's events the meter was given, though its summary may have dropped some.

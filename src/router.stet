@@ -5,7 +5,7 @@ import ./events { District, Event, Millis, RequestId }
 import ./layout { Layout, Window }
 import ./lead { Lead }
 import ./messages { Message, RouterMessage, Term, WorkerMessage }
-import ./meter { Meter, Report }
+import ./meter { Meter, Report, Steering, times_steered }
 import ./policy { Policy }
 import ./routes { Holder, Routes, after_ending }
 import ./traffic { Traffic }
@@ -21,8 +21,9 @@ pub type Router {
   pub readonly routes: Map<District, Routes> = Map(),
   spread_districts: Set<District> = Set(),  // those whose routes are spread
   pub readonly lead: Lead,
-  reported_through: Window = -1,                   // the last window that the meter finished
-  given: ProofOnly<List<Event>> = proof_only([]),  // every event, from before any restart too
+  reported_through: Window = -1,                        // the last window that the meter finished
+  given: ProofOnly<List<Event>> = proof_only([]),       // every event, from before any restart too
+  steered: ProofOnly<List<Steering>> = proof_only([]),  // where each of them went
 
   // These are lost in a restart.
   meter: Meter,
@@ -40,6 +41,9 @@ pub type Router {
       @meter.times_given(district) <= @layout.traffic(@given, district, @meter.window)
     }
   }
+  claim every worker: WorkerId {
+    @meter.load(worker) <= times_steered(@steered, worker, @meter.window)
+  }
   claim every event in @given { event.at / @layout.window_length <= @meter.window }
   claim @meter.counters() == @policy.counters
   claim @reported_through < @meter.window
@@ -56,7 +60,7 @@ pub type Router {
       }
     }
   }
-  claim every method except [route] { @given == old @given }
+  claim every method except [route] { @given == old @given and @steered == old @steered }
 
   // Only a message can add to the reports that it holds.
   claim every method except [handle, review] {
@@ -147,6 +151,7 @@ pub fn Router.advance(edit self, now: Millis, waits: Waits) -> List<Message> {
       and report.router == @id
       and report.window == @reported_through
       and report.is_true_of(@layout, @given)
+      and report.has_real_loads(@steered)
   }
 
   // A report names just the workers that were silent at its window's end.
@@ -225,6 +230,8 @@ pub fn Router.route(edit self, now: Millis, event: Event, waits: Waits) -> Messa
   // An event can be late, after an outage, but it can't be early or overtake its window's report.
   require @reported_through < @layout.window_at(event.at) <= @meter.window
   claim @given == old @given + [event]
+  claim result is :to_worker(worker, _)
+    and @steered == old @steered + [Steering { worker, window: @layout.window_at(event.at) }]
   claim @is_addressed_to_holder(result, event)
 
   // Routing an event moves no request, and only a helper that has joined is given a new one.
@@ -280,6 +287,7 @@ pub fn Router.route(edit self, now: Millis, event: Event, waits: Waits) -> Messa
   // Without a capacity, every worker's load stays at 0, so they all take turns.
   if @policy.capacity is not none { @sent.get_or_insert(worker, 0) += 1 }
   @given = proof_only(@given + [event])
+  @steered = proof_only(@steered + [Steering { worker, window: @layout.window_at(event.at) }])
   :to_worker(worker, body)
 }
 

@@ -1,9 +1,12 @@
 // Joins the routers' claims to the lead's. Each report is true of its own router's events, so what
 // a lead decides from the reports is true of the district's real traffic, over all the routers.
+import ./address { WorkerId }
 import ./events { District, Event }
 import ./layout { Layout, Window }
 import ./lead { Lead }
 import ./messages { Message }
+import ./meter { Steering, times_steered }
+import ./policy { combined_load }
 import ./traffic { Traffic }
 
 // `feeds` has each router's events.
@@ -35,31 +38,65 @@ pub proof fn recruits_only_for_a_real_rush(
   }
 }
 
-pub proof fn recruits_no_more_than_real_traffic_needs(
+// `steered` has where each router sent its events.
+spec fn real_load(steered: [List<Steering>], worker: WorkerId, window: Window) -> Int {
+  range_list(0, steered.size).sum(router => times_steered(steered[router], worker, window))
+}
+
+spec fn holds_real_loads(traffic: Traffic, steered: [List<Steering>]) -> Bool {
+  steered.size == traffic.routers and every _, report in traffic.reports {
+    0 <= report.router < steered.size and report.has_real_loads(steered[report.router])
+  }
+}
+
+pub proof fn recruits_no_more_than_real_events_need(
   lead: Lead,
   traffic: Traffic,
   feeds: [List<Event>],
+  steered: [List<Steering>],
   district: District,
   window: Window,
   recruits: Int,
-  load: Int,
 ) {
+  spec home = lead.layout.home(district)
+  spec earlier = lead.earlier_helpers(district, window)
+
   require holds_true_reports(traffic, lead.layout, feeds),
+    holds_real_loads(traffic, steered),
     lead.has_use_for(
       recruits,
       traffic.reported_total(district, window),
-      load,
+      combined_load(home, earlier, traffic, window),
       traffic,
       district,
       window,
     )
+
   claim lead.has_use_for(
     recruits,
     real_traffic(lead.layout, feeds, district, window),
-    load,
+    real_load(steered, home, window) + earlier.sum(worker => real_load(steered, worker, window)),
     traffic,
     district,
     window,
+  )
+
+  prove traffic.reported_total(district, window)
+    <= real_traffic(lead.layout, feeds, district, window)
+  prove every worker: WorkerId {
+    traffic.reported_load(worker, window) <= real_load(steered, worker, window)
+  } by {
+    sum_le(
+      range_list(0, traffic.routers),
+      router => traffic.reports.get((window, router))?.loads.get(worker) else 0,
+      router => times_steered(steered[router], worker, window),
+    )
+  }
+
+  sum_le(
+    earlier,
+    worker => traffic.reported_load(worker, window),
+    worker => real_load(steered, worker, window),
   )
 }
 
