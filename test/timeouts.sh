@@ -1,0 +1,20 @@
+#!/bin/sh
+# Tries README.md's advice on timeouts with the built program, $PROGRAM.
+set -eu
+
+# The advised timeout for a delay of $1 ms and a loss of $2 percent, in milliseconds.
+advised() {
+  echo $((10 * $1))
+}
+
+# No worker is down, so the rush should get just its three helpers.
+check() {
+  delay=$1 loss=$2 routers=$3 seed=$4
+  options="--delay ${delay}ms --loss $loss --routers $routers --seed $seed"
+  "$PROGRAM" run events --workers 30 --timeout "$(advised "$delay" "$loss")ms" $options > out
+  helpers=$(awk '$3 == "withdrew" { print NF - 3 }' out)
+  [ "$helpers" = 3 ] || { echo "$options: $helpers helpers"; exit 1; }
+}
+
+"$PROGRAM" sample > events
+check 50 50 20 1
