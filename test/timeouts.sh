@@ -13,8 +13,18 @@ check() {
   options="--delay ${delay}ms --loss $loss --routers $routers --seed $seed"
   "$PROGRAM" run events --workers 30 --timeout "$(advised "$delay" "$loss")ms" $options > out
   helpers=$(awk '$3 == "withdrew" { print NF - 3 }' out)
-  [ "$helpers" = 3 ] || { echo "$options: $helpers helpers"; exit 1; }
+  [ "$helpers" = 3 ] || { echo "$options: $helpers helpers"; status=1; }
 }
 
 "$PROGRAM" sample > events
+status=0
 check 50 50 20 1
+for loss in 0 5 20 50 70; do
+  for routers in 1 20 100; do
+    for delay in 1 50 500; do
+      for seed in 2 3; do check $delay $loss $routers $seed; done
+    done
+  done
+done
+
+exit $status
