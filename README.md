@@ -84,7 +84,22 @@ An `added` row names just the new helpers, and all are withdrawn together. `over
     tmp/hotspot run tmp/evening --outage w2@45+20                   # w2 comes back to 3165 events
     tmp/hotspot run tmp/evening --outage w2@45+20 --timeout 500ms   # adds w1, and w2 peaks at 673
 
-The rest of that peak is mostly the later events of requests that w2 already held, which wait for it. Choose a timeout of several times `--delay`. A shorter one takes healthy workers for silent, and may recruit every worker, though counts stay exact.
+The rest of that peak is mostly the later events of requests that w2 already held, which wait for it.
+
+### Choosing a timeout
+
+Choose at least **30 × `--delay` ÷ (1 − loss)²**, with the loss as a fraction. A message and its receipt both have to get through, and one unlucky router among many is enough to have a worker replaced. At the default delay of 50ms, that's about:
+
+| `--loss` | `--timeout` |
+|-|-|
+| 5 (the default) | 1.7s |
+| 20 | 2.4s |
+| 50 | 6s |
+| 70 | 17s |
+
+That's a rule of thumb, and no guarantee. It recruited no extra helper in 1,750 runs of the sample, with up to `--loss 70` and 100 routers. More loss, more routers or a much longer rush may need more. It has a price too, since a worker that really is down gets new requests for that long: with `--loss 70 --timeout 17s`, the outage above is nearly over before w2 is replaced.
+
+Too short a timeout takes healthy workers for silent. It may recruit every worker, and it sends the rush back to its home whenever they all seem silent. With `run tmp/evening --timeout 1ms`, the home peaks at 445, not 198. Counts stay exact.
 
 ## How the nodes work
 
@@ -184,7 +199,7 @@ On generated clusters, events, faults and restarts, with and without a capacity 
 
 One router's silences, steering and reports are checked against a plain model, on generated packets and restarts. For generated options of any size, a test works out that a cooldown's reports usually all come in time to be used.
 
-Even sharing, the choice of helpers and the options are tested on fixed inputs. test/stadium.sh checks the built program's counts, and its loads without helpers, against awk on half a million events, and runs the examples of `--capacity` and `--timeout` above. test/folding.sh checks that a large, lossy cluster folds its district back, and that long cooldowns run quickly.
+Even sharing, the choice of helpers and the options are tested on fixed inputs. test/stadium.sh checks the built program's counts, and its loads without helpers, against awk on half a million events, and runs the examples of `--capacity` and `--timeout` above. test/folding.sh checks that a large, lossy cluster folds its district back, and that long cooldowns run quickly. test/timeouts.sh tries the advice on timeouts.
 
 ## Speed
 

@@ -4,7 +4,7 @@ set -eu
 
 # The advised timeout for a delay of $1 ms and a loss of $2 percent, in milliseconds.
 advised() {
-  echo $((10 * $1))
+  echo $((30 * $1 * 100 * 100 / ((100 - $2) * (100 - $2))))
 }
 
 # No worker is down, so the rush should get just its three helpers.
@@ -27,4 +27,10 @@ for loss in 0 5 20 50 70; do
   done
 done
 
+# Far too short a timeout sends much of the rush back to its home, w5.
+home_peak() {
+  "$PROGRAM" run events "$@" | awk '$1 == "w5" { print $4 }'
+}
+
+[ "$(home_peak --timeout 1ms)" -gt $((2 * $(home_peak))) ]
 exit $status
