@@ -29,6 +29,8 @@ None.
 - A rush may be missed, so that no district gets helpers without one. With more active districts than `--counters`, a summary counts too few: by default, 166 events a second go unnoticed among 834 from 200 other districts. More counters find them.
 - A router's restart ends a silence, so a worker that's still down gets new requests for one more `--timeout`.
 - A report that meets its deadline can still add helpers after a newer window was acted on, if its window is after the district's last withdrawal. So a rush's size doesn't depend on which window's reports came first.
+- A hand-back has no limit, whatever the capacity. It counts only in `merged`, and not in `events`, `peak` or `over`.
+- After a long outage, a worker's backlog may arrive over several windows, since old messages are retried less often. So a longer outage can show a lower peak.
 
 ### A rush's start and end
 - When a lead recruits a rush's first helpers, it sends one message to each router, itself included. Adding helpers sends none.
@@ -44,6 +46,7 @@ None.
 ### Silence, with `--timeout`
 - A worker is silent to a router once that router has waited the timeout for it to confirm a message, hearing nothing from it meanwhile. A lead's orders count as messages.
 - Any packet from the worker ends its silence, even a repeat. If it still has messages to confirm, the wait begins again, as all of a router's waits do at its restart.
+- No timeout is refused for being too short for the network.
 - Silence costs no packets. It travels in the reports that a router sends anyway, so a lead doesn't hear of it from a router that has nothing to report on that lead's districts.
 
 ### Size

@@ -12,21 +12,21 @@ That prints, with most districts left out here:
 
        time  district  helpers
      35.046  stadium   recruited w0 w2 w4
-    101.048  stadium   withdrew w0 w2 w4
+    101.038  stadium   withdrew w0 w2 w4
 
     district   waiting  workers
     airport         40  w3
     stadium        222  w5
 
     worker  waiting  events  peak  merged
-    w0            0    4848   177       0
-    w1           62    1378    16       0
-    w2           55    6237   180       0
-    w3          140    2740    28       0
-    w4           35    5527   183       0
-    w5          275    7344   200     171
+    w0            0    4843   178       0
+    w1           62    1378    17       0
+    w2           55    6232   180       0
+    w3          140    2740    27       0
+    w4           35    5532   181       0
+    w5          275    7348   198     169
 
-    packets: 65469 sent, 3325 lost, 3143 repeated
+    packets: 65429 sent, 3323 lost, 3139 repeated
     restarts: 0
 
 A worker's `peak` is the most events that it took in one window, and `merged` is the waiting riders that withdrawn helpers handed back to it, over all its rushes. A later pickup or cancellation doesn't lower that.
@@ -55,21 +55,21 @@ By default a rush keeps its first helpers, however it grows and whoever goes dow
     tmp/hotspot sample --fans 60000 > tmp/final
     tmp/hotspot run tmp/final --workers 16 --capacity 500
 
-The highest peak falls from 1060 to 544. With most rows left out, that prints:
+The highest peak falls from 1052 to 545. With most rows left out, that prints:
 
        time  district  helpers
      32.037  stadium   recruited w2 w14 w15
-     42.045  stadium   added w5
-     44.030  stadium   added w6
-     47.043  stadium   added w9
-     48.046  stadium   added w10
-     51.046  stadium   added w11
-    106.042  stadium   withdrew w2 w5 w6 w9 w10 w11 w14 w15
+     42.029  stadium   added w5
+     44.048  stadium   added w6
+     47.048  stadium   added w9
+     48.045  stadium   added w10
+     51.036  stadium   added w11
+    106.025  stadium   withdrew w2 w5 w6 w9 w10 w11 w14 w15
 
     worker  waiting  events  peak  merged  over
-    w2            0   15857   544       0     5
-    w11           0    8823   441       0     0
-    w13        1297   17145   536    1094     5
+    w2            0   15853   542       0     5
+    w11           0    8680   437       0     0
+    w13        1297   17123   542    1082     5
 
 An `added` row names just the new helpers, and all are withdrawn together. `over` is the number of windows in which a worker took more than N events. Nothing is refused for that. N is an aim, and a worker can still go over it:
 - In a rush's first window and while it grows, since helpers come after the window that needed them. Rushes that choose the same helpers can take a few windows more.
@@ -81,8 +81,8 @@ An `added` row names just the new helpers, and all are withdrawn together. `over
 
 **`--timeout TIME`**, from 1ms to 24h, is how long a router waits for a worker to confirm a message. If it hears nothing from the worker for that long, the worker is *silent* until it's heard from. New requests go to the district's other workers, or to its home if all are silent, and the lead recruits another in its place if the rush goes on.
 
-    tmp/hotspot run tmp/evening --outage w2@45+20                   # w2 comes back to 3165 events
-    tmp/hotspot run tmp/evening --outage w2@45+20 --timeout 500ms   # adds w1, and w2 peaks at 673
+    tmp/hotspot run tmp/evening --outage w2@45+20                   # w2 comes back to 3155 events
+    tmp/hotspot run tmp/evening --outage w2@45+20 --timeout 500ms   # adds w1, and w2 peaks at 680
 
 The rest of that peak is mostly the later events of requests that w2 already held, which wait for it.
 
@@ -155,9 +155,10 @@ These stop short of the cluster's total. That a waiting request ends up in just 
 - If each report is true of its router's events, both rules hold of the real traffic in those windows (src/thresholds.stet). Traffic may have risen since.
 - When a lead acts on a report, it does start or end a rush if the reports call for it. It holds back only if it has already decided on that window or a later one, there's no helper to be had, or a later report shows that the quiet is over.
 - It sends its order to every helper concerned, and tells every router when a rush begins or ends.
+- A report only makes it look at the districts in that report, and at those that it has spread.
 - A router only gives new requests to a helper that has said it has joined, and stops when it hears of the withdrawal or of the district's next rush.
 
-It's only tested that reports carry the summary's estimates, are sent on time, and are acted on unless they're too late. So is which helpers are chosen, and that they're given any requests. So the proofs alone don't show that a rush is spread.
+It's only tested that reports carry the summary's estimates and the workers' whole loads, are sent on time, and are acted on unless they're too late. So is which helpers are chosen, and that they're given any requests. So the proofs alone don't show that a rush is spread.
 
 **A rush's size**
 - A lead recruits just as many helpers as the district lacks for its reported traffic, or for the reported loads of its home and the helpers of its earlier windows if they're larger. It takes every free worker if there are too few. It takes none that's serving the district or reported silent. It holds back only for a window that's out of date, or in mid-rush with neither `--capacity` nor `--timeout`.
@@ -197,9 +198,9 @@ On generated clusters, events, faults and restarts, with and without a capacity 
 - With neither option, the timeline that `--until` prints matches the full run's up to that time, and its rushes and cooldowns are in the input.
 - Messages do settle, and every district ends up back home.
 
-One router's silences, steering and reports are checked against a plain model, on generated packets and restarts. For generated options of any size, a test works out that a cooldown's reports usually all come in time to be used.
+One router's silences, steering and reports are checked against a plain model, on generated packets and restarts. A lead's orders are checked against those of one that looks at every district at every report. For generated options of any size, a test works out that a cooldown's reports usually all come in time to be used.
 
-Even sharing, the choice of helpers and the options are tested on fixed inputs. test/stadium.sh checks the built program's counts, and its loads without helpers, against awk on half a million events, and runs the examples of `--capacity` and `--timeout` above. test/folding.sh checks that a large, lossy cluster folds its district back, and that long cooldowns run quickly. test/timeouts.sh tries the advice on timeouts.
+Even sharing, the choice of helpers and the options are tested on fixed inputs. test/stadium.sh checks the built program's counts, and its loads without helpers, against awk on half a million events, and runs the examples of `--capacity` and `--timeout` above. test/folding.sh checks that a large, lossy cluster folds its district back, and that long cooldowns run quickly. test/timeouts.sh tries the advice on timeouts, and test/speed.sh checks that a silent worker doesn't slow a large run.
 
 ## Speed
 
