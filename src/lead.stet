@@ -90,7 +90,7 @@ pub spec fn Lead.earlier_helpers(self, district: District, window: Window) -> [W
   }
 }
 
-// With this many more helpers, the district has no more working than its events or that load need.
+// With this many more helpers, the district has no more working than those events and load need.
 pub spec fn Lead.has_use_for(
   self,
   more: Int,

@@ -313,7 +313,7 @@ pub fn Router.handle(edit self, now: Millis, message: RouterMessage) -> List<Mes
       or (message is :report(report) and identical(held, report))
   }
 
-  // A review can read every router's report, so there's none for each quiet district at each one.
+  // Each review reads every router's report, so reviewing all the quiet districts would be slow.
   claim before Lead.review(district: reviewed) {
     message is :report(report) and (report.names(reviewed) or (old @lead).is_spread(reviewed))
   }
@@ -340,8 +340,7 @@ pub fn Router.handle(edit self, now: Millis, message: RouterMessage) -> List<Mes
     }
   }
 
-  // A district is spread from when its lead or a helper says so, until its term is shown to be
-  // over.
+  // A district is spread from when its lead or a helper says so, until its term is over.
   claim every district: District {
     @is_spread(district)
       == (((old self).is_spread(district) and @term(district) == (old self).term(district))
@@ -412,8 +411,8 @@ fn Router.review(edit self, now: Millis, report: Report) -> List<Message> {
   messages
 }
 
-// Those for which the report may change something. Rushes that one report begins are printed in
-// this order.
+// The districts for which the report may change something. Their order matters, since rushes that
+// one report begins are printed in it.
 fn Router.districts_to_review(self, report: Report) -> List<District> {
   claim every district in result { report.names(district) or @lead.is_spread(district) }
 
@@ -425,9 +424,12 @@ fn Router.districts_to_review(self, report: Report) -> List<District> {
   }
 
   // A silent worker may be serving any of the rushes too.
-  busy = report.districts()
-    .filter(district => @traffic.at_least(district, report.window) >= @policy.high)
-  mentions = Set.of(busy).union(@lead.spread_districts).filter_map(district => {
+  spread = @lead.spread_districts
+  beginning = report.districts().filter(district => {
+    not spread.has(district) and @traffic.at_least(district, report.window) >= @policy.high
+  })
+
+  mentions = Set.of(beginning).union(spread).filter_map(district => {
     (try @traffic.first_mention(district, report.window), copy district)
   })
 
