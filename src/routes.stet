@@ -101,8 +101,10 @@ fn Routes.next_turn(self, home: WorkerId, load: fn(WorkerId) -> Size?) -> Size? 
 
   var best: Size? = none, least = 0
   for turn in @turns..@turns + @helpers.size + 1 {
-    // `least` is the load at `best`, and no turn so far has had less.
+    // `least` is the load at `best`.
     invariant if best is some(chosen) { load(@helper_at(chosen) else home) == least }
+
+    // No turn so far has had less.
     invariant every other in @turns..turn {
       if load(@helper_at(other) else home) is some(its_load) {
         best is not none and least <= its_load
