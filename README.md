@@ -50,7 +50,7 @@ It exits with 1 for a bad line, 2 for a bad option or an unreadable file, 3 if o
 
 By default a rush keeps its first helpers, however it grows and whoever goes down. Two options change that, alone or together.
 
-**`--capacity N`** is the events that one worker should take in a window, at least 1. A rush is then sized by its own traffic or, if that's larger, by all the events that its home and earlier helpers were sent, from any district. It needs that number divided by N, rounded up, if that's more workers than its home plus `--helpers`. So rushes that share a helper get more until there's room. Each router gives a new request to whichever of them it has sent the fewest events in this window.
+**`--capacity N`** is the events that one worker should take in a window, at least 1. A rush is then sized by its own traffic or, if that's larger, by all the events that its home and earlier helpers were sent, from any district. It needs that number divided by N, rounded up, if that's more workers than its home plus `--helpers`. So rushes that share a helper get more until there's room. Each router gives a new request to whichever of the district's workers it has sent the fewest events in this window.
 
     tmp/hotspot sample --fans 60000 > tmp/final
     tmp/hotspot run tmp/final --workers 16 --capacity 500
@@ -77,7 +77,7 @@ An `added` row names just the new helpers, and all are withdrawn together. `over
 - When there are too few workers, or others are silent. Without `--timeout`, a helper that's down isn't replaced.
 - When its districts get no helpers, because none of them reaches `--high` in the reports, their lead is down, or `--helpers` is 0.
 - When a backlog arrives after an outage, or the network delays events into the next window.
-- When the load only just fits, since each router shares out its own events, and reports can be short or late.
+- When the load only just fits, since each router only evens out its own events, and reports can be short or late.
 
 **`--timeout TIME`**, from 1ms to 24h, is how long a router waits for a worker to confirm a message. If it hears nothing from the worker for that long, the worker is *silent* until it's heard from. New requests go to the district's other workers, or to its home if all are silent, and the lead recruits another in its place if the rush goes on.
 
@@ -161,11 +161,11 @@ These stop short of the cluster's total. That a waiting request ends up in just 
 It's only tested that reports carry the summary's estimates and the workers' whole loads, are sent on time, and are acted on unless they're too late. So is which helpers are chosen, and that they're given any requests. So the proofs alone don't show that a rush is spread.
 
 **A rush's size**
-- A lead recruits just as many helpers as the district lacks for its reported traffic, or for the reported loads of its home and the helpers of its earlier windows if they're larger. It takes every free worker if there are too few. It takes none that's serving the district or reported silent. It holds back only for a window that's out of date, or in mid-rush with neither `--capacity` nor `--timeout`.
+- A lead recruits just as many helpers as the district lacks for its reported traffic, or for the reported loads of its home and the helpers of its earlier windows if they're larger. It takes every free worker if there are too few, and none that's serving the district or reported silent. It holds back only for a window that's out of date, or in mid-rush with neither `--capacity` nor `--timeout`.
 - If each report is true of its router's events, it never recruits beyond what `--helpers`, the real traffic or those workers' real events call for, once workers reported silent are left out.
 - A rush keeps all its helpers until they're withdrawn together.
 
-It's only tested that no worker is chosen twice, that the windows up to the district's last withdrawal are the ones that are out of date, and that a withdrawal is for a later window than any that added helpers. None of this proves that a worker stays within `--capacity`.
+It's only tested that a report has its lead look at every rush that it affects, that no worker is chosen twice, that the windows up to the district's last withdrawal are the ones that are out of date, and that a withdrawal is for a later window than any that added helpers. None of this proves that a worker stays within `--capacity`.
 
 **Silence and steering**
 - With a timeout, a router waits for just the workers that have messages to confirm. Sending another doesn't begin a wait again, but any packet from the worker does, and so does a restart.
@@ -192,7 +192,7 @@ On generated clusters, events, faults and restarts, with and without a capacity 
 - With neither option, a rush that outlasts the outages gets all its helpers, on every router. Without faults too, every router starts and stops at the very millisecond that a plain model gives.
 - With any workers down and no other faults, each withdrawal comes at the very millisecond that its rush's cooldown gives.
 - No helper is recruited beyond what the input's traffic or the events delivered to the district's workers need, once workers reported silent are left out. Without faults or a timeout, a rush grows to each window's need as soon as it's reported.
-- Without faults or a timeout, and with enough workers, up to three steady rushes are within the capacity by their ninth window, give or take an event for each router.
+- Without faults or a timeout, and with enough workers, up to three steady rushes keep no worker over capacity through the last three of nine windows, give or take an event for each router and any difference in the routers' shares of a district.
 - A timeout that has nothing to work around changes nothing that's printed, not even the count of packets.
 - The routers deliver each event of the input once, and the printed `events`, `peak`, `merged` and `over` match where and when the events arrived. Without faults or helpers, they're worked out from the input alone.
 - With neither option, the timeline that `--until` prints matches the full run's up to that time, and its rushes and cooldowns are in the input.

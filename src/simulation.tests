@@ -554,6 +554,14 @@ test "whatever the faults, a rush that outlasts them puts all its helpers to wor
   for id in 0..setup.layout.routers { expect uses.count(use => use.node == :router(id)) == helpers }
 }
 
+// How many events would have to change router, for each to have an equal part of every district.
+fn unevenness(events: [Event], layout: Layout) -> Int {
+  events.group_by(event => event.district).values().sum(own => {
+    parts = own.group_by(event => layout.router_for(event)).values()
+    parts.sum(part => max(0, part.size - own.size.ceil_div(layout.routers)))
+  })
+}
+
 test "steady rushes don't stay over capacity while there's room for them" (seed: Int) {
   var rng = random.new(seed), events = List<Event>()
   windows = 9
@@ -565,15 +573,27 @@ test "steady rushes don't stay over capacity while there's room for them" (seed:
   capacity = rng.between(10, 25)
   enough = events.count(event => event.at / 100 == 1).ceil_div(capacity)
   layout = Layout { ..calm.layout, routers: rng.between(1, 2), workers: enough + rng.below(4) }
+  if each(false, true) {
+    // With these ids, the routers take turns.
+    for turn, edit event in events {
+      while layout.router_for(event) != turn % layout.routers { event.id += "x" }
+    }
+  }
+
   policy = Policy { ..calm.policy, helpers: 1, capacity }
   var simulation = Simulation(Setup { ..calm, layout, policy }, events)
-  last =
-    simulation.finish_observed().deliveries.filter(taken => taken.event.at / 100 == windows - 1)
+  deliveries = simulation.finish_observed().deliveries
+  var still_over = List.filled_by(layout.workers, id => id)
+  for window in windows - 3..windows {
+    taken = deliveries.filter(delivery => delivery.event.at / 100 == window)
 
-  // Each router shares out its own events, so a worker may get the odd one from each.
-  for id in 0..layout.workers {
-    expect last.count(taken => taken.to == id) < capacity + layout.routers
+    // Each router shares out its own events, so a worker may get the odd one from each, and more if
+    // they have different mixes of the districts.
+    allowance = layout.routers - 1 + unevenness(taken.map(delivery => delivery.event), layout)
+    still_over.retain(id => taken.count(delivery => delivery.to == id) > capacity + allowance)
   }
+
+  expect still_over == []
 }
 
 test "a rush is shared evenly, and pickups find the worker that holds each request" {
