@@ -1,8 +1,9 @@
 // These tests run the real main on a simulated machine.
 import random
 import server/scenarios { CommandResult, run_command, start_command }
+import ./cases/small_cluster { Cluster, arena, arena_and_stadium, output_of }
 
-const evening = """
+const three_riders = """
   # Bo's cancellation comes before the request.
   0 request docks ann
   0.5 cancel docks bo
@@ -11,8 +12,8 @@ const evening = """
   3 pickup arena cy
   """
 
-fn with_tool(scene: fn()) {
-  scenarios.run(main, autostart: false, files: [("evening", evening)], scene)
+pub fn with_tool(scene: fn()) {
+  scenarios.run(main, autostart: false, files: [("three_riders", three_riders)], scene)
 }
 
 test "a run prints the counts and the loads" with scenarios {
@@ -30,24 +31,26 @@ test "a run prints the counts and the loads" with scenarios {
     """
 
   with_tool(() => {
-    source = each("evening", "-", "")
-    expect run_command("run --workers 1 --loss 0 --repeats 0 {source}", input: evening)
+    source = each("three_riders", "-", "")
+    expect run_command("run --workers 1 --loss 0 --repeats 0 {source}", input: three_riders)
       == CommandResult { stdout: expected }
   })
 }
 
-const small_rush = """
-  0.1 request arena a
-  0.2 request arena b
-  1.1 request arena c
-  1.2 request arena d
-  1.3 cancel arena e
-  1.4 request arena e
-  3.5 pickup arena c
-  """
+// What a small rush on two workers prints, up to the count of packets.
+fn small_rush_tables(options: Str) -> Text {
+  input = [
+    arena("0.1", "request", "a"),
+    arena("0.2", "request", "b"),
+    arena("1.1", "request", "c"),
+    arena("1.2", "request", "d"),
+    arena("1.3", "cancel", "e"),
+    arena("1.4", "request", "e"),
+    arena("3.5", "pickup", "c"),
+  ]
 
-const tiny_cluster =
-  "--routers 1 --workers 2 --high 2 --low 2 --cooldown 3s --loss 0 --repeats 0 --delay 1ms"
+  output_of(options, input, Cluster { workers: 2, high: 2, cooldown: 3s }).cut_text("\npackets").0
+}
 
 test "a rush is shown from its start to its end" with scenarios {
   expected = """
@@ -64,10 +67,7 @@ test "a rush is shown from its start to its end" with scenarios {
 
     """
 
-  with_tool(() => {
-    expect run_command("run {tiny_cluster}", input: small_rush).stdout.cut_text("\npackets").0
-      == expected
-  })
+  expect small_rush_tables("") == expected
 }
 
 test "--until shows a district while it's spread" with scenarios {
@@ -84,10 +84,7 @@ test "--until shows a district while it's spread" with scenarios {
 
     """
 
-  with_tool(() => {
-    outcome = run_command("run {tiny_cluster} --until 1.4s", input: small_rush)
-    expect outcome.stdout.cut_text("\npackets").0 == expected
-  })
+  expect small_rush_tables("--until 1.4s") == expected
 }
 
 test "--until doesn't end a rush, though messages take long to settle" with scenarios {
@@ -146,13 +143,12 @@ test "wherever --until stops, its timeline is true of the whole input" (seed: In
 }
 
 // In windows of 2 s, its traffic is 3, 4, 0, 0, 2, 1, 1, 1 and then nothing.
-fn slow_rush() -> Text {
+fn slow_rush() -> List<Text> {
   seconds = [0, 1, 1, 2, 2, 3, 3, 8, 9, 10, 12, 14]
-  List.filled_by(seconds.size, id => "{seconds[id]} request arena {id}\n").join("")
+  List.filled_by(seconds.size, id => arena("{seconds[id]}", "request", "{id}"))
 }
 
 test "helpers come and go by the chosen window, thresholds and cooldown" with scenarios {
-  cluster = "--routers 1 --workers 2 --loss 0 --delay 1ms"
   expected = """
       time  district  helpers
      4.001  arena     recruited w0
@@ -160,11 +156,8 @@ test "helpers come and go by the chosen window, thresholds and cooldown" with sc
 
     """
 
-  with_tool(() => {
-    options = "--window 2s --high 4 --low 2 --cooldown {each(4001, 6000)}ms"
-    outcome = run_command("run {cluster} {options}", input: slow_rush())
-    expect outcome.stdout.cut_text("\ndistrict").0 == expected
-  })
+  cluster = Cluster { workers: 2, high: 4, low: 2, cooldown: each(4001ms, 6s), repeats: 5 }
+  expect output_of("--window 2s", slow_rush(), cluster).cut_text("\ndistrict").0 == expected
 }
 
 test "each option reaches its own part of the setup" {
@@ -222,7 +215,7 @@ test "the sample's stadium is spread and folded, the same way each time" with sc
 
 test "chosen and random outages both restart nodes" with scenarios {
   with_tool(() => {
-    outcome = run_command("run evening --outage r0@50+1 --outage w5@60+1 --restarts 1")
+    outcome = run_command("run three_riders --outage r0@50+1 --outage w5@60+1 --restarts 1")
     expect outcome.stdout.ends_with("restarts: 3\n")
   })
 }
@@ -272,7 +265,7 @@ const bad_options: List<Text> = [
 test "an option that's out of range is named" with scenarios {
   with_tool(() => {
     for option in bad_options {
-      outcome = run_command("run evening {option}")
+      outcome = run_command("run three_riders {option}")
       expect outcome.exit_code == 2 and outcome.stdout == ""
       expect outcome.stderr.contains(option.cut(' ').0)
     }
@@ -281,7 +274,8 @@ test "an option that's out of range is named" with scenarios {
 
 test "counters that aren't needed change nothing, however many there are" with scenarios {
   with_tool(() => {
-    expect run_command("run evening --counters 9223372036854775807") == run_command("run evening")
+    expect run_command("run three_riders --counters 9223372036854775807")
+      == run_command("run three_riders")
   })
 }
 
@@ -294,7 +288,7 @@ test "every option either takes an extreme number or refuses it" with scenarios 
     number = each(Int.min_value(), 0, 1 << 31, 1 << 56, (1 << 56) + 1, Int.max_value())
     for option in options {
       for unit in ["", "ms"] {
-        outcome = run_command("run evening --{option} {number}{unit}")
+        outcome = run_command("run three_riders --{option} {number}{unit}")
         if outcome.exit_code == 0 {
           expect outcome.stdout.contains("docks           1")
         } else {
@@ -307,27 +301,9 @@ test "every option either takes an extreme number or refuses it" with scenarios 
 
 test "a reader that goes away ends the tool with 141" with scenarios {
   with_tool(() => {
-    process = start_command("run evening")
+    process = start_command("run three_riders")
     process.close_output()
     expect process.wait_for_exit(1m) == 141
-  })
-}
-
-// An event for each of the ids, all at one time.
-fn arena(seconds: Str, kind: Str, ids: Str) -> Text {
-  ids.words().map(id => "{seconds} {kind} arena {id}\n").join("")
-}
-
-// Among five workers, the arena's home is w1.
-fn small_cluster(routers: Int = 1, workers: Int = 5) -> Text {
-  "--routers {routers} --workers {workers}"
-    + " --high 4 --low 2 --cooldown 2s --loss 0 --repeats 0 --delay 1ms"
-}
-
-fn expect_output(options: Str, input: [Text], expected: Str, routers: Int = 1, workers: Int = 5) {
-  with_tool(() => {
-    expect run_command("run {small_cluster(routers, workers)} {options}", input: input.join(""))
-      == CommandResult { stdout: expected }
   })
 }
 
@@ -354,7 +330,7 @@ test "--helpers 0 leaves the home over capacity, and nothing is refused" with sc
 
     """
 
-  expect_output("--helpers 0 --capacity 3", input, expected)
+  expect output_of("--helpers 0 --capacity 3", input) == expected
 }
 
 test "a rush that outgrows its workers' capacity gets another helper" with scenarios {
@@ -386,7 +362,7 @@ test "a rush that outgrows its workers' capacity gets another helper" with scena
 
     """
 
-  expect_output("--helpers 1 --capacity 3", input, expected)
+  expect output_of("--helpers 1 --capacity 3", input) == expected
 }
 
 test "a rush takes all the workers that there are, and the next is sized afresh" with scenarios {
@@ -419,7 +395,7 @@ test "a rush takes all the workers that there are, and the next is sized afresh"
 
     """
 
-  expect_output("--helpers 1 --capacity 3", input, expected)
+  expect output_of("--helpers 1 --capacity 3", input) == expected
 }
 
 test "--until shows the added helpers too" with scenarios {
@@ -453,7 +429,7 @@ test "--until shows the added helpers too" with scenarios {
 
     """
 
-  expect_output("--helpers 1 --capacity 3 --until 2500ms", input, expected)
+  expect output_of("--helpers 1 --capacity 3 --until 2500ms", input) == expected
 }
 
 test "a helper that goes silent is replaced, and shares the work again once it's back"
@@ -488,7 +464,7 @@ test "a helper that goes silent is replaced, and shares the work again once it's
 
     """
 
-  expect_output("--helpers 1 --timeout 300ms --outage w2@1.05+1.95", input, expected)
+  expect output_of("--helpers 1 --timeout 300ms --outage w2@1.05+1.95", input) == expected
 }
 
 test "a rush whose home is silent gets an extra helper from the start" with scenarios {
@@ -519,7 +495,7 @@ test "a rush whose home is silent gets an extra helper from the start" with scen
 
     """
 
-  expect_output("--helpers 1 --timeout 300ms --outage w1@0+2.2", input, expected)
+  expect output_of("--helpers 1 --timeout 300ms --outage w1@0+2.2", input) == expected
 }
 
 test "a helper that never confirms its recruitment is replaced in the next busy window"
@@ -551,7 +527,7 @@ test "a helper that never confirms its recruitment is replaced in the next busy 
 
     """
 
-  expect_output("--helpers 1 --capacity 3 --timeout 300ms --outage w2@0.5+3", input, expected)
+  expect output_of("--helpers 1 --capacity 3 --timeout 300ms --outage w2@0.5+3", input) == expected
 }
 
 // Its helper is given e, g and i, and only i is left waiting.
@@ -585,7 +561,7 @@ test "only the riders who are still waiting are handed back" with scenarios {
 
     """
 
-  expect_output("--helpers 1", thinning_rush(), expected)
+  expect output_of("--helpers 1", thinning_rush()) == expected
 }
 
 test "nothing is merged before the withdrawal" with scenarios {
@@ -608,7 +584,7 @@ test "nothing is merged before the withdrawal" with scenarios {
 
     """
 
-  expect_output("--helpers 1 --until 2500ms", thinning_rush(), expected)
+  expect output_of("--helpers 1 --until 2500ms", thinning_rush()) == expected
 }
 
 test "a helper that's down at its withdrawal hands back once it hears of it" with scenarios {
@@ -632,7 +608,7 @@ test "a helper that's down at its withdrawal hands back once it hears of it" wit
 
     """
 
-  expect_output("--helpers 1 --outage w2@4.5+1.5", thinning_rush(), expected)
+  expect output_of("--helpers 1 --outage w2@4.5+1.5", thinning_rush()) == expected
 }
 
 test "a pickup after the hand-back doesn't lower merged" with scenarios {
@@ -657,7 +633,7 @@ test "a pickup after the hand-back doesn't lower merged" with scenarios {
 
     """
 
-  expect_output("--helpers 1", input, expected)
+  expect output_of("--helpers 1", input) == expected
 }
 
 test "a helper with nobody waiting costs no packets for a hand-back" with scenarios {
@@ -688,7 +664,7 @@ test "a helper with nobody waiting costs no packets for a hand-back" with scenar
 
     """
 
-  expect_output("--helpers 1", input, expected)
+  expect output_of("--helpers 1", input) == expected
 }
 
 test "merged adds up over a home's rushes" with scenarios {
@@ -724,7 +700,7 @@ test "merged adds up over a home's rushes" with scenarios {
 
     """
 
-  expect_output("--helpers 1", input, expected)
+  expect output_of("--helpers 1", input) == expected
 }
 
 test "added helpers hand back only their waiting riders too" with scenarios {
@@ -758,7 +734,7 @@ test "added helpers hand back only their waiting riders too" with scenarios {
 
     """
 
-  expect_output("--helpers 1 --capacity 3", input, expected, routers: 2)
+  expect output_of("--helpers 1 --capacity 3", input, Cluster { routers: 2 }) == expected
 }
 
 test "a request that its helper had closed adds no rider after the withdrawal" with scenarios {
@@ -770,11 +746,9 @@ test "a request that its helper had closed adds no rider after the withdrawal" w
     arena("6.1", "request", "e"),
   ]
 
-  with_tool(() => {
-    outcome = run_command("run {small_cluster()} --helpers 1", input: input.join(""))
-    expect outcome.stdout.contains("arena           4  w1\n")
-    expect outcome.stdout.contains("w1            4       5     4       0\n")
-  })
+  printed = output_of("--helpers 1", input)
+  expect printed.contains("arena           4  w1\n")
+  expect printed.contains("w1            4       5     4       0\n")
 }
 
 test "a helper that never joined is withdrawn on time" with scenarios {
@@ -805,7 +779,7 @@ test "a helper that never joined is withdrawn on time" with scenarios {
 
     """
 
-  expect_output("--helpers 1 --outage w2@0.5+9", input, expected)
+  expect output_of("--helpers 1 --outage w2@0.5+9", input) == expected
 }
 
 test "a helper that missed a whole rush comes back to just the next one" with scenarios {
@@ -838,24 +812,15 @@ test "a helper that missed a whole rush comes back to just the next one" with sc
 
     """
 
-  expect_output("--helpers 1 --outage w2@0.5+7", input, expected, routers: 2)
-}
-
-// This many requests in each of two districts, which take turns.
-fn pairs(seconds: Str, prefix: Str, count: Int) -> Text {
-  List
-    .filled_by(count, at => {
-      ["arena", "stadium"].map(name => "{seconds} request {name} {prefix}{at + 1}\n").join("")
-    })
-    .join("")
+  expect output_of("--helpers 1 --outage w2@0.5+7", input, Cluster { routers: 2 }) == expected
 }
 
 // Both districts have this many requests in each of three windows, and the stadium two more.
 fn twin_rushes(count: Int) -> List<Text> {
   [
-    pairs("0.1", "a", count),
-    pairs("1.1", "b", count),
-    pairs("2.1", "c", count),
+    arena_and_stadium("0.1", "a", count),
+    arena_and_stadium("1.1", "b", count),
+    arena_and_stadium("2.1", "c", count),
     "3.1 request stadium d1\n3.1 request stadium d2\n",
   ]
 }
@@ -889,7 +854,7 @@ test "rushes that overload a shared helper each get another" with scenarios {
 
     """
 
-  expect_output("--helpers 1 --capacity 2", twin_rushes(6), expected, workers: 8)
+  expect output_of("--helpers 1 --capacity 2", twin_rushes(6), Cluster { workers: 8 }) == expected
 }
 
 test "without a capacity, sharing a helper adds none" with scenarios {
@@ -919,7 +884,7 @@ test "without a capacity, sharing a helper adds none" with scenarios {
 
     """
 
-  expect_output("--helpers 2", twin_rushes(6), expected, workers: 8)
+  expect output_of("--helpers 2", twin_rushes(6), Cluster { workers: 8 }) == expected
 }
 
 test "a rush is sized by what all the routers sent its workers" with scenarios {
@@ -954,11 +919,16 @@ test "a rush is sized by what all the routers sent its workers" with scenarios {
 
     """
 
-  expect_output("--helpers 1 --capacity 4", twin_rushes(12), expected, routers: 2, workers: 8)
+  expect output_of("--helpers 1 --capacity 4", twin_rushes(12), Cluster { routers: 2, workers: 8 })
+    == expected
 }
 
 test "a quiet district that shares a rush's home counts toward its size" with scenarios {
-  input = [pairs("0.1", "a", 3), arena("0.1", "request", "a4"), arena("1.1", "request", "b1 b2 b3")]
+  input = [
+    arena_and_stadium("0.1", "a", 3),
+    arena("0.1", "request", "a4"),
+    arena("1.1", "request", "b1 b2 b3"),
+  ]
   expected = """
      time  district  helpers
     1.001  arena     recruited w0 w1
@@ -981,12 +951,12 @@ test "a quiet district that shares a rush's home counts toward its size" with sc
 
     """
 
-  expect_output("--helpers 1 --capacity 3", input, expected, workers: 6)
+  expect output_of("--helpers 1 --capacity 3", input, Cluster { workers: 6 }) == expected
 }
 
 test "a shared home's events that just fit the capacity add no helper" with scenarios {
   input = [
-    pairs("0.1", "a", 2),
+    arena_and_stadium("0.1", "a", 2),
     arena("0.1", "request", "a3 a4"),
     arena("1.1", "request", "b1 b2 b3"),
   ]
@@ -1012,11 +982,11 @@ test "a shared home's events that just fit the capacity add no helper" with scen
 
     """
 
-  expect_output("--helpers 1 --capacity 3", input, expected, workers: 6)
+  expect output_of("--helpers 1 --capacity 3", input, Cluster { workers: 6 }) == expected
 }
 
 test "a silent home gets no helper for districts that have no rush" with scenarios {
-  input = [pairs("0.1", "a", 3), pairs("1.1", "b", 3)]
+  input = [arena_and_stadium("0.1", "a", 3), arena_and_stadium("1.1", "b", 3)]
   expected = """
     district  waiting  workers
     arena           6  w1
@@ -1034,5 +1004,6 @@ test "a silent home gets no helper for districts that have no rush" with scenari
 
     """
 
-  expect_output("--helpers 1 --timeout 300ms --outage w1@0+2.5", input, expected, routers: 2)
+  expect output_of("--helpers 1 --timeout 300ms --outage w1@0+2.5", input, Cluster { routers: 2 })
+    == expected
 }
