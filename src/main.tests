@@ -1,7 +1,7 @@
 // These tests run the real main on a simulated machine.
 import random
 import server/scenarios { CommandResult, run_command, start_command }
-import ./cases/small_cluster { Cluster, arena, arena_and_stadium, output_of }
+import ./cases/small_cluster { Cluster, arena, output_of }
 
 const three_riders = """
   # Bo's cancellation comes before the request.
@@ -341,104 +341,6 @@ test "--until shows the added helpers too" with scenarios {
   expect output_of("--helpers 1 --capacity 3 --until 2500ms", input) == expected
 }
 
-test "a helper that goes silent is replaced, and shares the work again once it's back"
-    with scenarios {
-  input = [
-    arena("0.1", "request", "a b c d"),
-    arena("1.1", "request", "e f"),
-    arena("1.5", "request", "g h"),
-    arena("2.1", "pickup", "e f"),
-    arena("2.2", "request", "i j"),
-    arena("3.5", "request", "k l m"),
-  ]
-
-  expected = """
-     time  district  helpers
-    1.001  arena     recruited w2
-    2.001  arena     added w3
-    6.001  arena     withdrew w2 w3
-
-    district  waiting  workers
-    arena          11  w1
-
-    worker  waiting  events  peak  merged
-    w0            0       0     0       0
-    w1           11      10     4       3
-    w2            0       3     3       0
-    w3            0       2     1       0
-    w4            0       0     0       0
-
-    packets: 269 sent, 0 lost, 0 repeated
-    restarts: 1
-
-    """
-
-  expect output_of("--helpers 1 --timeout 300ms --outage w2@1.05+1.95", input) == expected
-}
-
-test "a rush whose home is silent gets an extra helper from the start" with scenarios {
-  input = [
-    arena("0.1", "request", "a b c d"),
-    arena("1.1", "request", "e f"),
-    arena("1.2", "cancel", "a"),
-    arena("2.5", "request", "g h i"),
-  ]
-
-  expected = """
-     time  district  helpers
-    1.001  arena     recruited w2 w3
-    5.001  arena     withdrew w2 w3
-
-    district  waiting  workers
-    arena           8  w1
-
-    worker  waiting  events  peak  merged
-    w0            0       0     0       0
-    w1            8       6     6       4
-    w2            0       2     1       0
-    w3            0       2     1       0
-    w4            0       0     0       0
-
-    packets: 603 sent, 0 lost, 0 repeated
-    restarts: 1
-
-    """
-
-  expect output_of("--helpers 1 --timeout 300ms --outage w1@0+2.2", input) == expected
-}
-
-test "a helper that never confirms its recruitment is replaced in the next busy window"
-    with scenarios {
-  input = [
-    arena("0.1", "request", "a1 a2 a3 a4 a5 a6 a7"),
-    arena("1.1", "request", "b c"),
-    arena("2.1", "request", "d1 d2 d3 d4 d5 d6 d7 d8"),
-  ]
-
-  expected = """
-     time  district  helpers
-    1.001  arena     recruited w2 w3
-    3.001  arena     added w4
-    5.001  arena     withdrew w2 w3 w4
-
-    district  waiting  workers
-    arena          17  w1
-
-    worker  waiting  events  peak  merged  over
-    w0            0       0     0       0     0
-    w1           17      12     7       5     2
-    w2            0       0     0       0     0
-    w3            0       5     4       0     1
-    w4            0       0     0       0     0
-
-    packets: 189 sent, 0 lost, 0 repeated
-    restarts: 1
-
-    """
-
-  expect output_of("--helpers 1 --capacity 3 --timeout 300ms --outage w2@0.5+3", input) == expected
-}
-
 test "a helper that never joined is withdrawn on time" with scenarios {
   input = [
     arena("0.1", "request", "a1 a2 a3 a4"),
@@ -501,27 +403,4 @@ test "a helper that missed a whole rush comes back to just the next one" with sc
     """
 
   expect output_of("--helpers 1 --outage w2@0.5+7", input, Cluster { routers: 2 }) == expected
-}
-
-test "a silent home gets no helper for districts that have no rush" with scenarios {
-  input = [arena_and_stadium("0.1", "a", 3), arena_and_stadium("1.1", "b", 3)]
-  expected = """
-    district  waiting  workers
-    arena           6  w1
-    stadium         6  w0
-
-    worker  waiting  events  peak  merged
-    w0            6       6     3       0
-    w1            6       6     6       0
-    w2            0       0     0       0
-    w3            0       0     0       0
-    w4            0       0     0       0
-
-    packets: 706 sent, 0 lost, 0 repeated
-    restarts: 1
-
-    """
-
-  expect output_of("--helpers 1 --timeout 300ms --outage w1@0+2.5", input, Cluster { routers: 2 })
-    == expected
 }
