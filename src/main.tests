@@ -54,6 +54,16 @@ test "a bad line or a missing file is named, and nothing is printed" with scenar
   })
 }
 
+test "an unknown kind of event is refused, even after a good line" with scenarios {
+  input = "# one good line, then a bad one\n1 request arena a\n2 dropoff arena a\n"
+  with_tool(() => {
+    expect run_command("run", input: input) == CommandResult {
+      exit_code: 1,
+      stderr: "hotspot: line 3: the kind must be request, cancel or pickup\n",
+    }
+  })
+}
+
 test "a reader that goes away ends the tool with 141" with scenarios {
   with_tool(() => {
     process = start_command("run three_riders")
@@ -143,6 +153,14 @@ test "an option that's out of range is named" with scenarios {
       expect outcome.exit_code == 2 and outcome.stdout == ""
       expect outcome.stderr.contains(option.cut(' ').0)
     }
+  })
+}
+
+test "--low can't be above the chosen --high" with scenarios {
+  with_tool(() => {
+    outcome = run_command("run --high 4 --low 5")
+    expect outcome.exit_code == 2 and outcome.stdout == ""
+    expect outcome.stderr.contains("--low is above --high")
   })
 }
 

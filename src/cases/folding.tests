@@ -1,7 +1,7 @@
 // When a district is spread, and when it's folded back.
 import server/scenarios { run_command }
 import /src/main { with_tool }
-import ./small_cluster { Cluster, arena, output_of }
+import ./small_cluster { Cluster, arena, events_in, output_of }
 
 // What a small rush on two workers prints, up to the count of packets.
 pub fn small_rush_tables(options: Str) -> Text {
@@ -52,6 +52,28 @@ test "helpers come and go by the chosen window, thresholds and cooldown" with sc
 
   cluster = Cluster { workers: 2, high: 4, low: 2, cooldown: each(4001ms, 6s), repeats: 5 }
   expect output_of("--window 2s", slow_rush(), cluster).cut_text("\ndistrict").0 == expected
+}
+
+test "a rush is missed if another district crowds it in the summary" with scenarios {
+  input = [arena("0.1", "request", "a b c d"), events_in("docks", "0.2", "request", "a")]
+  expected = """
+    district  waiting  workers
+    arena           4  w1
+    docks           1  w1
+
+    worker  waiting  events  peak  merged
+    w0            0       0     0       0
+    w1            5       5     5       0
+    w2            0       0     0       0
+    w3            0       0     0       0
+    w4            0       0     0       0
+
+    packets: 12 sent, 0 lost, 0 repeated
+    restarts: 0
+
+    """
+
+  expect output_of("--helpers 1 --counters 1", input) == expected
 }
 
 test "a helper that never joined is withdrawn on time" with scenarios {

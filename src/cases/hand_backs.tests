@@ -1,5 +1,6 @@
 // What a withdrawn helper hands back to the home, and how that shows in `merged`.
-import server/scenarios
+import server/scenarios { CommandResult, run_command, write_file }
+import /src/main { with_tool }
 import ./small_cluster { Cluster, arena, output_of }
 
 // Its helper is given e, g and i, and only i is left waiting.
@@ -221,4 +222,44 @@ test "a request that its helper had closed adds no rider after the withdrawal" w
   printed = output_of("--helpers 1", input)
   expect printed.contains("arena           4  w1\n")
   expect printed.contains("w1            4       5     4       0\n")
+}
+
+test "a request that's listed first is still late, and its helper's cancellation holds"
+    with scenarios {
+  input = [
+    "# This request is listed first, but comes long after its cancellation.\n",
+    arena("6.1", "request", "e"),
+    "\n",
+    arena("0.1", "request", "a b c d"),
+    arena("1.1", "pickup", "a b c"),
+    arena("1.2", "cancel", "e"),
+    arena("1.3", "request", "f g h"),
+  ]
+
+  expected = """
+     time  district  helpers
+    1.001  arena     recruited w2
+    4.001  arena     withdrew w2
+
+    district  waiting  workers
+    arena           4  w1
+
+    worker  waiting  events  peak  merged
+    w0            0       0     0       0
+    w1            4      10     5       1
+    w2            0       2     2       0
+    w3            0       0     0       0
+    w4            0       0     0       0
+
+    packets: 48 sent, 0 lost, 0 repeated
+    restarts: 0
+
+    """
+
+  with_tool(() => {
+    write_file("events", input.join(""))
+    cluster = Cluster {}
+    expect run_command("run events {cluster.options()} --helpers 1")
+      == CommandResult { stdout: expected }
+  })
 }

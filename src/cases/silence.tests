@@ -1,6 +1,6 @@
 // How --timeout works around a home or a helper that's silent.
 import server/scenarios
-import ./small_cluster { Cluster, arena, arena_and_stadium, output_of }
+import ./small_cluster { Cluster, arena, arena_and_stadium, events_in, output_of }
 
 test "a helper that goes silent is replaced, and shares the work again once it's back"
     with scenarios {
@@ -121,4 +121,71 @@ test "a silent home gets no helper for districts that have no rush" with scenari
 
   expect output_of("--helpers 1 --timeout 300ms --outage w1@0+2.5", input, Cluster { routers: 2 })
     == expected
+}
+
+// Each of two routers has half of both rushes. r0 sees the hill first, and r1 the arena.
+fn rushes_in_opposite_orders() -> List<Text> {
+  [
+    events_in("hill", "0.1", "request", "a2 a3"),
+    arena("0.15", "request", "a1 a3"),
+    arena("0.2", "request", "b3 b6"),
+    events_in("hill", "0.25", "request", "b4 b7"),
+  ]
+}
+
+test "with nobody silent, rushes begin in the order of the report that completes them"
+    with scenarios {
+  expected = """
+     time  district  helpers
+    1.001  arena     recruited w2
+    1.001  hill      recruited w0
+    4.001  arena     withdrew w2
+    4.001  hill      withdrew w0
+
+    district  waiting  workers
+    arena           4  w1
+    hill            4  w4
+
+    worker  waiting  events  peak  merged
+    w0            0       0     0       0
+    w1            4       4     4       0
+    w2            0       0     0       0
+    w3            0       0     0       0
+    w4            4       4     4       0
+
+    packets: 64 sent, 0 lost, 0 repeated
+    restarts: 0
+
+    """
+
+  options = "--helpers 1 --timeout 300ms"
+  expect output_of(options, rushes_in_opposite_orders(), Cluster { routers: 2 }) == expected
+}
+
+test "with a silent worker, they begin in the order of the first router's report" with scenarios {
+  expected = """
+     time  district  helpers
+    1.001  hill      recruited w0
+    1.001  arena     recruited w2 w3
+    4.001  hill      withdrew w0
+    4.001  arena     withdrew w2 w3
+
+    district  waiting  workers
+    arena           4  w1
+    hill            4  w4
+
+    worker  waiting  events  peak  merged
+    w0            0       0     0       0
+    w1            4       4     4       0
+    w2            0       0     0       0
+    w3            0       0     0       0
+    w4            4       4     4       0
+
+    packets: 482 sent, 0 lost, 0 repeated
+    restarts: 1
+
+    """
+
+  options = "--helpers 1 --timeout 300ms --outage w1@0+1.5"
+  expect output_of(options, rushes_in_opposite_orders(), Cluster { routers: 2 }) == expected
 }

@@ -1,6 +1,6 @@
 // How many helpers a rush gets, by its own traffic and by what its workers are sent.
 import server/scenarios
-import ./small_cluster { Cluster, arena, arena_and_stadium, output_of }
+import ./small_cluster { Cluster, arena, arena_and_stadium, events_in, output_of }
 
 test "--helpers 0 leaves the home over capacity, and nothing is refused" with scenarios {
   input = [
@@ -261,4 +261,67 @@ test "a shared home's events that just fit the capacity add no helper" with scen
     """
 
   expect output_of("--helpers 1 --capacity 3", input, Cluster { workers: 6 }) == expected
+}
+
+test "a report about another district alone can add a helper" with scenarios {
+  // The districts share a home and a lead. These ids send each through a different router.
+  input = [
+    arena("0.1", "request", "a1 a3 a6 a7"),
+    events_in("docks", "0.2", "request", "b3 b4 b5"),
+    arena("1.1", "request", "c2 c3 c4"),
+  ]
+
+  expected = """
+     time  district  helpers
+    1.001  arena     recruited w2
+    1.001  arena     added w3
+    4.001  arena     withdrew w2 w3
+
+    district  waiting  workers
+    arena           7  w1
+    docks           3  w1
+
+    worker  waiting  events  peak  merged  over
+    w0            0       0     0       0     0
+    w1           10       8     7       2     1
+    w2            0       1     1       0     0
+    w3            0       1     1       0     0
+    w4            0       0     0       0     0
+
+    packets: 66 sent, 0 lost, 0 repeated
+    restarts: 0
+
+    """
+
+  expect output_of("--helpers 1 --capacity 3", input, Cluster { routers: 2 }) == expected
+}
+
+test "a router's backlog steers new requests, but adds no helper" with scenarios {
+  input = [
+    arena("0.1", "request", "a b c d"),
+    arena("1.6", "pickup", "a b c"),
+    arena("2.6", "request", "e f g h"),
+  ]
+
+  expected = """
+     time  district  helpers
+    1.001  arena     recruited w2
+    5.001  arena     withdrew w2
+
+    district  waiting  workers
+    arena           5  w1
+
+    worker  waiting  events  peak  merged  over
+    w0            0       0     0       0     0
+    w1            5       8     4       3     2
+    w2            0       3     3       0     0
+    w3            0       0     0       0     0
+    w4            0       0     0       0     0
+
+    packets: 44 sent, 0 lost, 0 repeated
+    restarts: 1
+
+    """
+
+  expect output_of("--helpers 1 --capacity 3 --outage r0@1.5+1", input) == expected
 }
