@@ -5,7 +5,7 @@
 import ./address { RouterId, WorkerId }
 import ./events { District, Event }
 import ./layout { Layout, Window }
-import ./summary { Capacity, Summary }
+import ./summary { CounterLimit, Summary }
 
 pub data Report {
   router: RouterId,
@@ -107,7 +107,7 @@ pub type Meter {
   loads: Map<WorkerId, Int> = Map(),
 }
 
-pub spec fn Meter.counters(self) -> Int { @summary.capacity }
+pub spec fn Meter.counters(self) -> Int { @summary.counters }
 pub spec fn Meter.load(self, worker: WorkerId) -> Int { @loads.get(worker) else 0 }
 pub spec fn Meter.watches(self, district: District) -> Bool { @watched.has(district) }
 
@@ -117,7 +117,7 @@ pub spec fn Meter.times_given(self, district: District) -> Int {
 }
 
 // Only watch districts if the meter will see every event of its window.
-pub fn Meter.new(window: Window, counters: Capacity, watch: [District]) -> Meter {
+pub fn Meter.new(window: Window, counters: CounterLimit, watch: [District]) -> Meter {
   claim result.window == window
   claim every district: District {
     result.times_given(district) == 0 and result.watches(district) == watch.has(district)

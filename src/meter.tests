@@ -12,7 +12,7 @@ test "a watched district is counted exactly, however crowded the summary is" {
   }
 }
 
-test "silence is only news in a watched district" {
+test "a window with no events is only news if a district is watched" {
   expect not Meter(0, 4, []).has_news()
   expect Meter(0, 4, ["arena"]).has_news()
 }

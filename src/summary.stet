@@ -2,19 +2,19 @@
 import ./events { District }
 
 // Counters are only made as they're needed, so there's no upper limit.
-pub type Capacity = Int where it >= 0
+pub type CounterLimit = Int where it >= 0
 
 spec fn times_in(history: [District], district: District) -> Int {
   history.count(seen => seen == district)
 }
 
 pub type Summary {
-  pub readonly capacity: Capacity,
+  pub readonly counters: CounterLimit,
   pub readonly counts: Map<District, Int> = Map(),
   rounds: Int = 0,  // how many times every counter has been lowered
   history: ProofOnly<List<District>> = proof_only([]),
 }
-  claim @counts.size <= @capacity
+  claim @counts.size <= @counters
   claim every _, count in @counts { count >= 1 }
 
   // An estimate is never too high, and is low by at most `rounds`.
@@ -22,14 +22,14 @@ pub type Summary {
     @estimate(district) <= times_in(@history, district) <= @estimate(district) + @rounds
   }
 
-  // So it's low by at most one in `capacity + 1` of all the events.
-  claim @rounds * (@capacity + 1) + @counts.values().sum() == @history.size
+  // So it's low by at most one in `counters + 1` of all the events.
+  claim @rounds * (@counters + 1) + @counts.values().sum() == @history.size
 
-pub fn Summary.new(capacity: Capacity) -> Summary {
-  claim result.history.size == 0 and result.capacity == capacity
+pub fn Summary.new(counters: CounterLimit) -> Summary {
+  claim result.history.size == 0 and result.counters == counters
   claim every district: District { result.times_given(district) == 0 }
 
-  Summary { capacity }
+  Summary { counters }
 }
 
 pub spec fn Summary.times_given(self, district: District) -> Int { times_in(@history, district) }
@@ -37,7 +37,7 @@ pub spec fn Summary.times_given(self, district: District) -> Int { times_in(@his
 pub fn Summary.estimate(self, district: District) -> Int { @counts.get(district) else 0 }
 
 pub fn Summary.add(edit self, district: District) {
-  claim @history == old @history + [district] and @capacity == old @capacity
+  claim @history == old @history + [district] and @counters == old @counters
   claim every other: District {
     @times_given(other) == (old self).times_given(other) + if other == district { 1 } else { 0 }
   }
@@ -48,7 +48,7 @@ pub fn Summary.add(edit self, district: District) {
       == times_in(old @history, other) + if other == district { 1 } else { 0 }
   }
 
-  if @counts.has(district) or @counts.size < @capacity {
+  if @counts.has(district) or @counts.size < @counters {
     @counts[district] = (@counts.get(district) else 0) + 1
   } else {
     // There's no room, so this event cancels out one event of each district that has a counter.

@@ -3,15 +3,15 @@ type Small = Int where 0 <= it <= 5
 
 test "an estimate is never high, and is low by a bounded share" (
   places: List<Place>,
-  capacity: Small,
+  counters: Small,
 ) {
-  var summary = Summary(capacity)
+  var summary = Summary(counters)
   for place in places { summary.add(place.name) }
 
-  expect summary.counts.size <= capacity
+  expect summary.counts.size <= counters
   for place in Place.all {
     shortfall = places.count(seen => seen == place) - summary.estimate(place.name)
-    expect 0 <= shortfall <= places.size / (capacity + 1)
+    expect 0 <= shortfall <= places.size / (counters + 1)
   }
 }
 
