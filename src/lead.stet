@@ -2,7 +2,7 @@
 import ./address { WorkerId }
 import ./events { District, Millis }
 import ./layout { Layout, Window }
-import ./messages { Message, Spread, to_every_router }
+import ./messages { Message, RushId, to_every_router }
 import ./policy { Policy, combined_load, working }
 import ./traffic { Traffic }
 
@@ -13,7 +13,7 @@ pub data Decision { at: Millis, window: Window }
 pub data Recruitment { at: Millis, window: Window, helpers: List<WorkerId> }
 
 pub data Rush {
-  spread: Spread,
+  id: RushId,
   helpers: List<WorkerId>,  // all of them, in number order
   recruited: Recruitment,
   added: List<Recruitment> = [],
@@ -54,8 +54,8 @@ pub type Lead {
   // A rush's position is its term, and each one is withdrawn before the next begins.
   claim every district, rushes in @rushes {
     every term, rush in rushes {
-      rush.spread.district == district
-        and rush.spread.term == term
+      rush.id.district == district
+        and rush.id.term == term
         and (term == rushes.size - 1 or rush.withdrawn is not none)
     }
   }
@@ -121,10 +121,10 @@ fn Lead.is_over(self, district: District, window: Window) -> Bool {
 // The message is an order that the reports call for, about the very district that it names.
 pub spec fn Lead.may_send(self, message: Message, traffic: Traffic, window: Window) -> Bool {
   match message {
-    :to_worker(_, :recruit(spread)) | :to_router(_, :begin(spread)) =>
-      traffic.reported_total(spread.district, window) >= @policy.high
-    :to_worker(_, :withdraw(spread)) | :to_router(_, :withdraw(spread)) =>
-      @policy.shows_cooldown(@layout, traffic, spread.district, window)
+    :to_worker(_, :recruit(id)) | :to_router(_, :begin(id)) =>
+      traffic.reported_total(id.district, window) >= @policy.high
+    :to_worker(_, :withdraw(id)) | :to_router(_, :withdraw(id)) =>
+      @policy.shows_cooldown(@layout, traffic, id.district, window)
     else => false
   }
 }
@@ -145,14 +145,12 @@ pub spec fn are_orders_for(messages: [Message], rush: Rush, layout: Layout) -> B
   messages.size == count + (if has_ended or rush.added.is_empty() { layout.routers } else { 0 })
     and every at, message in messages {
       match message {
-        :to_worker(to, :recruit(spread)) =>
-          not has_ended and spread == rush.spread and helpers.get(at) == to
-        :to_worker(to, :withdraw(spread)) =>
-          has_ended and spread == rush.spread and helpers.get(at) == to
-        :to_router(to, :begin(spread)) =>
-          not has_ended and spread == rush.spread and at >= count and to == at - count
-        :to_router(to, :withdraw(spread)) =>
-          has_ended and spread == rush.spread and at >= count and to == at - count
+        :to_worker(to, :recruit(id)) => not has_ended and id == rush.id and helpers.get(at) == to
+        :to_worker(to, :withdraw(id)) => has_ended and id == rush.id and helpers.get(at) == to
+        :to_router(to, :begin(id)) =>
+          not has_ended and id == rush.id and at >= count and to == at - count
+        :to_router(to, :withdraw(id)) =>
+          has_ended and id == rush.id and at >= count and to == at - count
         else => false
       }
     }
@@ -230,7 +228,7 @@ pub fn Lead.review(
     identical(@latest(district), (old self).latest(district))
   } else {
     @latest(district) is some(rush)
-      and rush.spread.district == district
+      and rush.id.district == district
       and (rush.withdrawn else rush.last_recruitment().decision()) == Decision { at: now, window }
       and are_orders_for(result, rush, @layout)
   }
@@ -240,9 +238,9 @@ pub fn Lead.review(
       and @is_spread(district) != (old self).is_spread(district) {
     @latest(district) is some(rush)
       and if before.withdrawn is none {
-        rush.spread == before.spread and rush.helpers == before.helpers
+        rush.id == before.id and rush.helpers == before.helpers
       } else {
-        rush.spread.term == before.spread.term + 1
+        rush.id.term == before.id.term + 1
       }
   }
 
@@ -282,13 +280,13 @@ fn Lead.recruit(edit self, district: District, recruitment: Recruitment) -> List
     rush.helpers = (rush.helpers + recruitment.helpers).sorted()
     rush.added.push(recruitment)
   } else {
-    spread = Spread { district, term: rushes.size }
-    rushes.push(Rush { spread, helpers: recruitment.helpers, recruited: recruitment })
+    id = RushId { district, term: rushes.size }
+    rushes.push(Rush { id, helpers: recruitment.helpers, recruited: recruitment })
     @spread_districts.add(district)
-    notices = to_every_router(@layout, :begin(spread))
+    notices = to_every_router(@layout, :begin(id))
   }
 
-  current = Spread { district, term: rushes.size - 1 }
+  current = RushId { district, term: rushes.size - 1 }
   recruitment.helpers.map(worker => Message.to_worker(worker, :recruit(current))) + notices
 }
 
@@ -298,6 +296,6 @@ fn Lead.withdraw(edit self, district: District, decision: Decision) -> List<Mess
   edit rush = @rushes[district].last() else panic("a district that's spread has a rush")
   rush.withdrawn = decision
   @spread_districts.swap_remove(district)
-  rush.helpers.map(worker => Message.to_worker(worker, :withdraw(rush.spread)))
-    + to_every_router(@layout, :withdraw(rush.spread))
+  rush.helpers.map(worker => Message.to_worker(worker, :withdraw(rush.id)))
+    + to_every_router(@layout, :withdraw(rush.id))
 }

@@ -8,7 +8,7 @@ import ./meter { Report }
 // The times that a district is spread are numbered from 0, so that a late message about one rush
 // can't be taken for part of the next.
 pub type Term = Int
-pub data Spread { district: District, term: Term }
+pub data RushId { district: District, term: Term }
 
 // A request is stale if a withdrawn helper was given an earlier event with its id. It's a repeat or
 // already closed, so it adds no rider, but the home's own book may not show that.
@@ -16,8 +16,8 @@ pub type WorkerMessage =
   | record(Event)           // from a router to a district's home
   | stale(Event)            // to a district's home, which only counts it in its load
   | help_with(Event, Term)  // from a router to a helper
-  | recruit(Spread)
-  | withdraw(Spread)
+  | recruit(RushId)
+  | withdraw(RushId)
   | merge(District, Book)  // a helper's waiting requests, to the district's home
 
 pub spec fn WorkerMessage.carries(self, fact: Fact) -> Bool {
@@ -30,9 +30,9 @@ pub spec fn WorkerMessage.carries(self, fact: Fact) -> Bool {
 
 pub type RouterMessage =
   | report(Report)            // to the lead of a district that's in it
-  | begin(Spread)             // from the district's lead, when it recruits the first helpers
-  | joined(Spread, WorkerId)  // from a helper
-  | withdraw(Spread)          // from the district's lead
+  | begin(RushId)             // from the district's lead, when it recruits the first helpers
+  | joined(RushId, WorkerId)  // from a helper
+  | withdraw(RushId)          // from the district's lead
 
 pub type Message = to_worker(WorkerId, WorkerMessage) | to_router(RouterId, RouterMessage)
 

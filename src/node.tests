@@ -1,6 +1,6 @@
 // Plays one router against a plain model of silence and steering, which only sees its packets.
 import random
-import ./messages { Spread }
+import ./messages { RushId }
 
 const trio = Layout { routers: 1, workers: 3, window_length: 100 }
 const home = trio.home("arena")
@@ -50,7 +50,7 @@ fn Trial.hear(edit self, worker: Int, number: Int, contents: mail.Contents<Messa
 
 // After the first time, this is a repeat.
 fn Trial.join(edit self, worker: Int) {
-  @hear(worker, 0, :letter(:to_router(0, :joined(Spread { district: "arena", term: 0 }, worker))))
+  @hear(worker, 0, :letter(:to_router(0, :joined(RushId { district: "arena", term: 0 }, worker))))
 }
 
 fn Trial.pause(edit self, length: Millis) {

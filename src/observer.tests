@@ -3,18 +3,12 @@ import ./address { Address, RouterId, WorkerId }
 import ./events { Event, Millis }
 import ./layout { Window }
 import ./mail { Packet }
-import ./messages { Message, Spread, WorkerMessage }
+import ./messages { Message, RushId, WorkerMessage }
 import ./meter { Report }
 import ./node { Role }
 
 // A time during which a router steers to a helper, or the helper keeps a book.
-pub data Use {
-  node: Address,
-  spread: Spread,
-  helper: WorkerId,
-  start: Millis,
-  stop: Millis? = none,
-}
+pub data Use { node: Address, rush: RushId, helper: WorkerId, start: Millis, stop: Millis? = none }
 
 // The first time that a letter with an event in it reached a worker that was up.
 pub data Delivery { at: Millis, from: Address, to: WorkerId, event: Event }
@@ -70,22 +64,22 @@ pub fn Observer.reported_silent(
 pub fn Observer.look_at(edit self, now: Millis, node: Address, role: Role) {
   var current = helpers_in_use(node, role)
   for edit use in @uses {
-    if use.node == node and use.stop is none and not current.swap_remove((use.spread, use.helper)) {
+    if use.node == node and use.stop is none and not current.swap_remove((use.rush, use.helper)) {
       use.stop = now
     }
   }
 
-  for (spread, helper) in current { @uses.push(Use { node, spread, helper, start: now }) }
+  for (rush, helper) in current { @uses.push(Use { node, rush, helper, start: now }) }
 }
 
-fn helpers_in_use(node: Address, role: Role) -> Set<(Spread, WorkerId)> {
-  var found = Set<(Spread, WorkerId)>()
+fn helpers_in_use(node: Address, role: Role) -> Set<(RushId, WorkerId)> {
+  var found = Set<(RushId, WorkerId)>()
   if role is :router(router) {
     for district, routes in router.routes {
-      for helper in routes.helpers { found.add((Spread { district, term: routes.term }, helper)) }
+      for helper in routes.helpers { found.add((RushId { district, term: routes.term }, helper)) }
     }
   } else if role is :worker(worker) and node is :worker(id) {
-    for spread, _ in worker.helper_books { found.add((spread, id)) }
+    for rush, _ in worker.helper_books { found.add((rush, id)) }
   }
 
   found

@@ -19,7 +19,7 @@ fn timeline(rushes: [Rush]) -> Text {
   if rushes.is_empty() { return "" }
   var changes = List<(Millis, District, Text)>()
   for rush in rushes {
-    district = rush.spread.district
+    district = rush.id.district
     changes.push((rush.recruited.at, district, "recruited {labels(rush.recruited.helpers)}"))
     for addition in rush.added {
       changes.push((addition.at, district, "added {labels(addition.helpers)}"))
@@ -40,7 +40,7 @@ fn timeline(rushes: [Rush]) -> Text {
 
 fn districts(simulation: Simulation) -> Text {
   under_way = simulation.rushes().filter(rush => rush.withdrawn is none)
-  helpers = Map.of(under_way, rush => (rush.spread.district, rush.helpers))
+  helpers = Map.of(under_way, rush => (rush.id.district, rush.helpers))
   var rows: List<List<Text>> = [["district", "waiting", "workers"]]
   for (district, waiting) in simulation.waiting().into_list().sorted() {
     var holders = labels([simulation.layout.home(district)])

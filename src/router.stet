@@ -294,8 +294,8 @@ pub fn Router.route(edit self, now: Millis, event: Event, waits: Waits) -> Messa
 // The district's latest term that the message shows to be over.
 spec fn ended_term(message: RouterMessage, district: District) -> Int? {
   match message {
-    :withdraw(spread) if spread.district == district => spread.term
-    :begin(spread) | :joined(spread, _) if spread.district == district => spread.term - 1
+    :withdraw(rush) if rush.district == district => rush.term
+    :begin(rush) | :joined(rush, _) if rush.district == district => rush.term - 1
     else => none
   }
 }
@@ -344,9 +344,9 @@ pub fn Router.handle(edit self, now: Millis, message: RouterMessage) -> List<Mes
   claim every district: District {
     @is_spread(district)
       == (((old self).is_spread(district) and @term(district) == (old self).term(district))
-        or (message is :begin(spread) | :joined(spread, _)
-          and spread.district == district
-          and spread.term == @term(district)))
+        or (message is :begin(rush) | :joined(rush, _)
+          and rush.district == district
+          and rush.term == @term(district)))
   }
 
   // A helper is in use from when it says that it has joined, until its term is shown to be over.
@@ -355,10 +355,10 @@ pub fn Router.handle(edit self, now: Millis, message: RouterMessage) -> List<Mes
       @has_helper(district, worker)
         == (((old self).has_helper(district, worker)
             and @term(district) == (old self).term(district))
-          or (message is :joined(spread, joiner)
+          or (message is :joined(rush, joiner)
             and joiner == worker
-            and spread.district == district
-            and spread.term == @term(district)))
+            and rush.district == district
+            and rush.term == @term(district)))
     }
   }
 
@@ -373,12 +373,10 @@ pub fn Router.handle(edit self, now: Millis, message: RouterMessage) -> List<Mes
 
   match message {
     :report(report) => return @review(now, report)
-    :begin(spread) =>
-      @change_routes(spread.district, (edit routes) => routes.begin_term(spread.term))
-    :joined(spread, worker) =>
-      @change_routes(spread.district, (edit routes) => routes.add_helper(worker, spread.term))
-    :withdraw(spread) =>
-      @change_routes(spread.district, (edit routes) => routes.end_term(spread.term))
+    :begin(rush) => @change_routes(rush.district, (edit routes) => routes.begin_term(rush.term))
+    :joined(rush, worker) =>
+      @change_routes(rush.district, (edit routes) => routes.add_helper(worker, rush.term))
+    :withdraw(rush) => @change_routes(rush.district, (edit routes) => routes.end_term(rush.term))
   }
 
   []

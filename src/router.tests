@@ -16,7 +16,7 @@ fn Router.feed(edit self, event: Event) -> Message { @route(event.at, event, Wai
 // A router that has a helper for the arena, at the start of window 1.
 fn watching() -> Router {
   var router = Router(0, alone, rules, 20)
-  _ = router.handle(0, :joined(messages.Spread { district: "arena", term: 0 }, 1))
+  _ = router.handle(0, :joined(messages.RushId { district: "arena", term: 0 }, 1))
   _ = router.advance(100, Waits())
   router
 }
@@ -39,7 +39,7 @@ test "a window with a restart in it has no exact count, and a backlog isn't coun
 }
 
 test "a district is watched from its lead's news, and late news doesn't revive its rush" {
-  rush = messages.Spread { district: "arena", term: 0 }
+  rush = messages.RushId { district: "arena", term: 0 }
   var router = Router(0, alone, rules, 20)
   _ = router.handle(0, :begin(rush))
   if each(false, true) { router.restart(50) }
@@ -123,7 +123,7 @@ test "whatever the options, all of a cooldown's reports usually come in time to 
 // A router whose two workers are the arena's home, w1, and its helper, w0.
 fn sharing(policy: Policy) -> Router {
   var router = Router(0, alone, policy, 20)
-  _ = router.handle(0, :joined(messages.Spread { district: "arena", term: 0 }, 0))
+  _ = router.handle(0, :joined(messages.RushId { district: "arena", term: 0 }, 0))
   router
 }
 
@@ -199,7 +199,7 @@ test "a report with a silent worker begins rushes in the order of the routers' r
     _ = lead.handle(100, :report(Report { router, window: 0, estimates, silent: [0] }))
   }
 
-  expect districts.size > 1 and lead.lead.history().map(rush => rush.spread.district) == districts
+  expect districts.size > 1 and lead.lead.history().map(rush => rush.id.district) == districts
 }
 
 test "a report that's too late adds no helper" {
@@ -220,8 +220,8 @@ test "a request is stale once the term of the helper that had its id is over" {
   expect router.feed(helped) == :to_worker(1, :help_with(helped, 0))
 
   // The withdrawal ends the term, and so does news of the next.
-  rush = messages.Spread { district: "arena", term: 0 }
-  next = messages.Spread { ..rush, term: 1 }
+  rush = messages.RushId { district: "arena", term: 0 }
+  next = messages.RushId { ..rush, term: 1 }
   _ = router.handle(110, each(RouterMessage.withdraw(rush), RouterMessage.joined(next, 1)))
   if each(false, true) { router.restart(120) }
   expect router.feed(helped) == :to_worker(home, :stale(helped))

@@ -3,7 +3,7 @@ import random
 import ./book { Book }
 import ./events { Kind, RequestId }
 import ./lead { Recruitment }
-import ./messages { Spread }
+import ./messages { RushId }
 import ./observer { Observer }
 import ./outages { RandomOutages }
 import ./output
@@ -97,7 +97,7 @@ fn Simulation.book_entries(self) -> List<(District, RequestId)> {
   var found = List<(District, RequestId)>()
   for id in 0..@layout.workers {
     for district, book in @worker(id).home_books { found += entries(district, book) }
-    for spread, book in @worker(id).helper_books { found += entries(spread.district, book) }
+    for rush, book in @worker(id).helper_books { found += entries(rush.district, book) }
   }
 
   found
@@ -106,7 +106,7 @@ fn Simulation.book_entries(self) -> List<(District, RequestId)> {
 fn Simulation.left_with_helpers(self) -> List<(District, RequestId)> {
   var found = List<(District, RequestId)>()
   for id in 0..@layout.workers {
-    for spread, book in @worker(id).withdrawn { found += entries(spread.district, book) }
+    for rush, book in @worker(id).withdrawn { found += entries(rush.district, book) }
   }
 
   found
@@ -190,7 +190,7 @@ test "helpers come only for a real rush, and go only after real quiet" (seed: In
   setup = either_setup(edit rng)
   simulation = finished(setup, events)
   for rush in simulation.rushes() {
-    district = rush.spread.district
+    district = rush.id.district
     withdrawn = rush.withdrawn else panic("the district was never folded back")
     quiet_end = (withdrawn.window + 1) * 100
     quiet_start = quiet_end - setup.policy.cooldown
@@ -250,13 +250,13 @@ test "no node uses a helper before a real rush, or drops it before real quiet" (
   events = random_events(edit rng)
   setup = either_setup(edit rng)
   var simulation = Simulation(setup, events)
-  for district, uses in simulation.finish_observed().uses.group_by(use => use.spread.district) {
+  for district, uses in simulation.finish_observed().uses.group_by(use => use.rush.district) {
     // Each term needs a rush and then a cooldown of its own, so take the earliest that there are.
     var next_window = 0
-    for term in 0..=(uses.map(use => use.spread.term).max() else 0) {
+    for term in 0..=(uses.map(use => use.rush.term).max() else 0) {
       rush = first_rush(events, district, next_window, setup.policy) else panic("there was no rush")
       next_window = first_cooled(events, district, rush + 1, setup.policy) + 1
-      for use in uses.filter(use => use.spread.term == term) {
+      for use in uses.filter(use => use.rush.term == term) {
         expect use.start > (rush + 1) * 100
         expect use.stop is some(stop) and stop > next_window * 100
       }
@@ -270,11 +270,11 @@ test "the nodes use just the helpers in the timeline, and follow its times" (see
   setup = either_setup(edit rng)
   var simulation = Simulation(setup, random_events(edit rng))
   uses = simulation.finish_observed().uses
-  rushes = Map.of(simulation.rushes(), rush => (rush.spread, rush))
+  rushes = Map.of(simulation.rushes(), rush => (rush.id, rush))
   for use in uses {
-    rush = try rushes.get(use.spread)
+    rush = try rushes.get(use.rush)
     (stop, withdrawn) = (try use.stop, (try rush.withdrawn).at)
-    expect rush.helpers.has(use.helper) and use.helper != setup.layout.home(use.spread.district)
+    expect rush.helpers.has(use.helper) and use.helper != setup.layout.home(use.rush.district)
     recruitment = try recruitments(rush).first_where(own => own.helpers.has(use.helper))
     expect use.start > recruitment.at and stop > withdrawn
     if setup.faults.loss == 0 and setup.outages.is_empty() {
@@ -318,7 +318,7 @@ test "without faults, every rush gets its helpers, and loses them, right on time
     expected =
       modeled_uses(events, district, setup.policy).flat_map(times => List.filled(helpers, times))
     for id in 0..setup.layout.routers {
-      own = uses.filter(use => use.node == :router(id) and use.spread.district == district)
+      own = uses.filter(use => use.node == :router(id) and use.rush.district == district)
       expect own.map(use => (use.start, use.stop)) == expected
     }
   }
@@ -332,7 +332,7 @@ test "no worker's outage delays a withdrawal" (seed: Int) {
   setup.outages = plan.draw(setup.layout.addresses().filter(node => node is :worker(_)), setup.seed)
   for rush in finished(setup, events).rushes() {
     // The routers hear of a rush just after the next window begins, so they watch the one after.
-    last = first_cooled(events, rush.spread.district, rush.recruited.window + 2, setup.policy)
+    last = first_cooled(events, rush.id.district, rush.recruited.window + 2, setup.policy)
     expect rush.withdrawn?.at == (last + 1) * 100 + 1
   }
 }
@@ -351,7 +351,7 @@ fn true_need(traffic: Int, load: Int, policy: Policy) -> Int {
 // The window's events, of any district, that went to the rush's home or to the helpers of its
 // earlier windows. They only count if their router sent the lead a report on that window.
 fn true_load(observer: Observer, layout: Layout, rush: Rush, window: Int) -> Int {
-  district = rush.spread.district
+  district = rush.id.district
   earlier = recruitments(rush).filter(recruitment => recruitment.window < window)
   workers = [layout.home(district)] + earlier.flat_map(recruitment => recruitment.helpers)
   routers = observer.reporters(layout.lead(district), window)
@@ -367,7 +367,7 @@ test "no helper is recruited beyond the real need, once silent workers are left 
   var simulation = Simulation(setup, events)
   observer = simulation.finish_observed()
   for rush in simulation.rushes() {
-    district = rush.spread.district
+    district = rush.id.district
     var serving: List<Int> = [setup.layout.home(district)]
     for recruitment in recruitments(rush) {
       serving += recruitment.helpers
@@ -392,7 +392,7 @@ test "without faults, a rush grows to each window's need as soon as it's reporte
   for rush in simulation.rushes() {
     var need = 0
     for window in rush.recruited.window..=(try rush.withdrawn).window {
-      traffic = true_traffic(events, rush.spread.district, window)
+      traffic = true_traffic(events, rush.id.district, window)
       load = true_load(observer, setup.layout, rush, window)
       need = max(need, true_need(traffic, load, setup.policy))
       so_far = recruitments(rush).filter(recruitment => recruitment.at <= (window + 1) * 100 + 1)
@@ -509,14 +509,14 @@ test "a helper hands back just who is waiting when it hears of its withdrawal" (
   var rng = random.new(seed)
   setup = either_setup(edit rng)
   var simulation = Simulation(setup, random_events(edit rng))
-  var given = Map<(Int, Spread), List<Event>>(), expected = List<Text>(), sent = List<Text>()
+  var given = Map<(Int, RushId), List<Event>>(), expected = List<Text>(), sent = List<Text>()
   for (from, to, message) in simulation.finish_observed().worker_mail {
     match message {
       :help_with(event, term) =>
-        given.get_or_insert((to, Spread { district: event.district, term }), []).push(event)
-      :withdraw(spread) => {
-        waiting = open_requests(given.get_or_insert((to, spread), [])).keys().sorted()
-        home = setup.layout.home(spread.district)
+        given.get_or_insert((to, RushId { district: event.district, term }), []).push(event)
+      :withdraw(rush) => {
+        waiting = open_requests(given.get_or_insert((to, rush), [])).keys().sorted()
+        home = setup.layout.home(rush.district)
         if not waiting.is_empty() { expected.push("w{to} to w{home}: {waiting}") }
       }
       :merge(district, book) =>
@@ -548,7 +548,7 @@ test "whatever the faults, a rush that outlasts them puts all its helpers to wor
   events = random_events(edit rng) + requests("stadium", start, recovered + 8 * window, window / 40)
 
   var simulation = Simulation(setup, events)
-  uses = simulation.finish_observed().uses.filter(use => use.spread.district == "stadium")
+  uses = simulation.finish_observed().uses.filter(use => use.rush.district == "stadium")
   helpers = min(setup.policy.helpers, setup.layout.workers - 1)
   expect uses.count(use => use.node is :worker(_)) == helpers
   for id in 0..setup.layout.routers { expect uses.count(use => use.node == :router(id)) == helpers }
@@ -654,7 +654,7 @@ test "a second rush may come thousands of years later, and be listed first" {
   later = 999_999_999_000_000
   simulation =
     finished(calm, requests("arena", later, later + 300, 1) + requests("arena", 0, 300, 1))
-  expect simulation.rushes().map(rush => rush.spread.term) == [0, 1]
+  expect simulation.rushes().map(rush => rush.id.term) == [0, 1]
   expect simulation.waiting()["arena"] == 600
 }
 

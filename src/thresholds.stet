@@ -33,8 +33,8 @@ pub proof fn recruits_only_for_a_real_rush(
   message: Message,
 ) {
   require holds_true_reports(traffic, lead.layout, feeds), lead.may_send(message, traffic, window)
-  claim if message is :to_worker(_, :recruit(spread)) {
-    real_traffic(lead.layout, feeds, spread.district, window) >= lead.policy.high
+  claim if message is :to_worker(_, :recruit(rush)) {
+    real_traffic(lead.layout, feeds, rush.district, window) >= lead.policy.high
   }
 }
 
@@ -108,10 +108,10 @@ pub proof fn withdraws_only_after_real_quiet(
   message: Message,
 ) {
   require holds_true_reports(traffic, lead.layout, feeds), lead.may_send(message, traffic, last)
-  claim if message is :to_worker(_, :withdraw(spread)) | :to_router(_, :withdraw(spread)) {
+  claim if message is :to_worker(_, :withdraw(rush)) | :to_router(_, :withdraw(rush)) {
     every window: Window {
       if window <= last and (last - window) * lead.layout.window_length < lead.policy.cooldown {
-        real_traffic(lead.layout, feeds, spread.district, window) < lead.policy.low
+        real_traffic(lead.layout, feeds, rush.district, window) < lead.policy.low
       }
     }
   }

@@ -3,7 +3,7 @@ import ./address { WorkerId }
 import ./book { Book, Fact }
 import ./events { District, Event, Millis, RequestId }
 import ./layout { Layout, Positive, Window }
-import ./messages { Message, Spread, Term, WorkerMessage, to_every_router }
+import ./messages { Message, RushId, Term, WorkerMessage, to_every_router }
 
 pub type Load {
   pub readonly capacity: Positive?,
@@ -46,12 +46,12 @@ pub type Worker {
   id: WorkerId,
   layout: Layout,
   pub readonly home_books: Map<District, Book> = Map(),
-  pub readonly helper_books: Map<Spread, Book> = Map(),
-  pub readonly withdrawn: Map<Spread, Book> = Map(),  // with the requests that were closed by then
+  pub readonly helper_books: Map<RushId, Book> = Map(),
+  pub readonly withdrawn: Map<RushId, Book> = Map(),  // with the requests that were closed by then
   pub readonly load: Load,
 }
   // No waiting request is left behind on a helper that was withdrawn.
-  claim every spread, _ in @helper_books { not @withdrawn.has(spread) }
+  claim every rush, _ in @helper_books { not @withdrawn.has(rush) }
   claim every _, book in @withdrawn {
     every id: RequestId { not book.is_waiting(id) }
   }
@@ -67,11 +67,11 @@ pub spec fn Worker.holds_at_home(self, fact: Fact) -> Bool {
 }
 
 pub spec fn Worker.holds_as_helper(self, fact: Fact, term: Term) -> Bool {
-  @helper_books.get(Spread { district: fact.district, term }) is some(book) and fact.is_in(book)
+  @helper_books.get(RushId { district: fact.district, term }) is some(book) and fact.is_in(book)
 }
 
 pub spec fn Worker.holds_as_closed(self, fact: Fact, term: Term) -> Bool {
-  @withdrawn.get(Spread { district: fact.district, term }) is some(book) and fact.is_in(book)
+  @withdrawn.get(RushId { district: fact.district, term }) is some(book) and fact.is_in(book)
 }
 
 pub spec fn Worker.holds(self, fact: Fact) -> Bool {
@@ -97,7 +97,7 @@ pub fn Worker.handle(edit self, now: Millis, message: WorkerMessage) -> List<Mes
   claim every fact: Fact {
     every term: Term {
       @holds_as_helper(fact, term)
-        == (not @withdrawn.has(Spread { district: fact.district, term })
+        == (not @withdrawn.has(RushId { district: fact.district, term })
           and ((old self).holds_as_helper(fact, term)
             or (message is :help_with(event, its_term)
               and its_term == term
@@ -105,34 +105,34 @@ pub fn Worker.handle(edit self, now: Millis, message: WorkerMessage) -> List<Mes
     }
   }
 
-  claim every spread: Spread {
-    @withdrawn.has(spread)
-      == ((old @withdrawn).has(spread) or (message is :withdraw(ended) and ended == spread))
+  claim every rush: RushId {
+    @withdrawn.has(rush)
+      == ((old @withdrawn).has(rush) or (message is :withdraw(ended) and ended == rush))
   }
 
   // A withdrawn helper remembers just the requests that it had closed, and never forgets them.
-  claim every spread, closed in @withdrawn {
+  claim every rush, closed in @withdrawn {
     every id: RequestId {
       closed.is_closed(id)
-        == (((old @withdrawn).get(spread) is some(before) and before.is_closed(id))
-          or ((old @helper_books).get(spread) is some(book) and book.is_closed(id)))
+        == (((old @withdrawn).get(rush) is some(before) and before.is_closed(id))
+          or ((old @helper_books).get(rush) is some(book) and book.is_closed(id)))
     }
   }
 
   // It sends the district's home just its waiting requests, if it has any, and then each late
   // event. A late request that it had closed is marked as stale.
   claim match message {
-    :withdraw(spread) => if (old @helper_books).get(spread) is some(book) and book.waiting > 0 {
+    :withdraw(rush) => if (old @helper_books).get(rush) is some(book) and book.waiting > 0 {
       result is [:to_worker(to, :merge(district, sent))]
-        and to == @layout.home(spread.district)
-        and district == spread.district
+        and to == @layout.home(rush.district)
+        and district == rush.district
         and every id: RequestId {
           sent.knows(id) == book.is_waiting(id) and not sent.is_closed(id)
         }
     } else {
       result.is_empty()
     }
-    :help_with(event, term) => if @withdrawn.get(Spread { district: event.district, term })
+    :help_with(event, term) => if @withdrawn.get(RushId { district: event.district, term })
         is some(closed) {
       result is [:to_worker(to, body)]
         and to == @layout.home(event.district)
@@ -144,10 +144,10 @@ pub fn Worker.handle(edit self, now: Millis, message: WorkerMessage) -> List<Mes
     } else {
       result.is_empty()
     }
-    :recruit(spread) => if @withdrawn.has(spread) {
+    :recruit(rush) => if @withdrawn.has(rush) {
       result.is_empty()
     } else {
-      identical(result, to_every_router(@layout, :joined(spread, @id)))
+      identical(result, to_every_router(@layout, :joined(rush, @id)))
     }
     :record(_) | :stale(_) | :merge(_, _) => result.is_empty()
   }
@@ -186,10 +186,10 @@ pub fn Worker.handle(edit self, now: Millis, message: WorkerMessage) -> List<Mes
     }
     :help_with(event, term) => {
       @load.count_event(@layout.window_at(now))
-      @help_with(event, Spread { district: event.district, term })
+      @help_with(event, RushId { district: event.district, term })
     }
-    :recruit(spread) => @join(spread)
-    :withdraw(spread) => @leave(spread)
+    :recruit(rush) => @join(rush)
+    :withdraw(rush) => @leave(rush)
     :merge(district, book) => {
       @load.merged += book.statuses.size
       @home_books.get_or_insert(district, Book()).merge(book)
@@ -199,30 +199,30 @@ pub fn Worker.handle(edit self, now: Millis, message: WorkerMessage) -> List<Mes
 }
 
 // Routers only steer to a helper that has answered, so one that's down is given no requests.
-fn Worker.join(self, spread: Spread) -> List<Message> {
-  if @withdrawn.has(spread) { [] } else { to_every_router(@layout, :joined(spread, @id)) }
+fn Worker.join(self, rush: RushId) -> List<Message> {
+  if @withdrawn.has(rush) { [] } else { to_every_router(@layout, :joined(rush, @id)) }
 }
 
-fn Worker.help_with(edit self, event: Event, spread: Spread) -> List<Message> {
-  if @withdrawn.get(spread) is some(closed) {
+fn Worker.help_with(edit self, event: Event, rush: RushId) -> List<Message> {
+  if @withdrawn.get(rush) is some(closed) {
     // The withdrawal overtook this event, so the event follows its request home. If a request's
     // cancellation or pickup overtook it too, only this helper knows that.
     is_stale = event.kind == :request and closed.is_closed(event.id)
     body: WorkerMessage = if is_stale { :stale(event) } else { :record(event) }
-    return [:to_worker(@layout.home(spread.district), body)]
+    return [:to_worker(@layout.home(rush.district), body)]
   }
 
-  @helper_books.get_or_insert(spread, Book()).record(event.id, event.kind)
+  @helper_books.get_or_insert(rush, Book()).record(event.id, event.kind)
   []
 }
 
 // The hand-back isn't lost on the way, since the mailbox saves it until the home confirms it.
-fn Worker.leave(edit self, spread: Spread) -> List<Message> {
-  if @withdrawn.has(spread) { return [] }
-  book = @helper_books.swap_remove(spread) else Book()
-  @withdrawn[spread] = book.only(:closed)
+fn Worker.leave(edit self, rush: RushId) -> List<Message> {
+  if @withdrawn.has(rush) { return [] }
+  book = @helper_books.swap_remove(rush) else Book()
+  @withdrawn[rush] = book.only(:closed)
   if book.waiting == 0 { return [] }
-  [:to_worker(@layout.home(spread.district), :merge(spread.district, book.only(:waiting)))]
+  [:to_worker(@layout.home(rush.district), :merge(rush.district, book.only(:waiting)))]
 }
 
 pub spec fn Worker.waiting_in(self, district: District) -> Int {
@@ -237,6 +237,6 @@ pub fn Worker.waiting(self) -> Map<District, Int> {
 
   var counts = Map<District, Int>()
   for district, book in @home_books { counts[district] = book.waiting }
-  for spread, book in @helper_books { counts.get_or_insert(spread.district, 0) += book.waiting }
+  for rush, book in @helper_books { counts.get_or_insert(rush.district, 0) += book.waiting }
   counts
 }

@@ -1,7 +1,7 @@
 import ./events { Kind }
 
 const two_routers = Layout { routers: 2, workers: 4, window_length: 100 }
-const rush = Spread { district: "arena", term: 0 }
+const rush = RushId { district: "arena", term: 0 }
 const home_id = two_routers.home("arena")
 const helper_id = (home_id + 1) % 4
 
