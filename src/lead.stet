@@ -3,7 +3,7 @@ import ./address { WorkerId }
 import ./events { District, Millis }
 import ./layout { Layout, Window }
 import ./messages { Message, RushId, to_every_router }
-import ./policy { Policy, combined_load, working }
+import ./policy { Policy, combined_steered, working }
 import ./traffic { Traffic }
 
 // When something was decided, and the window whose traffic decided it.
@@ -187,13 +187,13 @@ pub fn Lead.review(
         }
     }
 
-  // It never recruits more than the reported traffic or loads need.
+  // It never recruits more than the reported events need.
   claim if result is [:to_worker(_, :recruit(_)), ..] {
     @latest(district) is some(rush)
       and (old self).has_use_for(
         rush.last_recruitment().helpers.size,
         traffic.reported_total(district, window),
-        combined_load(
+        combined_steered(
           @layout.home(district),
           (old self).earlier_helpers(district, window),
           traffic,

@@ -48,7 +48,7 @@ test "a late report doesn't bring back a rush that's over" {
   expect decisions([(0, 10), (2, 0), (3, 0), (4, 0), (1, 50)]) == [(0, 4)]
 }
 
-test "the helpers are the least loaded workers, apart from the home" {
+test "the helpers are the least busy workers, apart from the home" {
   home = cluster.home("arena")
   (busy, idle, light) = ((home + 1) % 4, (home + 2) % 4, (home + 3) % 4)
   var traffic = Traffic(1)
@@ -56,7 +56,7 @@ test "the helpers are the least loaded workers, apart from the home" {
     router: 0,
     window: 0,
     estimates: Map.of_pairs([("arena", 10)]),
-    loads: Map.of_pairs([(busy, 9), (light, 1)]),
+    steered: Map.of_pairs([(busy, 9), (light, 1)]),
   })
 
   expect rules.choose_helpers(cluster, traffic, "arena", 0, [], []) == [idle, light].sorted()
@@ -114,14 +114,14 @@ test "each router's report on a window adds what the total now needs" {
   expect orders == [2 + 3, 0, 2]
 }
 
-// How many helpers each recruitment took. Each report has the arena's events, and the load that
-// all of ten workers had, with a capacity of 5.
-fn sizes_under_load(reports: [(Window, Int, Int)]) -> List<Int> {
+// How many helpers each recruitment took. Each report has the arena's events, and the events that
+// were steered to each of ten workers, with a capacity of 5.
+fn sizes_with_busy_workers(reports: [(Window, Int, Int)]) -> List<Int> {
   layout = Layout { ..cluster, routers: reports.size, workers: 10 }
   var lead = Lead(layout, Policy { ..rules, capacity: 5 }), traffic = Traffic(layout.routers)
-  for router, (window, events, load) in reports {
-    loads = Map.of(List.filled_by(10, worker => worker), worker => (worker, load))
-    traffic.add(Report { router, window, estimates: Map.of_pairs([("arena", events)]), loads })
+  for router, (window, events, per_worker) in reports {
+    steered = Map.of(List.filled_by(10, worker => worker), worker => (worker, per_worker))
+    traffic.add(Report { router, window, estimates: Map.of_pairs([("arena", events)]), steered })
     _ = lead.review(300, traffic, "arena", window)
   }
 
@@ -129,17 +129,17 @@ fn sizes_under_load(reports: [(Window, Int, Int)]) -> List<Int> {
   recruitments.map(recruitment => recruitment.helpers.size)
 }
 
-test "the loads of a rush's home and helpers size it, but only its own traffic makes it a rush" {
-  expect sizes_under_load([(0, 10, 16)]) == [3]
-  expect sizes_under_load([(0, 10, 0), (1, 10, 5), (2, 10, 6)]) == [2, 1]
-  expect sizes_under_load([(0, 9, 99)]).is_empty()
-  expect sizes_under_load([(0, 10, 0), (1, 9, 99)]) == [2]
+test "the events of a rush's home and helpers size it, but only its own traffic makes it a rush" {
+  expect sizes_with_busy_workers([(0, 10, 16)]) == [3]
+  expect sizes_with_busy_workers([(0, 10, 0), (1, 10, 5), (2, 10, 6)]) == [2, 1]
+  expect sizes_with_busy_workers([(0, 9, 99)]).is_empty()
+  expect sizes_with_busy_workers([(0, 10, 0), (1, 9, 99)]) == [2]
 }
 
-test "a helper's load only counts in windows after the one that recruited it" {
-  expect sizes_under_load([(0, 10, 6), (0, 0, 0)]) == [2]
-  expect sizes_under_load([(1, 10, 0), (0, 10, 6)]) == [2]
-  expect sizes_under_load([(2, 10, 0), (0, 20, 0), (1, 10, 11)]) == [2, 1, 1]
+test "a helper's events only count in windows after the one that recruited it" {
+  expect sizes_with_busy_workers([(0, 10, 6), (0, 0, 0)]) == [2]
+  expect sizes_with_busy_workers([(1, 10, 0), (0, 10, 6)]) == [2]
+  expect sizes_with_busy_workers([(2, 10, 0), (0, 20, 0), (1, 10, 11)]) == [2, 1, 1]
 }
 
 // The helpers to add to w2, if the arena had this many events and these workers were silent.

@@ -12,7 +12,7 @@ pub data Report {
   window: Window,
   estimates: Map<District, Int> = Map(),  // These are never too high.
   watched: Map<District, Int> = Map(),    // These are exact, for the whole window.
-  loads: Map<WorkerId, Int> = Map(),      // the events that were steered to each worker
+  steered: Map<WorkerId, Int> = Map(),    // the events that were steered to each worker
   silent: List<WorkerId> = [],            // the workers that were silent at the window's end
 }
 
@@ -44,7 +44,7 @@ pub fn Report.about(self, districts: [District]) -> Report {
     window: @window,
     estimates: only(@estimates, districts),
     watched: only(@watched, districts),
-    loads: @loads,
+    steered: @steered,
     silent: @silent,
   }
 }
@@ -67,7 +67,7 @@ pub spec fn Report.is_part_of(self, whole: Report) -> Bool {
   @router == whole.router
     and @window == whole.window
     and @silent == whole.silent
-    and identical(@loads, whole.loads)
+    and identical(@steered, whole.steered)
     and every district: District {
       (not @watched.has(district) and not @estimates.has(district))
         or (@watched.get(district) == whole.watched.get(district)
@@ -89,14 +89,14 @@ pub spec fn Report.is_true_of(self, layout: Layout, events: [Event]) -> Bool {
 // The worker that an event was steered to, and the window in which the event happened.
 pub data Steering { worker: WorkerId, window: Window }
 
-pub spec fn times_steered(steered: [Steering], worker: WorkerId, window: Window) -> Int {
-  steered.count(steering => steering.worker == worker and steering.window == window)
+pub spec fn times_steered(steerings: [Steering], worker: WorkerId, window: Window) -> Int {
+  steerings.count(steering => steering.worker == worker and steering.window == window)
 }
 
-// No load counts more events than were steered to its worker.
-pub spec fn Report.has_real_loads(self, steered: [Steering]) -> Bool {
+// It counts no more events for a worker than were really steered to it.
+pub spec fn Report.is_true_of_steerings(self, steerings: [Steering]) -> Bool {
   every worker: WorkerId {
-    (@loads.get(worker) else 0) <= times_steered(steered, worker, @window)
+    (@steered.get(worker) else 0) <= times_steered(steerings, worker, @window)
   }
 }
 
@@ -104,11 +104,11 @@ pub type Meter {
   pub readonly window: Window,
   summary: Summary,
   watched: Map<District, Int>,
-  loads: Map<WorkerId, Int> = Map(),
+  steered: Map<WorkerId, Int> = Map(),
 }
 
 pub spec fn Meter.counters(self) -> Int { @summary.counters }
-pub spec fn Meter.load(self, worker: WorkerId) -> Int { @loads.get(worker) else 0 }
+pub spec fn Meter.steered_to(self, worker: WorkerId) -> Int { @steered.get(worker) else 0 }
 pub spec fn Meter.watches(self, district: District) -> Bool { @watched.has(district) }
 
 // How many of the district's events the meter was given, though its summary may have dropped some.
@@ -135,7 +135,7 @@ pub fn Meter.count(edit self, district: District, worker: WorkerId) {
   }
 
   if edit @watched.get(district) is some(count) { count += 1 } else { @summary.add(district) }
-  @loads.increment(worker)
+  @steered.increment(worker)
 }
 
 pub fn Meter.has_news(self) -> Bool { not @watched.is_empty() or not @summary.counts.is_empty() }
@@ -156,7 +156,7 @@ pub fn Meter.report(self, router: RouterId, silent: List<WorkerId>) -> Report {
     window: @window,
     estimates: @summary.counts,
     watched: @watched,
-    loads: @loads,
+    steered: @steered,
     silent,
   }
 }

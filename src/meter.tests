@@ -7,7 +7,7 @@ test "a watched district is counted exactly, however crowded the summary is" {
     window: 7,
     estimates: Map.of_pairs([("docks", 2)]),
     watched: Map.of_pairs([("arena", 2), ("park", 0)]),
-    loads: Map.of_pairs([(4, 6)]),
+    steered: Map.of_pairs([(4, 6)]),
     silent: [3],
   }
 }

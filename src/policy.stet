@@ -81,21 +81,22 @@ pub spec fn Policy.shows_new_traffic(
 }
 
 // How many workers a district needs, counting its home, for a window in which it had this many
-// events, and its workers were sent `load` by all districts together.
-pub spec fn Policy.workers_needed(self, events: Int, load: Int) -> Int {
+// events, and `steered` events of all districts together went to its workers.
+pub spec fn Policy.workers_needed(self, events: Int, steered: Int) -> Int {
   if events < @high or @helpers == 0 { return 0 }
   capacity = @capacity else return 1 + @helpers
-  max(1 + @helpers, max(events, load).ceil_div(capacity))
+  max(1 + @helpers, max(events, steered).ceil_div(capacity))
 }
 
 // All districts' events that were reported as steered to the home and these helpers.
-pub spec fn combined_load(
+pub spec fn combined_steered(
   home: WorkerId,
   helpers: [WorkerId],
   traffic: Traffic,
   window: Window,
 ) -> Int {
-  traffic.reported_load(home, window) + helpers.sum(worker => traffic.reported_load(worker, window))
+  traffic.reported_steered(home, window)
+    + helpers.sum(worker => traffic.reported_steered(worker, window))
 }
 
 // How many of a district's home and helpers count toward its need in the window.
@@ -126,8 +127,8 @@ pub spec fn Policy.fills_shortfall(
   chosen: [WorkerId],
 ) -> Bool {
   home = layout.home(district)
-  load = combined_load(home, earlier_helpers, traffic, window)
-  shortfall = @workers_needed(traffic.reported_total(district, window), load)
+  steered = combined_steered(home, earlier_helpers, traffic, window)
+  shortfall = @workers_needed(traffic.reported_total(district, window), steered)
     - working(home, helpers, traffic, window)
   chosen.size <= max(shortfall, 0)
     and (every worker in chosen {
@@ -144,10 +145,10 @@ pub fn Policy.can_outgrow_helpers(self) -> Bool { @capacity is not none or @time
 // The helpers to add to those that a district has, so as to meet its need in the window. A
 // worker that's reported silent doesn't count toward that, and isn't chosen.
 //
-// Only the loads of its home and `earlier_helpers`, which were recruited for earlier windows, add
+// Only the events of its home and `earlier_helpers`, which were recruited for earlier windows, add
 // to that need. Otherwise recruiting one busy worker would call for the next.
 //
-// It takes the window's least loaded workers. Ties go to those that follow the district's
+// It takes the window's least busy workers. Ties go to those that follow the district's
 // home, so that districts with different homes don't all choose the same idle workers.
 pub fn Policy.choose_helpers(
   self,
@@ -165,9 +166,10 @@ pub fn Policy.choose_helpers(
   home = layout.home(district)
   var needed = 1 + @helpers
   if @capacity is some(capacity) {
-    load = traffic.load(home, window) + earlier_helpers.sum(worker => traffic.load(worker, window))
-    prove load == combined_load(home, earlier_helpers, traffic, window)
-    needed = max(needed, max(events, load).ceil_div(capacity))
+    steered = traffic.steered_to(home, window)
+      + earlier_helpers.sum(worker => traffic.steered_to(worker, window))
+    prove steered == combined_steered(home, earlier_helpers, traffic, window)
+    needed = max(needed, max(events, steered).ceil_div(capacity))
   }
 
   serving = [home] + helpers
@@ -186,16 +188,11 @@ pub fn Policy.choose_helpers(
     if is_free(worker, home, helpers, traffic, window) { free.has(worker) }
   }
 
-  least_loaded(free, shortfall, traffic, window)
+  least_busy(free, shortfall, traffic, window)
 }
 
 // That many of the workers, or all if there are fewer. Ties go to the earlier ones.
-fn least_loaded(
-  workers: [WorkerId],
-  count: Int,
-  traffic: Traffic,
-  window: Window,
-) -> List<WorkerId> {
+fn least_busy(workers: [WorkerId], count: Int, traffic: Traffic, window: Window) -> List<WorkerId> {
   proved require count >= 0
   claim result.size == min(count, workers.size)
   claim every worker in result { workers.has(worker) }
@@ -203,5 +200,5 @@ fn least_loaded(
     every worker in workers { result.has(worker) }
   }
 
-  workers.sorted_by(worker => traffic.load(worker, window)).first_items(count).sorted()
+  workers.sorted_by(worker => traffic.steered_to(worker, window)).first_items(count).sorted()
 }

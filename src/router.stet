@@ -21,9 +21,9 @@ pub type Router {
   pub readonly routes: Map<District, Routes> = Map(),
   spread_districts: Set<District> = Set(),  // those whose routes are spread
   pub readonly lead: Lead,
-  reported_through: Window = -1,                        // the last window that the meter finished
-  given: ProofOnly<List<Event>> = proof_only([]),       // every event, from before any restart too
-  steered: ProofOnly<List<Steering>> = proof_only([]),  // where each of them went
+  reported_through: Window = -1,  // the last window that the meter finished
+  given: ProofOnly<List<Event>> = proof_only([]),  // every event, from before any restart too
+  steerings: ProofOnly<List<Steering>> = proof_only([]),  // where each of them went
 
   // These are lost in a restart.
   meter: Meter,
@@ -42,7 +42,7 @@ pub type Router {
     }
   }
   claim every worker: WorkerId {
-    @meter.load(worker) <= times_steered(@steered, worker, @meter.window)
+    @meter.steered_to(worker) <= times_steered(@steerings, worker, @meter.window)
   }
   claim every event in @given { event.at / @layout.window_length <= @meter.window }
   claim @meter.counters() == @policy.counters
@@ -60,7 +60,7 @@ pub type Router {
       }
     }
   }
-  claim every method except [route] { @given == old @given and @steered == old @steered }
+  claim every method except [route] { @given == old @given and @steerings == old @steerings }
 
   // Only a message can add to the reports that it holds.
   claim every method except [handle, review] {
@@ -151,7 +151,7 @@ pub fn Router.advance(edit self, now: Millis, waits: Waits) -> List<Message> {
       and report.router == @id
       and report.window == @reported_through
       and report.is_true_of(@layout, @given)
-      and report.has_real_loads(@steered)
+      and report.is_true_of_steerings(@steerings)
   }
 
   // A report names just the workers that were silent at its window's end.
@@ -231,7 +231,7 @@ pub fn Router.route(edit self, now: Millis, event: Event, waits: Waits) -> Messa
   require @reported_through < @layout.window_at(event.at) <= @meter.window
   claim @given == old @given + [event]
   claim result is :to_worker(worker, _)
-    and @steered == old @steered + [Steering { worker, window: @layout.window_at(event.at) }]
+    and @steerings == old @steerings + [Steering { worker, window: @layout.window_at(event.at) }]
   claim @is_addressed_to_holder(result, event)
 
   // Routing an event moves no request, and only a helper that has joined is given a new one.
@@ -287,7 +287,7 @@ pub fn Router.route(edit self, now: Millis, event: Event, waits: Waits) -> Messa
   // Without a capacity, every worker's load stays at 0, so they all take turns.
   if @policy.capacity is not none { @sent.get_or_insert(worker, 0) += 1 }
   @given = proof_only(@given + [event])
-  @steered = proof_only(@steered + [Steering { worker, window: @layout.window_at(event.at) }])
+  @steerings = proof_only(@steerings + [Steering { worker, window: @layout.window_at(event.at) }])
   :to_worker(worker, body)
 }
 
@@ -417,7 +417,8 @@ fn Router.districts_to_review(self, report: Report) -> List<District> {
   if report.silent.is_empty() {
     if @policy.capacity is none { return report.districts() }
 
-    // Its loads count toward every rush, even one that only other routers have reported on.
+    // The events that it steered count toward every rush, even one that only other routers have
+    // reported on.
     return Set.of(report.districts()).union(@lead.spread_districts).keys()
   }
 

@@ -246,7 +246,7 @@ fn random_report(
   }
 
   for worker in 0..8 {
-    if rng.below(2) == 0 { report.loads[worker] = rng.between(1, 12) }
+    if rng.below(2) == 0 { report.steered[worker] = rng.between(1, 12) }
     if rng.below(10) == 0 { report.silent.push(worker) }
   }
 

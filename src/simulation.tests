@@ -337,11 +337,11 @@ test "no worker's outage delays a withdrawal" (seed: Int) {
   }
 }
 
-// A district's size, counting the home, for its own traffic in a window and its workers' load.
-fn true_need(traffic: Int, load: Int, policy: Policy) -> Int {
+// A district's size, counting the home, for its own traffic in a window and its workers' events.
+fn true_need(traffic: Int, steered: Int, policy: Policy) -> Int {
   if traffic < policy.high { return 0 }
   var workers = 1 + policy.helpers
-  while policy.capacity is some(capacity) and workers * capacity < max(traffic, load) {
+  while policy.capacity is some(capacity) and workers * capacity < max(traffic, steered) {
     workers += 1
   }
 
@@ -350,7 +350,7 @@ fn true_need(traffic: Int, load: Int, policy: Policy) -> Int {
 
 // The window's events, of any district, that went to the rush's home or to the helpers of its
 // earlier windows. They only count if their router sent the lead a report on that window.
-fn true_load(observer: Observer, layout: Layout, rush: Rush, window: Int) -> Int {
+fn true_steered(observer: Observer, layout: Layout, rush: Rush, window: Int) -> Int {
   district = rush.id.district
   earlier = recruitments(rush).filter(recruitment => recruitment.window < window)
   workers = [layout.home(district)] + earlier.flat_map(recruitment => recruitment.helpers)
@@ -373,9 +373,9 @@ test "no helper is recruited beyond the real need, once silent workers are left 
       serving += recruitment.helpers
       silent =
         observer.reported_silent(setup.layout.lead(district), recruitment.window, recruitment.at)
-      load = true_load(observer, setup.layout, rush, recruitment.window)
+      steered = true_steered(observer, setup.layout, rush, recruitment.window)
       expect serving.count(worker => not silent.has(worker))
-        <= true_need(true_traffic(events, district, recruitment.window), load, setup.policy)
+        <= true_need(true_traffic(events, district, recruitment.window), steered, setup.policy)
     }
 
     expect Set.of(serving).size == serving.size and rush.helpers == serving[1..].sorted()
@@ -393,8 +393,8 @@ test "without faults, a rush grows to each window's need as soon as it's reporte
     var need = 0
     for window in rush.recruited.window..=(try rush.withdrawn).window {
       traffic = true_traffic(events, rush.id.district, window)
-      load = true_load(observer, setup.layout, rush, window)
-      need = max(need, true_need(traffic, load, setup.policy))
+      steered = true_steered(observer, setup.layout, rush, window)
+      need = max(need, true_need(traffic, steered, setup.policy))
       so_far = recruitments(rush).filter(recruitment => recruitment.at <= (window + 1) * 100 + 1)
       expect 1 + so_far.sum(recruitment => recruitment.helpers.size)
         == min(need, setup.layout.workers)

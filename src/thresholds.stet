@@ -6,7 +6,7 @@ import ./layout { Layout, Window }
 import ./lead { Lead }
 import ./messages { Message }
 import ./meter { Steering, times_steered }
-import ./policy { combined_load }
+import ./policy { combined_steered }
 import ./traffic { Traffic }
 
 // `feeds` has each router's events.
@@ -38,14 +38,14 @@ pub proof fn recruits_only_for_a_real_rush(
   }
 }
 
-// `steered` has where each router sent its events.
-spec fn real_load(steered: [List<Steering>], worker: WorkerId, window: Window) -> Int {
-  range_list(0, steered.size).sum(router => times_steered(steered[router], worker, window))
+// `steerings` has where each router sent its events.
+spec fn real_steered(steerings: [List<Steering>], worker: WorkerId, window: Window) -> Int {
+  range_list(0, steerings.size).sum(router => times_steered(steerings[router], worker, window))
 }
 
-spec fn holds_real_loads(traffic: Traffic, steered: [List<Steering>]) -> Bool {
-  steered.size == traffic.routers and every _, report in traffic.reports {
-    0 <= report.router < steered.size and report.has_real_loads(steered[report.router])
+spec fn holds_true_steering(traffic: Traffic, steerings: [List<Steering>]) -> Bool {
+  steerings.size == traffic.routers and every _, report in traffic.reports {
+    0 <= report.router < steerings.size and report.is_true_of_steerings(steerings[report.router])
   }
 }
 
@@ -53,7 +53,7 @@ pub proof fn recruits_no_more_than_real_events_need(
   lead: Lead,
   traffic: Traffic,
   feeds: [List<Event>],
-  steered: [List<Steering>],
+  steerings: [List<Steering>],
   district: District,
   window: Window,
   recruits: Int,
@@ -62,11 +62,11 @@ pub proof fn recruits_no_more_than_real_events_need(
   spec earlier = lead.earlier_helpers(district, window)
 
   require holds_true_reports(traffic, lead.layout, feeds),
-    holds_real_loads(traffic, steered),
+    holds_true_steering(traffic, steerings),
     lead.has_use_for(
       recruits,
       traffic.reported_total(district, window),
-      combined_load(home, earlier, traffic, window),
+      combined_steered(home, earlier, traffic, window),
       traffic,
       district,
       window,
@@ -75,7 +75,8 @@ pub proof fn recruits_no_more_than_real_events_need(
   claim lead.has_use_for(
     recruits,
     real_traffic(lead.layout, feeds, district, window),
-    real_load(steered, home, window) + earlier.sum(worker => real_load(steered, worker, window)),
+    real_steered(steerings, home, window)
+      + earlier.sum(worker => real_steered(steerings, worker, window)),
     traffic,
     district,
     window,
@@ -84,19 +85,19 @@ pub proof fn recruits_no_more_than_real_events_need(
   prove traffic.reported_total(district, window)
     <= real_traffic(lead.layout, feeds, district, window)
   prove every worker: WorkerId {
-    traffic.reported_load(worker, window) <= real_load(steered, worker, window)
+    traffic.reported_steered(worker, window) <= real_steered(steerings, worker, window)
   } by {
     sum_le(
       range_list(0, traffic.routers),
-      router => traffic.reports.get((window, router))?.loads.get(worker) else 0,
-      router => times_steered(steered[router], worker, window),
+      router => traffic.reports.get((window, router))?.steered.get(worker) else 0,
+      router => times_steered(steerings[router], worker, window),
     )
   }
 
   sum_le(
     earlier,
-    worker => traffic.reported_load(worker, window),
-    worker => real_load(steered, worker, window),
+    worker => traffic.reported_steered(worker, window),
+    worker => real_steered(steerings, worker, window),
   )
 }
 

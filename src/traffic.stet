@@ -7,7 +7,7 @@ import ./meter { Report }
 pub type Traffic {
   pub readonly routers: Positive,
   pub readonly reports: Map<(Window, RouterId), Report> = Map(),
-  loads: Map<Window, Map<WorkerId, Int>> = Map(),  // added up once, since each review needs many
+  steered: Map<Window, Map<WorkerId, Int>> = Map(),  // added up once, since each review needs many
   size_after_sweep: Size = 0,
 }
   // No report is taken for another window's, or another router's.
@@ -16,7 +16,7 @@ pub type Traffic {
   }
   claim every window: Window {
     every worker: WorkerId {
-      (@loads.get(window)?.get(worker) else 0) == @reported_load(worker, window)
+      (@steered.get(window)?.get(worker) else 0) == @reported_steered(worker, window)
     }
   }
   claim every method { @routers == old @routers }
@@ -31,29 +31,29 @@ pub fn Traffic.add(edit self, report: Report) {
   }
 
   @reports[(report.window, report.router)] = report
-  add_loads(edit @loads.get_or_insert(report.window, Map()), report.loads)
+  add_steered(edit @steered.get_or_insert(report.window, Map()), report.steered)
   prove every window: Window {
     every worker: WorkerId {
-      @reported_load(worker, window)
-        == (old self).reported_load(worker, window)
-          + if window == report.window { report.loads.get(worker) else 0 } else { 0 }
+      @reported_steered(worker, window)
+        == (old self).reported_steered(worker, window)
+          + if window == report.window { report.steered.get(worker) else 0 } else { 0 }
     }
   } by {
     sum_differs_at(
       range_list(0, @routers),
       report.router,
-      router => @reports.get((window, router))?.loads.get(worker) else 0,
-      router => (old @reports).get((window, router))?.loads.get(worker) else 0,
+      router => @reports.get((window, router))?.steered.get(worker) else 0,
+      router => (old @reports).get((window, router))?.steered.get(worker) else 0,
     )
   }
 }
 
-fn add_loads(edit totals: Map<WorkerId, Int>, loads: Map<WorkerId, Int>) {
+fn add_steered(edit totals: Map<WorkerId, Int>, steered: Map<WorkerId, Int>) {
   claim every worker: WorkerId {
-    (totals.get(worker) else 0) == ((old totals).get(worker) else 0) + (loads.get(worker) else 0)
+    (totals.get(worker) else 0) == ((old totals).get(worker) else 0) + (steered.get(worker) else 0)
   }
 
-  for worker, events in loads { totals.get_or_insert(worker, 0) += events }
+  for worker, events in steered { totals.get_or_insert(worker, 0) += events }
 }
 
 // A sweep visits every report, so it waits until their number has doubled.
@@ -63,7 +63,7 @@ pub fn Traffic.forget_before(edit self, window: Window) {
 
   if @reports.size < 2 * @size_after_sweep { return }
   @reports.retain((_, report) => report.window >= window)
-  @loads.retain((held, _) => held >= window)
+  @steered.retain((held, _) => held >= window)
   @size_after_sweep = @reports.size
 }
 
@@ -89,15 +89,15 @@ pub fn Traffic.at_least(self, district: District, window: Window) -> Int {
   total
 }
 
-pub spec fn Traffic.reported_load(self, worker: WorkerId, window: Window) -> Int {
-  range_list(0, @routers).sum(router => @reports.get((window, router))?.loads.get(worker) else 0)
+pub spec fn Traffic.reported_steered(self, worker: WorkerId, window: Window) -> Int {
+  range_list(0, @routers).sum(router => @reports.get((window, router))?.steered.get(worker) else 0)
 }
 
-// The worker was sent at least this many events in the window.
-pub fn Traffic.load(self, worker: WorkerId, window: Window) -> Int {
-  claim result == @reported_load(worker, window)
+// At least this many events were steered to the worker in the window.
+pub fn Traffic.steered_to(self, worker: WorkerId, window: Window) -> Int {
+  claim result == @reported_steered(worker, window)
 
-  @loads.get(window)?.get(worker) else 0
+  @steered.get(window)?.get(worker) else 0
 }
 
 pub spec fn Traffic.shows_silent(self, worker: WorkerId, window: Window) -> Bool {

@@ -22,10 +22,10 @@ test "a missing report or an estimate can show a rush, but not quiet" {
 test "old windows are forgotten" {
   var traffic = Traffic(1)
   for window in 4..=5 {
-    traffic.add(Report { router: 0, window, loads: Map.of_pairs([(2, 9)]) })
+    traffic.add(Report { router: 0, window, steered: Map.of_pairs([(2, 9)]) })
   }
 
   traffic.forget_before(5)
 
-  expect traffic.load(2, 4) == 0 and traffic.load(2, 5) == 9
+  expect traffic.steered_to(2, 4) == 0 and traffic.steered_to(2, 5) == 9
 }

@@ -5,6 +5,7 @@ import ./events { District, Event, Millis, RequestId }
 import ./layout { Layout, Positive, Window }
 import ./messages { Message, RushId, Term, WorkerMessage, to_every_router }
 
+// What a worker has taken, for its row of the output. No decision depends on it.
 pub type Load {
   pub readonly capacity: Positive?,
   pub readonly events: Int = 0,
