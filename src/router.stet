@@ -8,6 +8,7 @@ import ./messages { Message, RouterMessage, Term, WorkerMessage }
 import ./meter { Meter, Report, Steering, times_steered }
 import ./policy { Policy }
 import ./routes { Holder, Routes, after_ending }
+import ./sharing { Sharing }
 import ./traffic { Traffic }
 import ./waits { Waits }
 
@@ -28,7 +29,7 @@ pub type Router {
   // These are lost in a restart.
   meter: Meter,
   traffic: Traffic,
-  sent: Map<WorkerId, Size> = Map(),  // the events sent in the meter's window, even a backlog's
+  sharing: Sharing,
 }
   // A spread district is watched even if no helper has joined, or its lead could never fold it.
   claim every district: District { @spread_districts.has(district) == @is_spread(district) }
@@ -118,6 +119,7 @@ pub fn Router.new(id: RouterId, layout: Layout, policy: Policy, patience: Millis
     lead: Lead(layout, policy),
     meter: Meter(0, policy.counters, []),
     traffic: Traffic(layout.routers),
+    sharing: Sharing(policy.capacity),
   }
 }
 
@@ -130,7 +132,7 @@ pub fn Router.restart(edit self, now: Millis) {
   // It has missed part of this window, so it can't vouch for any district until the next.
   @meter = Meter(@layout.window_at(now), @policy.counters, [])
   @traffic = Traffic(@layout.routers)
-  @sent.clear()
+  @sharing.begin_again()
 }
 
 // When the next report is due. An idle router needs no alarm.
@@ -193,7 +195,7 @@ pub fn Router.advance(edit self, now: Millis, waits: Waits) -> List<Message> {
   report = @meter.report(@id, waits.silent_workers(@layout.end_of(@meter.window)))
   @reported_through = report.window
   @meter = Meter(window, @policy.counters, @spread_districts.keys())
-  @sent.clear()
+  @sharing.begin_again()
   if @layout.is_fully_fed(report.window) { to_leads(@layout, report) } else { [] }
 }
 
@@ -270,10 +272,7 @@ pub fn Router.route(edit self, now: Millis, event: Event, waits: Waits) -> Messa
 
   home = @layout.home(event.district)
   edit routes = @routes.get_or_insert(event.district, Routes())
-  holder = routes.steer(event.id, home, other => {
-    if waits.is_silent(:worker(other), now) { none } else { @sent.get(other) else 0 }
-  })
-
+  holder = routes.steer(event.id, home, @sharing, other => waits.is_silent(:worker(other), now))
   (worker, body) = match holder {
     :home if event.kind == :request and routes.has_moved_home(event.id) =>
       (home, WorkerMessage.stale(event))
@@ -281,11 +280,12 @@ pub fn Router.route(edit self, now: Millis, event: Event, waits: Waits) -> Messa
     :helper(helper, term) => (helper, WorkerMessage.help_with(event, term))
   }
 
-  // The backlog after a restart would look like a rush if it were all counted now.
+  // These two counts differ over the backlog after a restart. The meter leaves out events of
+  // earlier windows, which would look like a rush to a lead. Sharing counts them, since the
+  // worker has to take them now.
   if @layout.window_at(event.at) == @meter.window { @meter.count(event.district, worker) }
+  @sharing.count_sent(worker)
 
-  // Without a capacity, every worker's load stays at 0, so they all take turns.
-  if @policy.capacity is not none { @sent.get_or_insert(worker, 0) += 1 }
   @given = proof_only(@given + [event])
   @steerings = proof_only(@steerings + [Steering { worker, window: @layout.window_at(event.at) }])
   :to_worker(worker, body)

@@ -2,6 +2,7 @@
 import ./address { WorkerId }
 import ./events { RequestId }
 import ./messages { Term }
+import ./sharing { Sharing }
 
 pub type Holder = home | helper(WorkerId, Term)
 
@@ -33,12 +34,13 @@ pub fn Routes.has_moved_home(self, id: RequestId) -> Bool {
 }
 
 // A request's first event, of whatever kind, chooses its holder. So a request goes where the
-// cancellation that overtook it went. `load` is none for a worker that's silent.
+// cancellation that overtook it went.
 pub fn Routes.steer(
   edit self,
   id: RequestId,
   home: WorkerId,
-  load: fn(WorkerId) -> Size?,
+  sharing: Sharing,
+  is_silent: fn(WorkerId) -> Bool,
 ) -> Holder {
   claim if (old self).holder(id) is some(holder) { result == holder }
   claim @holder(id) == result
@@ -50,11 +52,11 @@ pub fn Routes.steer(
     term == @term and @helpers.has(worker)
   }
 
-  // It goes to one with the least load of those that aren't silent, or home if they all are.
+  // Of those that aren't silent, it goes to one that's preferred most, or home if they all are.
   claim if (old self).holder(id) is none {
     worker = if result is :helper(helper, _) { helper } else { home }
-    (result is :home or load(worker) is not none) and every other in @helpers + [home] {
-      if load(other) is some(its_load) { load(worker) is some(least) and least <= its_load }
+    (result is :home or not is_silent(worker)) and every other in @helpers + [home] {
+      if not is_silent(other) { not is_silent(worker) and not sharing.prefers(other, worker) }
     }
   }
 
@@ -63,7 +65,7 @@ pub fn Routes.steer(
   if @holder(id) is some(holder) { return holder }
   proof everyone_gets_a_turn(self, home)
   var chosen = Holder.home
-  if @next_turn(home, load) is some(turn) {
+  if @next_turn(home, sharing, is_silent) is some(turn) {
     if @helper_at(turn) is some(worker) { chosen = :helper(worker, @term) }
     @turns = turn + 1
   }
@@ -90,32 +92,50 @@ proof fn everyone_gets_a_turn(routes: Routes, home: WorkerId) {
   }
 }
 
-// The next turn of a worker with the least load, or none if they're all silent.
-fn Routes.next_turn(self, home: WorkerId, load: fn(WorkerId) -> Size?) -> Size? {
-  claim if result is some(turn) { load(@helper_at(turn) else home) is not none }
-  claim every other in @turns..@turns + @helpers.size + 1 {
-    if load(@helper_at(other) else home) is some(its_load) {
-      result is some(turn) and load(@helper_at(turn) else home) is some(least) and least <= its_load
+// The next turn of a worker that may have a new request, or none if they're all silent.
+fn Routes.next_turn(
+  self,
+  home: WorkerId,
+  sharing: Sharing,
+  is_silent: fn(WorkerId) -> Bool,
+) -> Size? {
+  claim if result is some(turn) { not is_silent(@helper_at(turn) else home) }
+  claim every other_turn in @turns..@turns + @helpers.size + 1 {
+    other = @helper_at(other_turn) else home
+    if not is_silent(other) {
+      result is some(turn) and not sharing.prefers(other, @helper_at(turn) else home)
     }
   }
 
-  var best: Size? = none, least = 0
+  var best: Size? = none, fewest = 0
   for turn in @turns..@turns + @helpers.size + 1 {
-    // `least` is the load at `best`.
-    invariant if best is some(chosen) { load(@helper_at(chosen) else home) == least }
+    // `fewest` is what the worker at `best` was sent.
+    invariant if best is some(chosen) {
+      worker = @helper_at(chosen) else home
+      not is_silent(worker)
+        and sharing is :by_fewest_sent(sent)
+        and (sent.get(worker) else 0) == fewest
+    }
 
-    // No turn so far has had less.
-    invariant every other in @turns..turn {
-      if load(@helper_at(other) else home) is some(its_load) {
-        best is not none and least <= its_load
+    // No turn so far is preferred to it.
+    invariant every other_turn in @turns..turn {
+      other = @helper_at(other_turn) else home
+      if not is_silent(other) {
+        best is some(chosen) and not sharing.prefers(other, @helper_at(chosen) else home)
       }
     }
 
-    own = load(@helper_at(turn) else home) else continue
-    if own == 0 { return turn }
-    if best is none or own < least {
+    worker = @helper_at(turn) else home
+    if is_silent(worker) { continue }
+    events = match sharing {
+      :by_turns => return turn
+      :by_fewest_sent(sent) => sent.get(worker) else 0
+    }
+
+    if events == 0 { return turn }
+    if best is none or events < fewest {
       best = turn
-      least = own
+      fewest = events
     }
   }
 
