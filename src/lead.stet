@@ -4,45 +4,8 @@ import ./events { District, Millis }
 import ./layout { Layout, Window }
 import ./messages { Message, RushId, to_every_router }
 import ./policy { Policy, combined_steered, working }
+import ./rush { Decision, Rush }
 import ./traffic { Traffic }
-
-// When something was decided, and the window whose traffic decided it.
-pub data Decision { at: Millis, window: Window }
-
-// Helpers that were recruited together, when that was, and the window whose traffic needed them.
-pub data Recruitment { at: Millis, window: Window, helpers: List<WorkerId> }
-
-pub data Rush {
-  id: RushId,
-  helpers: List<WorkerId>,  // all of them, in number order
-  recruited: Recruitment,
-  added: List<Recruitment> = [],
-  withdrawn: Decision? = none,
-}
-
-// The window is later than each one that recruited helpers.
-fn Rush.was_staffed_before(self, window: Window) -> Bool {
-  @recruited.window < window and @added.all(addition => addition.window < window)
-}
-
-// The helpers that were recruited for windows before this one.
-spec fn Rush.earlier_helpers(self, window: Window) -> [WorkerId] {
-  ([@recruited] + @added)
-    .filter(recruitment => recruitment.window < window)
-    .flat_map(recruitment => recruitment.helpers)
-}
-
-fn Rush.list_earlier_helpers(self, window: Window) -> List<WorkerId> {
-  claim result == @earlier_helpers(window)
-
-  var helpers = List<WorkerId>()
-  if @recruited.window < window { helpers.extend(@recruited.helpers) }
-  for addition in @added {
-    if addition.window < window { helpers.extend(addition.helpers) }
-  }
-
-  helpers
-}
 
 pub type Lead {
   pub readonly layout: Layout,
@@ -56,16 +19,17 @@ pub type Lead {
     every term, rush in rushes {
       rush.id.district == district
         and rush.id.term == term
-        and (term == rushes.size - 1 or rush.withdrawn is not none)
+        and (term == rushes.size - 1 or rush.withdrawal is not none)
     }
   }
 
   // A withdrawal's window comes after all that recruited for its rush, and before the next's first.
   claim every _, rushes in @rushes {
     every term, rush in rushes {
-      if rush.withdrawn is some(withdrawn) {
-        rush.was_staffed_before(withdrawn.window)
-          and (term == rushes.size - 1 or withdrawn.window < rushes[term + 1].recruited.window)
+      if rush.withdrawal is some(withdrawal) {
+        rush.was_staffed_before(withdrawal.window)
+          and (term == rushes.size - 1
+            or withdrawal.window < rushes[term + 1].first_recruitment().window)
       }
     }
   }
@@ -75,15 +39,15 @@ pub type Lead {
 pub spec fn Lead.latest(self, district: District) -> Rush? { @rushes.get(district)?.last() }
 
 pub spec fn Lead.is_spread(self, district: District) -> Bool {
-  @latest(district) is some(rush) and rush.withdrawn is none
+  @latest(district) is some(rush) and rush.withdrawal is none
 }
 
 pub spec fn Lead.helpers(self, district: District) -> [WorkerId] {
-  if @latest(district) is some(rush) and rush.withdrawn is none { rush.helpers } else { [] }
+  if @latest(district) is some(rush) and rush.withdrawal is none { rush.helpers } else { [] }
 }
 
 pub spec fn Lead.earlier_helpers(self, district: District, window: Window) -> [WorkerId] {
-  if @latest(district) is some(rush) and rush.withdrawn is none {
+  if @latest(district) is some(rush) and rush.withdrawal is none {
     rush.earlier_helpers(window)
   } else {
     []
@@ -107,15 +71,15 @@ pub spec fn Lead.has_use_for(
 // The window is later than those behind the district's last decisions.
 pub spec fn Lead.is_news(self, district: District, window: Window) -> Bool {
   rush = @latest(district) else return true
-  withdrawn = rush.withdrawn else return rush.was_staffed_before(window)
-  window > withdrawn.window
+  withdrawal = rush.withdrawal else return rush.was_staffed_before(window)
+  window > withdrawal.window
 }
 
 // Whether the window is no later than the one behind the district's last withdrawal.
 fn Lead.is_over(self, district: District, window: Window) -> Bool {
   rushes = @rushes.get(district) else return false
-  rushes.last_where(rush => rush.withdrawn is not none)?.withdrawn is some(withdrawn)
-    and window <= withdrawn.window
+  rushes.last_where(rush => rush.withdrawal is not none)?.withdrawal is some(withdrawal)
+    and window <= withdrawal.window
 }
 
 // The message is an order that the reports call for, about the very district that it names.
@@ -133,16 +97,14 @@ pub fn Lead.new(layout: Layout, policy: Policy) -> Lead { Lead { layout, policy 
 
 pub fn Lead.history(self) -> List<Rush> { @rushes.values().flat_map(rushes => rushes) }
 
-pub spec fn Rush.last_recruitment(self) -> Recruitment { @added.last() else @recruited }
-spec fn Recruitment.decision(self) -> Decision { Decision { at: @at, window: @window } }
-
 // A rush's newest helpers are each recruited, and every router hears if they're its first. Its
 // withdrawal goes to all its helpers and routers.
 pub spec fn are_orders_for(messages: [Message], rush: Rush, layout: Layout) -> Bool {
-  has_ended = rush.withdrawn is not none
-  helpers = if has_ended { rush.helpers } else { rush.last_recruitment().helpers }
+  has_ended = rush.withdrawal is not none
+  helpers = if has_ended { rush.helpers } else { rush.last_decision().helpers }
   count = helpers.size
-  messages.size == count + (if has_ended or rush.added.is_empty() { layout.routers } else { 0 })
+  messages.size
+      == count + (if has_ended or rush.recruitments.size == 1 { layout.routers } else { 0 })
     and every at, message in messages {
       match message {
         :to_worker(to, :recruit(id)) => not has_ended and id == rush.id and helpers.get(at) == to
@@ -191,7 +153,7 @@ pub fn Lead.review(
   claim if result is [:to_worker(_, :recruit(_)), ..] {
     @latest(district) is some(rush)
       and (old self).has_use_for(
-        rush.last_recruitment().helpers.size,
+        rush.last_decision().helpers.size,
         traffic.reported_total(district, window),
         combined_steered(
           @layout.home(district),
@@ -206,10 +168,10 @@ pub fn Lead.review(
   }
 
   // It recruits just the shortfall, and a rush keeps all of its helpers until it's withdrawn.
-  claim if @latest(district) is some(rush) and rush.withdrawn is none {
+  claim if @latest(district) is some(rush) and rush.withdrawal is none {
     before = (old self).helpers(district)
     earlier = (old self).earlier_helpers(district, window)
-    chosen = if result.is_empty() { [] } else { rush.last_recruitment().helpers }
+    chosen = if result.is_empty() { [] } else { rush.last_decision().helpers }
     is_fixed =
       (old self).is_spread(district) and @policy.capacity is none and @policy.timeout is none
     is_right = if is_fixed or (old self).is_over(district, window) {
@@ -229,7 +191,8 @@ pub fn Lead.review(
   } else {
     @latest(district) is some(rush)
       and rush.id.district == district
-      and (rush.withdrawn else rush.last_recruitment().decision()) == Decision { at: now, window }
+      and rush.last_decision().at == now
+      and rush.last_decision().window == window
       and are_orders_for(result, rush, @layout)
   }
 
@@ -237,8 +200,10 @@ pub fn Lead.review(
   claim if (old self).latest(district) is some(before)
       and @is_spread(district) != (old self).is_spread(district) {
     @latest(district) is some(rush)
-      and if before.withdrawn is none {
-        rush.id == before.id and rush.helpers == before.helpers
+      and if before.withdrawal is none {
+        rush.id == before.id
+          and rush.helpers == before.helpers
+          and rush.last_decision().helpers == before.helpers
       } else {
         rush.id.term == before.id.term + 1
       }
@@ -251,12 +216,12 @@ pub fn Lead.review(
   // A late report mustn't bring back a rush that's over, or add to the next one.
   if @is_over(district, window) { return [] }
   var helpers = List<WorkerId>(), earlier_helpers = List<WorkerId>()
-  if @rushes.get(district)?.last() is some(latest) and latest.withdrawn is none {
+  if @rushes.get(district)?.last() is some(latest) and latest.withdrawal is none {
     // Nor may it withdraw the helpers that a newer one recruited.
     if latest.was_staffed_before(window) {
       edit holdup = @holdups.get_or_insert(district, window)
       if @policy.has_cooled(@layout, traffic, district, window, now, edit holdup) {
-        return @withdraw(district, Decision { at: now, window })
+        return @withdraw(district, Decision { at: now, window, helpers: latest.helpers })
       }
     }
 
@@ -267,21 +232,21 @@ pub fn Lead.review(
 
   chosen = @policy.choose_helpers(@layout, traffic, district, window, helpers, earlier_helpers)
   if chosen.is_empty() { return [] }
-  @recruit(district, Recruitment { at: now, window, helpers: chosen })
+  @recruit(district, Decision { at: now, window, helpers: chosen })
 }
 
 // Adds to the district's rush, or begins one.
-fn Lead.recruit(edit self, district: District, recruitment: Recruitment) -> List<Message> {
+fn Lead.recruit(edit self, district: District, recruitment: Decision) -> List<Message> {
   proved require not @is_over(district, recruitment.window)
 
   var notices = List<Message>()
   edit rushes = @rushes.get_or_insert(district, [])
-  if edit rushes.last() is some(rush) and rush.withdrawn is none {
+  if edit rushes.last() is some(rush) and rush.withdrawal is none {
     rush.helpers = (rush.helpers + recruitment.helpers).sorted()
-    rush.added.push(recruitment)
+    rush.recruitments.push(recruitment)
   } else {
     id = RushId { district, term: rushes.size }
-    rushes.push(Rush { id, helpers: recruitment.helpers, recruited: recruitment })
+    rushes.push(Rush { id, helpers: recruitment.helpers, recruitments: [recruitment] })
     @spread_districts.add(district)
     notices = to_every_router(@layout, :begin(id))
   }
@@ -294,7 +259,7 @@ fn Lead.withdraw(edit self, district: District, decision: Decision) -> List<Mess
   proved require @is_spread(district), @is_news(district, decision.window)
 
   edit rush = @rushes[district].last() else panic("a district that's spread has a rush")
-  rush.withdrawn = decision
+  rush.withdrawal = decision
   @spread_districts.swap_remove(district)
   rush.helpers.map(worker => Message.to_worker(worker, :withdraw(rush.id)))
     + to_every_router(@layout, :withdraw(rush.id))

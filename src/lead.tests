@@ -17,7 +17,8 @@ fn rushes_after(counts: [(Window, Int)], policy: Policy, layout: Layout) -> List
 
 // The windows that decided each rush.
 fn decisions(counts: [(Window, Int)], policy: Policy = rules) -> List<(Window, Window?)> {
-  rushes_after(counts, policy, cluster).map(rush => (rush.recruited.window, rush.withdrawn?.window))
+  rushes_after(counts, policy, cluster)
+    .map(rush => (rush.first_recruitment().window, rush.withdrawal?.window))
 }
 
 fn in_order(counts: [Int]) -> List<(Window, Window?)> {
@@ -67,7 +68,7 @@ test "the helpers are the least busy workers, apart from the home" {
 // How many helpers each of each rush's recruitments took, if ten workers have a capacity of 5.
 fn sizes(counts: [(Window, Int)]) -> List<List<Int>> {
   rushes = rushes_after(counts, Policy { ..rules, capacity: 5 }, Layout { ..cluster, workers: 10 })
-  rushes.map(rush => ([rush.recruited] + rush.added).map(recruitment => recruitment.helpers.size))
+  rushes.map(rush => rush.recruitments.map(recruitment => recruitment.helpers.size))
 }
 
 test "a rush gets the chosen number of helpers, or more if its traffic needs them" {
@@ -125,7 +126,7 @@ fn sizes_with_busy_workers(reports: [(Window, Int, Int)]) -> List<Int> {
     _ = lead.review(300, traffic, "arena", window)
   }
 
-  recruitments = lead.history().flat_map(rush => [rush.recruited] + rush.added)
+  recruitments = lead.history().flat_map(rush => rush.recruitments)
   recruitments.map(recruitment => recruitment.helpers.size)
 }
 

@@ -2,7 +2,7 @@
 import unicode
 import ./address { Address, WorkerId }
 import ./events { District, Millis, format_time }
-import ./lead { Rush }
+import ./rush { Rush }
 import ./simulation { Simulation }
 
 pub fn describe(simulation: Simulation) -> Text {
@@ -20,13 +20,13 @@ fn timeline(rushes: [Rush]) -> Text {
   var changes = List<(Millis, District, Text)>()
   for rush in rushes {
     district = rush.id.district
-    changes.push((rush.recruited.at, district, "recruited {labels(rush.recruited.helpers)}"))
-    for addition in rush.added {
-      changes.push((addition.at, district, "added {labels(addition.helpers)}"))
+    for index, recruitment in rush.recruitments {
+      verb = if index == 0 { "recruited" } else { "added" }
+      changes.push((recruitment.at, district, "{verb} {labels(recruitment.helpers)}"))
     }
 
-    if rush.withdrawn is some(withdrawn) {
-      changes.push((withdrawn.at, district, "withdrew {labels(rush.helpers)}"))
+    if rush.withdrawal is some(withdrawal) {
+      changes.push((withdrawal.at, district, "withdrew {labels(withdrawal.helpers)}"))
     }
   }
 
@@ -39,7 +39,7 @@ fn timeline(rushes: [Rush]) -> Text {
 }
 
 fn districts(simulation: Simulation) -> Text {
-  under_way = simulation.rushes().filter(rush => rush.withdrawn is none)
+  under_way = simulation.rushes().filter(rush => rush.withdrawal is none)
   helpers = Map.of(under_way, rush => (rush.id.district, rush.helpers))
   var rows: List<List<Text>> = [["district", "waiting", "workers"]]
   for (district, waiting) in simulation.waiting().into_list().sorted() {

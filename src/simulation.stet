@@ -2,11 +2,11 @@
 import ./address { Address }
 import ./events { District, Event, Millis }
 import ./layout { Layout }
-import ./lead { Rush }
 import ./network { Faults, Network }
 import ./node { Input, Node }
 import ./outages { Outage }
 import ./policy { Policy }
+import ./rush { Rush }
 import ./worker { Worker }
 
 pub data Setup { layout: Layout, policy: Policy, faults: Faults, outages: List<Outage>, seed: Int }
@@ -105,7 +105,7 @@ pub fn Simulation.rushes(self) -> List<Rush> {
     if host.node.role is :router(router) { rushes += router.lead.history() }
   }
 
-  rushes.sorted_by(rush => rush.recruited.at)
+  rushes.sorted_by(rush => rush.first_recruitment().at)
 }
 
 fn Simulation.schedule(edit self, at: Millis, address: Address, take happening: Happening) {

@@ -2,7 +2,6 @@
 import random
 import ./book { Book }
 import ./events { Kind, RequestId }
-import ./lead { Recruitment }
 import ./messages { RushId }
 import ./observer { Observer }
 import ./outages { RandomOutages }
@@ -85,8 +84,6 @@ fn either_setup(edit rng: random.Rng) -> Setup {
   setup = random_setup(edit rng)
   if each(false, true) { with_sizing(setup, edit rng) } else { setup }
 }
-
-fn recruitments(rush: Rush) -> List<Recruitment> { [rush.recruited] + rush.added }
 
 fn entries(district: District, book: Book) -> List<(District, RequestId)> {
   book.statuses.keys().map(id => (district, id))
@@ -191,16 +188,16 @@ test "helpers come only for a real rush, and go only after real quiet" (seed: In
   simulation = finished(setup, events)
   for rush in simulation.rushes() {
     district = rush.id.district
-    withdrawn = rush.withdrawn else panic("the district was never folded back")
-    quiet_end = (withdrawn.window + 1) * 100
+    withdrawal = rush.withdrawal else panic("the district was never folded back")
+    quiet_end = (withdrawal.window + 1) * 100
     quiet_start = quiet_end - setup.policy.cooldown
-    for recruitment in recruitments(rush) {
+    for recruitment in rush.recruitments {
       expect true_traffic(events, district, recruitment.window) >= setup.policy.high
       expect (recruitment.window + 1) * 100 <= quiet_start
     }
 
-    expect quiet_end <= withdrawn.at <= quiet_end + setup.faults.timing().patience
-    for window in quiet_start / 100..=withdrawn.window {
+    expect quiet_end <= withdrawal.at <= quiet_end + setup.faults.timing().patience
+    for window in quiet_start / 100..=withdrawal.window {
       expect true_traffic(events, district, window) < setup.policy.low
     }
   }
@@ -273,9 +270,9 @@ test "the nodes use just the helpers in the timeline, and follow its times" (see
   rushes = Map.of(simulation.rushes(), rush => (rush.id, rush))
   for use in uses {
     rush = try rushes.get(use.rush)
-    (stop, withdrawn) = (try use.stop, (try rush.withdrawn).at)
+    (stop, withdrawn) = (try use.stop, (try rush.withdrawal).at)
     expect rush.helpers.has(use.helper) and use.helper != setup.layout.home(use.rush.district)
-    recruitment = try recruitments(rush).first_where(own => own.helpers.has(use.helper))
+    recruitment = try rush.recruitments.first_where(own => own.helpers.has(use.helper))
     expect use.start > recruitment.at and stop > withdrawn
     if setup.faults.loss == 0 and setup.outages.is_empty() {
       expect stop <= withdrawn + setup.faults.max_delay
@@ -332,8 +329,8 @@ test "no worker's outage delays a withdrawal" (seed: Int) {
   setup.outages = plan.draw(setup.layout.addresses().filter(node => node is :worker(_)), setup.seed)
   for rush in finished(setup, events).rushes() {
     // The routers hear of a rush just after the next window begins, so they watch the one after.
-    last = first_cooled(events, rush.id.district, rush.recruited.window + 2, setup.policy)
-    expect rush.withdrawn?.at == (last + 1) * 100 + 1
+    last = first_cooled(events, rush.id.district, rush.first_recruitment().window + 2, setup.policy)
+    expect rush.withdrawal?.at == (last + 1) * 100 + 1
   }
 }
 
@@ -352,7 +349,7 @@ fn true_need(traffic: Int, steered: Int, policy: Policy) -> Int {
 // earlier windows. They only count if their router sent the lead a report on that window.
 fn true_steered(observer: Observer, layout: Layout, rush: Rush, window: Int) -> Int {
   district = rush.id.district
-  earlier = recruitments(rush).filter(recruitment => recruitment.window < window)
+  earlier = rush.recruitments.filter(recruitment => recruitment.window < window)
   workers = [layout.home(district)] + earlier.flat_map(recruitment => recruitment.helpers)
   routers = observer.reporters(layout.lead(district), window)
   observer.deliveries.count(delivery => {
@@ -369,7 +366,7 @@ test "no helper is recruited beyond the real need, once silent workers are left 
   for rush in simulation.rushes() {
     district = rush.id.district
     var serving: List<Int> = [setup.layout.home(district)]
-    for recruitment in recruitments(rush) {
+    for recruitment in rush.recruitments {
       serving += recruitment.helpers
       silent =
         observer.reported_silent(setup.layout.lead(district), recruitment.window, recruitment.at)
@@ -391,11 +388,11 @@ test "without faults, a rush grows to each window's need as soon as it's reporte
   observer = simulation.finish_observed()
   for rush in simulation.rushes() {
     var need = 0
-    for window in rush.recruited.window..=(try rush.withdrawn).window {
+    for window in rush.first_recruitment().window..=(try rush.withdrawal).window {
       traffic = true_traffic(events, rush.id.district, window)
       steered = true_steered(observer, setup.layout, rush, window)
       need = max(need, true_need(traffic, steered, setup.policy))
-      so_far = recruitments(rush).filter(recruitment => recruitment.at <= (window + 1) * 100 + 1)
+      so_far = rush.recruitments.filter(recruitment => recruitment.at <= (window + 1) * 100 + 1)
       expect 1 + so_far.sum(recruitment => recruitment.helpers.size)
         == min(need, setup.layout.workers)
     }
@@ -602,7 +599,7 @@ test "a rush is shared evenly, and pickups find the worker that holds each reque
   var simulation = Simulation(calm, asked + picked_up)
   simulation.settle_after(4000)
 
-  expect simulation.rushes() is [Rush { withdrawn: none, .. }]
+  expect simulation.rushes() is [Rush { withdrawal: none, .. }]
   for id in 0..4 {
     expect simulation.worker(id).waiting()["arena"] == 0
     expect 900 < simulation.worker(id).load.events < 1200
@@ -611,7 +608,7 @@ test "a rush is shared evenly, and pickups find the worker that holds each reque
 
 test "traffic between the thresholds keeps the helpers" {
   events = requests("arena", 0, 100, 1) + requests("arena", 100, 5000, 20)
-  expect finished(calm, events).rushes().map(rush => rush.withdrawn?.at) == [5501]
+  expect finished(calm, events).rushes().map(rush => rush.withdrawal?.at) == [5501]
 }
 
 test "a router that's down is not taken for a quiet one" {
@@ -619,7 +616,7 @@ test "a router that's down is not taken for a quiet one" {
   simulation = finished(Setup { ..calm, outages: [outage] }, requests("arena", 0, 100, 1))
 
   // It's back at 3350, so the first whole window that it sees starts at 3400.
-  expect simulation.rushes().map(rush => rush.withdrawn?.at) == [3901]
+  expect simulation.rushes().map(rush => rush.withdrawal?.at) == [3901]
 }
 
 test "a helper that's down is given no requests" {
@@ -647,7 +644,7 @@ test "a worker that's busy with another district isn't the first choice of helpe
 test "a crowded summary doesn't hold up a withdrawal" {
   suburbs = requests("", 100, 3000, 1).map(event => Event { ..event, district: "suburb{event.id}" })
   simulation = finished(calm, requests("arena", 0, 100, 1) + suburbs)
-  expect simulation.rushes().map(rush => rush.withdrawn?.at) == [701]
+  expect simulation.rushes().map(rush => rush.withdrawal?.at) == [701]
 }
 
 test "a second rush may come thousands of years later, and be listed first" {
