@@ -2,56 +2,26 @@
 import ./address { WorkerId }
 import ./events { District, Millis }
 import ./layout { Layout, Window }
-import ./messages { Message, RushId, to_every_router }
+import ./messages { Message, WorkerMessage, to_every_router }
 import ./policy { Policy, combined_steered, working }
 import ./rush { Decision, Rush }
+import ./timeline { Timeline }
 import ./traffic { Traffic }
 
 pub type Lead {
   pub readonly layout: Layout,
   pub readonly policy: Policy,
-  rushes: Map<District, List<Rush>> = Map(),
-  pub readonly spread_districts: Set<District> = Set(),
+  pub readonly timeline: Timeline = Timeline(),
   holdups: Map<District, Window> = Map(),  // These only speed up `Policy.has_cooled`.
 }
-  // A rush's position is its term, and each one is withdrawn before the next begins.
-  claim every district, rushes in @rushes {
-    every term, rush in rushes {
-      rush.id.district == district
-        and rush.id.term == term
-        and (term == rushes.size - 1 or rush.withdrawal is not none)
-    }
-  }
-
-  // A withdrawal's window comes after all that recruited for its rush, and before the next's first.
-  claim every _, rushes in @rushes {
-    every term, rush in rushes {
-      if rush.withdrawal is some(withdrawal) {
-        rush.was_staffed_before(withdrawal.window)
-          and (term == rushes.size - 1
-            or withdrawal.window < rushes[term + 1].first_recruitment().window)
-      }
-    }
-  }
-  claim every district: District { @spread_districts.has(district) == @is_spread(district) }
   claim every method { @layout == old @layout and @policy == old @policy }
 
-pub spec fn Lead.latest(self, district: District) -> Rush? { @rushes.get(district)?.last() }
-
-pub spec fn Lead.is_spread(self, district: District) -> Bool {
-  @latest(district) is some(rush) and rush.withdrawal is none
-}
-
 pub spec fn Lead.helpers(self, district: District) -> [WorkerId] {
-  if @latest(district) is some(rush) and rush.withdrawal is none { rush.helpers } else { [] }
+  if @timeline.under_way(district) is some(rush) { rush.helpers } else { [] }
 }
 
 pub spec fn Lead.earlier_helpers(self, district: District, window: Window) -> [WorkerId] {
-  if @latest(district) is some(rush) and rush.withdrawal is none {
-    rush.earlier_helpers(window)
-  } else {
-    []
-  }
+  if @timeline.under_way(district) is some(rush) { rush.earlier_helpers(window) } else { [] }
 }
 
 // With this many more helpers, the district has no more working than those events and load need.
@@ -68,20 +38,6 @@ pub spec fn Lead.has_use_for(
     <= @policy.workers_needed(events, load)
 }
 
-// The window is later than those behind the district's last decisions.
-pub spec fn Lead.is_news(self, district: District, window: Window) -> Bool {
-  rush = @latest(district) else return true
-  withdrawal = rush.withdrawal else return rush.was_staffed_before(window)
-  window > withdrawal.window
-}
-
-// Whether the window is no later than the one behind the district's last withdrawal.
-fn Lead.is_over(self, district: District, window: Window) -> Bool {
-  rushes = @rushes.get(district) else return false
-  rushes.last_where(rush => rush.withdrawal is not none)?.withdrawal is some(withdrawal)
-    and window <= withdrawal.window
-}
-
 // The message is an order that the reports call for, about the very district that it names.
 pub spec fn Lead.may_send(self, message: Message, traffic: Traffic, window: Window) -> Bool {
   match message {
@@ -94,8 +50,6 @@ pub spec fn Lead.may_send(self, message: Message, traffic: Traffic, window: Wind
 }
 
 pub fn Lead.new(layout: Layout, policy: Policy) -> Lead { Lead { layout, policy } }
-
-pub fn Lead.history(self) -> List<Rush> { @rushes.values().flat_map(rushes => rushes) }
 
 // A rush's newest helpers are each recruited, and every router hears if they're its first. Its
 // withdrawal goes to all its helpers and routers.
@@ -135,10 +89,10 @@ pub fn Lead.review(
   claim every message in result { @may_send(message, traffic, window) }
 
   // It doesn't hold back, either: it spreads and folds exactly when the reports call for it.
-  claim @is_spread(district)
-    == if not (old self).is_news(district, window) {
-      (old self).is_spread(district)
-    } else if (old self).is_spread(district) {
+  claim @timeline.is_under_way(district)
+    == if not (old @timeline).is_news(district, window) {
+      (old @timeline).is_under_way(district)
+    } else if (old @timeline).is_under_way(district) {
       not @policy.shows_cooldown(@layout, traffic, district, window)
         or @policy.shows_new_traffic(@layout, traffic, district, window, now)
     } else {
@@ -151,7 +105,7 @@ pub fn Lead.review(
 
   // It never recruits more than the reported events need.
   claim if result is [:to_worker(_, :recruit(_)), ..] {
-    @latest(district) is some(rush)
+    @timeline.latest(district) is some(rush)
       and (old self).has_use_for(
         rush.last_decision().helpers.size,
         traffic.reported_total(district, window),
@@ -168,13 +122,14 @@ pub fn Lead.review(
   }
 
   // It recruits just the shortfall, and a rush keeps all of its helpers until it's withdrawn.
-  claim if @latest(district) is some(rush) and rush.withdrawal is none {
+  claim if @timeline.under_way(district) is some(rush) {
     before = (old self).helpers(district)
     earlier = (old self).earlier_helpers(district, window)
     chosen = if result.is_empty() { [] } else { rush.last_decision().helpers }
-    is_fixed =
-      (old self).is_spread(district) and @policy.capacity is none and @policy.timeout is none
-    is_right = if is_fixed or (old self).is_over(district, window) {
+    is_fixed = (old @timeline).is_under_way(district)
+      and @policy.capacity is none
+      and @policy.timeout is none
+    is_right = if is_fixed or (old @timeline).is_over(district, window) {
       chosen.is_empty()
     } else {
       @policy.fills_shortfall(@layout, traffic, district, window, before, earlier, chosen)
@@ -187,9 +142,9 @@ pub fn Lead.review(
 
   // Each decision is recorded, and sent to all who have to hear of it. Nothing else is sent.
   claim if result.is_empty() {
-    identical(@latest(district), (old self).latest(district))
+    identical(@timeline.latest(district), (old @timeline).latest(district))
   } else {
-    @latest(district) is some(rush)
+    @timeline.latest(district) is some(rush)
       and rush.id.district == district
       and rush.last_decision().at == now
       and rush.last_decision().window == window
@@ -197,9 +152,9 @@ pub fn Lead.review(
   }
 
   // A withdrawal ends the rush that was under way, and a new rush never reuses a term.
-  claim if (old self).latest(district) is some(before)
-      and @is_spread(district) != (old self).is_spread(district) {
-    @latest(district) is some(rush)
+  claim if (old @timeline).latest(district) is some(before)
+      and @timeline.is_under_way(district) != (old @timeline).is_under_way(district) {
+    @timeline.latest(district) is some(rush)
       and if before.withdrawal is none {
         rush.id == before.id
           and rush.helpers == before.helpers
@@ -210,24 +165,24 @@ pub fn Lead.review(
   }
 
   claim every other: District {
-    other == district or identical(@latest(other), (old self).latest(other))
+    other == district or identical(@timeline.latest(other), (old @timeline).latest(other))
   }
 
   // A late report mustn't bring back a rush that's over, or add to the next one.
-  if @is_over(district, window) { return [] }
+  if @timeline.is_over(district, window) { return [] }
   var helpers = List<WorkerId>(), earlier_helpers = List<WorkerId>()
-  if @rushes.get(district)?.last() is some(latest) and latest.withdrawal is none {
+  if @timeline.find_under_way(district) is some(rush) {
     // Nor may it withdraw the helpers that a newer one recruited.
-    if latest.was_staffed_before(window) {
+    if rush.was_staffed_before(window) {
       edit holdup = @holdups.get_or_insert(district, window)
       if @policy.has_cooled(@layout, traffic, district, window, now, edit holdup) {
-        return @withdraw(district, Decision { at: now, window, helpers: latest.helpers })
+        return @withdraw(district, Decision { at: now, window, helpers: rush.helpers })
       }
     }
 
     if not @policy.can_outgrow_helpers() { return [] }
-    helpers = latest.helpers
-    earlier_helpers = latest.list_earlier_helpers(window)
+    helpers = rush.helpers
+    earlier_helpers = rush.list_earlier_helpers(window)
   }
 
   chosen = @policy.choose_helpers(@layout, traffic, district, window, helpers, earlier_helpers)
@@ -237,30 +192,24 @@ pub fn Lead.review(
 
 // Adds to the district's rush, or begins one.
 fn Lead.recruit(edit self, district: District, recruitment: Decision) -> List<Message> {
-  proved require not @is_over(district, recruitment.window)
+  proved require not @timeline.is_over(district, recruitment.window)
 
-  var notices = List<Message>()
-  edit rushes = @rushes.get_or_insert(district, [])
-  if edit rushes.last() is some(rush) and rush.withdrawal is none {
-    rush.helpers = (rush.helpers + recruitment.helpers).sorted()
-    rush.recruitments.push(recruitment)
-  } else {
-    id = RushId { district, term: rushes.size }
-    rushes.push(Rush { id, helpers: recruitment.helpers, recruitments: [recruitment] })
-    @spread_districts.add(district)
-    notices = to_every_router(@layout, :begin(id))
+  if @timeline.districts_under_way.has(district) {
+    id = @timeline.add_to_rush(district, recruitment)
+    return to_helpers(recruitment, :recruit(id))
   }
 
-  current = RushId { district, term: rushes.size - 1 }
-  recruitment.helpers.map(worker => Message.to_worker(worker, :recruit(current))) + notices
+  id = @timeline.begin_rush(district, recruitment)
+  to_helpers(recruitment, :recruit(id)) + to_every_router(@layout, :begin(id))
 }
 
-fn Lead.withdraw(edit self, district: District, decision: Decision) -> List<Message> {
-  proved require @is_spread(district), @is_news(district, decision.window)
+fn Lead.withdraw(edit self, district: District, withdrawal: Decision) -> List<Message> {
+  proved require @timeline.is_under_way(district), @timeline.is_news(district, withdrawal.window)
 
-  edit rush = @rushes[district].last() else panic("a district that's spread has a rush")
-  rush.withdrawal = decision
-  @spread_districts.swap_remove(district)
-  rush.helpers.map(worker => Message.to_worker(worker, :withdraw(rush.id)))
-    + to_every_router(@layout, :withdraw(rush.id))
+  id = @timeline.end_rush(district, withdrawal)
+  to_helpers(withdrawal, :withdraw(id)) + to_every_router(@layout, :withdraw(id))
+}
+
+fn to_helpers(decision: Decision, order: WorkerMessage) -> List<Message> {
+  decision.helpers.map(worker => Message.to_worker(worker, order))
 }

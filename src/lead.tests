@@ -12,7 +12,7 @@ fn rushes_after(counts: [(Window, Int)], policy: Policy, layout: Layout) -> List
     _ = lead.review(now, traffic, "arena", window)
   }
 
-  lead.history()
+  lead.timeline.all_rushes()
 }
 
 // The windows that decided each rush.
@@ -126,7 +126,7 @@ fn sizes_with_busy_workers(reports: [(Window, Int, Int)]) -> List<Int> {
     _ = lead.review(300, traffic, "arena", window)
   }
 
-  recruitments = lead.history().flat_map(rush => rush.recruitments)
+  recruitments = lead.timeline.all_rushes().flat_map(rush => rush.recruitments)
   recruitments.map(recruitment => recruitment.helpers.size)
 }
 

@@ -315,7 +315,8 @@ pub fn Router.handle(edit self, now: Millis, message: RouterMessage) -> List<Mes
 
   // Each review reads every router's report, so reviewing all the quiet districts would be slow.
   claim before Lead.review(district: reviewed) {
-    message is :report(report) and (report.names(reviewed) or (old @lead).is_spread(reviewed))
+    message is :report(report)
+      and (report.names(reviewed) or (old @lead).timeline.is_under_way(reviewed))
   }
 
   // A request only moves when its helper's term is shown to be over, and then it moves home.
@@ -412,18 +413,20 @@ fn Router.review(edit self, now: Millis, report: Report) -> List<Message> {
 // The districts for which the report may change something. Their order matters, since rushes that
 // one report begins are printed in it.
 fn Router.districts_to_review(self, report: Report) -> List<District> {
-  claim every district in result { report.names(district) or @lead.is_spread(district) }
+  claim every district in result {
+    report.names(district) or @lead.timeline.is_under_way(district)
+  }
 
   if report.silent.is_empty() {
     if @policy.capacity is none { return report.districts() }
 
     // The events that it steered count toward every rush, even one that only other routers have
     // reported on.
-    return Set.of(report.districts()).union(@lead.spread_districts).keys()
+    return Set.of(report.districts()).union(@lead.timeline.districts_under_way).keys()
   }
 
   // A silent worker may be serving any of the rushes too.
-  spread = @lead.spread_districts
+  spread = @lead.timeline.districts_under_way
   beginning = report.districts().filter(district => {
     not spread.has(district) and @traffic.at_least(district, report.window) >= @policy.high
   })

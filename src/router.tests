@@ -199,7 +199,8 @@ test "a report with a silent worker begins rushes in the order of the routers' r
     _ = lead.handle(100, :report(Report { router, window: 0, estimates, silent: [0] }))
   }
 
-  expect districts.size > 1 and lead.lead.history().map(rush => rush.id.district) == districts
+  expect districts.size > 1
+    and lead.lead.timeline.all_rushes().map(rush => rush.id.district) == districts
 }
 
 test "a report that's too late adds no helper" {

@@ -102,7 +102,7 @@ pub fn Simulation.waiting(self) -> Map<District, Int> {
 pub fn Simulation.rushes(self) -> List<Rush> {
   var rushes = List<Rush>()
   for _, host in @hosts {
-    if host.node.role is :router(router) { rushes += router.lead.history() }
+    if host.node.role is :router(router) { rushes += router.lead.timeline.all_rushes() }
   }
 
   rushes.sorted_by(rush => rush.first_recruitment().at)
