@@ -3,8 +3,9 @@ import ./address { WorkerId }
 import ./events { District, Millis }
 import ./layout { Layout, Window }
 import ./messages { Message, WorkerMessage, to_every_router }
-import ./policy { Policy, combined_steered, working }
+import ./policy { Policy }
 import ./rush { Decision, Rush }
+import ./sizing { Sizing }
 import ./timeline { Timeline }
 import ./traffic { Traffic }
 
@@ -16,26 +17,9 @@ pub type Lead {
 }
   claim every method { @layout == old @layout and @policy == old @policy }
 
-pub spec fn Lead.helpers(self, district: District) -> [WorkerId] {
-  if @timeline.under_way(district) is some(rush) { rush.helpers } else { [] }
-}
-
-pub spec fn Lead.earlier_helpers(self, district: District, window: Window) -> [WorkerId] {
-  if @timeline.under_way(district) is some(rush) { rush.earlier_helpers(window) } else { [] }
-}
-
-// With this many more helpers, the district has no more working than those events and load need.
-pub spec fn Lead.has_use_for(
-  self,
-  more: Int,
-  events: Int,
-  load: Int,
-  traffic: Traffic,
-  district: District,
-  window: Window,
-) -> Bool {
-  working(@layout.home(district), @helpers(district), traffic, window) + more
-    <= @policy.workers_needed(events, load)
+pub spec fn Lead.sizing(self, traffic: Traffic, district: District, window: Window) -> Sizing {
+  rush = @timeline.under_way(district)
+  Sizing { layout: @layout, policy: @policy, traffic, district, window, rush }
 }
 
 // The message is an order that the reports call for, about the very district that it names.
@@ -105,26 +89,14 @@ pub fn Lead.review(
 
   // It never recruits more than the reported events need.
   claim if result is [:to_worker(_, :recruit(_)), ..] {
+    sizing = (old self).sizing(traffic, district, window)
     @timeline.latest(district) is some(rush)
-      and (old self).has_use_for(
-        rush.last_decision().helpers.size,
-        traffic.reported_total(district, window),
-        combined_steered(
-          @layout.home(district),
-          (old self).earlier_helpers(district, window),
-          traffic,
-          window,
-        ),
-        traffic,
-        district,
-        window,
-      )
+      and rush.last_decision().helpers.size <= sizing.shortfall(sizing.reported_demand())
   }
 
   // It recruits just the shortfall, and a rush keeps all of its helpers until it's withdrawn.
   claim if @timeline.under_way(district) is some(rush) {
-    before = (old self).helpers(district)
-    earlier = (old self).earlier_helpers(district, window)
+    sizing = (old self).sizing(traffic, district, window)
     chosen = if result.is_empty() { [] } else { rush.last_decision().helpers }
     is_fixed = (old @timeline).is_under_way(district)
       and @policy.capacity is none
@@ -132,11 +104,11 @@ pub fn Lead.review(
     is_right = if is_fixed or (old @timeline).is_over(district, window) {
       chosen.is_empty()
     } else {
-      @policy.fills_shortfall(@layout, traffic, district, window, before, earlier, chosen)
+      sizing.is_met_by(chosen)
     }
 
     is_right and every worker: WorkerId {
-      rush.helpers.has(worker) == (before.has(worker) or chosen.has(worker))
+      rush.helpers.has(worker) == (sizing.helpers().has(worker) or chosen.has(worker))
     }
   }
 
@@ -170,8 +142,8 @@ pub fn Lead.review(
 
   // A late report mustn't bring back a rush that's over, or add to the next one.
   if @timeline.is_over(district, window) { return [] }
-  var helpers = List<WorkerId>(), earlier_helpers = List<WorkerId>()
-  if @timeline.find_under_way(district) is some(rush) {
+  under_way = @timeline.find_under_way(district)
+  if under_way is some(rush) {
     // Nor may it withdraw the helpers that a newer one recruited.
     if rush.was_staffed_before(window) {
       edit holdup = @holdups.get_or_insert(district, window)
@@ -181,11 +153,10 @@ pub fn Lead.review(
     }
 
     if not @policy.can_outgrow_helpers() { return [] }
-    helpers = rush.helpers
-    earlier_helpers = rush.list_earlier_helpers(window)
   }
 
-  chosen = @policy.choose_helpers(@layout, traffic, district, window, helpers, earlier_helpers)
+  sizing = Sizing { layout: @layout, policy: @policy, traffic, district, window, rush: under_way }
+  chosen = sizing.choose_helpers()
   if chosen.is_empty() { return [] }
   @recruit(district, Decision { at: now, window, helpers: chosen })
 }

@@ -49,22 +49,6 @@ test "a late report doesn't bring back a rush that's over" {
   expect decisions([(0, 10), (2, 0), (3, 0), (4, 0), (1, 50)]) == [(0, 4)]
 }
 
-test "the helpers are the least busy workers, apart from the home" {
-  home = cluster.home("arena")
-  (busy, idle, light) = ((home + 1) % 4, (home + 2) % 4, (home + 3) % 4)
-  var traffic = Traffic(1)
-  traffic.add(Report {
-    router: 0,
-    window: 0,
-    estimates: Map.of_pairs([("arena", 10)]),
-    steered: Map.of_pairs([(busy, 9), (light, 1)]),
-  })
-
-  expect rules.choose_helpers(cluster, traffic, "arena", 0, [], []) == [idle, light].sorted()
-  expect Policy { ..rules, helpers: 9 }.choose_helpers(cluster, traffic, "arena", 0, [], []).size
-    == 3
-}
-
 // How many helpers each of each rush's recruitments took, if ten workers have a capacity of 5.
 fn sizes(counts: [(Window, Int)]) -> List<List<Int>> {
   rushes = rushes_after(counts, Policy { ..rules, capacity: 5 }, Layout { ..cluster, workers: 10 })
@@ -141,24 +125,4 @@ test "a helper's events only count in windows after the one that recruited it" {
   expect sizes_with_busy_workers([(0, 10, 6), (0, 0, 0)]) == [2]
   expect sizes_with_busy_workers([(1, 10, 0), (0, 10, 6)]) == [2]
   expect sizes_with_busy_workers([(2, 10, 0), (0, 20, 0), (1, 10, 11)]) == [2, 1, 1]
-}
-
-// The helpers to add to w2, if the arena had this many events and these workers were silent.
-fn replacements(events: Int, silent: List<WorkerId>) -> List<WorkerId> {
-  var traffic = Traffic(1)
-  traffic.add(Report { router: 0, window: 0, watched: Map.of_pairs([("arena", events)]), silent })
-  layout = Layout { ..cluster, workers: 5 }
-  Policy { ..rules, helpers: 1 }.choose_helpers(layout, traffic, "arena", 0, [2], [2])
-}
-
-// The home is w1.
-test replacements {
-  10, []              => []
-  10, [3]             => []
-  10, [2]             => [3]
-  9, [2]              => []
-  10, [1, 3]          => [4]
-  10, [1, 2]          => [3, 4]
-  10, [1, 2, 3, 4]    => [0]
-  10, [0, 1, 2, 3, 4] => []
 }

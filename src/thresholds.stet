@@ -6,7 +6,7 @@ import ./layout { Layout, Window }
 import ./lead { Lead }
 import ./messages { Message }
 import ./meter { Steering, times_steered }
-import ./policy { combined_steered }
+import ./sizing { Demand, Sizing }
 import ./traffic { Traffic }
 
 // `feeds` has each router's events.
@@ -49,41 +49,30 @@ spec fn holds_true_steering(traffic: Traffic, steerings: [List<Steering>]) -> Bo
   }
 }
 
+spec fn real_demand(sizing: Sizing, feeds: [List<Event>], steerings: [List<Steering>]) -> Demand {
+  Demand {
+    traffic: real_traffic(sizing.layout, feeds, sizing.district, sizing.window),
+    steered: real_steered(steerings, sizing.home(), sizing.window)
+      + sizing.earlier_helpers().sum(worker => real_steered(steerings, worker, sizing.window)),
+  }
+}
+
+// A lead recruits no more than the reported shortfall, which is no more than the real one.
 pub proof fn recruits_no_more_than_real_events_need(
-  lead: Lead,
-  traffic: Traffic,
+  sizing: Sizing,
   feeds: [List<Event>],
   steerings: [List<Steering>],
-  district: District,
-  window: Window,
-  recruits: Int,
 ) {
-  spec home = lead.layout.home(district)
-  spec earlier = lead.earlier_helpers(district, window)
+  spec traffic = sizing.traffic
+  spec window = sizing.window
+  spec reported = sizing.reported_demand()
+  spec real = real_demand(sizing, feeds, steerings)
 
-  require holds_true_reports(traffic, lead.layout, feeds),
-    holds_true_steering(traffic, steerings),
-    lead.has_use_for(
-      recruits,
-      traffic.reported_total(district, window),
-      combined_steered(home, earlier, traffic, window),
-      traffic,
-      district,
-      window,
-    )
+  require holds_true_reports(traffic, sizing.layout, feeds), holds_true_steering(traffic, steerings)
 
-  claim lead.has_use_for(
-    recruits,
-    real_traffic(lead.layout, feeds, district, window),
-    real_steered(steerings, home, window)
-      + earlier.sum(worker => real_steered(steerings, worker, window)),
-    traffic,
-    district,
-    window,
-  )
+  claim sizing.shortfall(reported) <= sizing.shortfall(real)
 
-  prove traffic.reported_total(district, window)
-    <= real_traffic(lead.layout, feeds, district, window)
+  prove reported.traffic <= real.traffic
   prove every worker: WorkerId {
     traffic.reported_steered(worker, window) <= real_steered(steerings, worker, window)
   } by {
@@ -95,7 +84,7 @@ pub proof fn recruits_no_more_than_real_events_need(
   }
 
   sum_le(
-    earlier,
+    sizing.earlier_helpers(),
     worker => traffic.reported_steered(worker, window),
     worker => real_steered(steerings, worker, window),
   )
