@@ -18,11 +18,6 @@ pub data Report {
 
 pub fn Report.districts(self) -> List<District> { @watched.keys() + @estimates.keys() }
 
-// Where the district is in `districts`.
-pub fn Report.position(self, district: District) -> Int? {
-  @watched.position(district) else @estimates.position(district).map(at => @watched.size + at)
-}
-
 pub spec fn Report.names(self, district: District) -> Bool {
   @watched.has(district) or @estimates.has(district)
 }

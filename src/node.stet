@@ -104,7 +104,7 @@ pub fn Node.step(edit self, now: Millis, take input: Input) -> List<Packet<Messa
   claim if old @role is :router(before) and input is :restart | :alarm {
     @role is :router(after)
       and identical(after.routes, before.routes)
-      and identical(after.lead, before.lead)
+      and after.lead.has_saved_state_of(before.lead)
   }
 
   var messages = List<Message>()

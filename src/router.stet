@@ -1,5 +1,5 @@
 // A router's rules. It steers its share of the events, reports each window's traffic to the leads
-// of the districts in it, and is itself the lead of some districts.
+// of the districts in it, and passes the reports that it's sent to its own `Lead`.
 import ./address { RouterId, WorkerId }
 import ./events { District, Event, Millis, RequestId }
 import ./layout { Layout, Window }
@@ -9,26 +9,23 @@ import ./meter { Meter, Report, Steering, times_steered }
 import ./policy { Policy }
 import ./routes { Holder, Routes, after_ending }
 import ./sharing { Sharing }
-import ./traffic { Traffic }
 import ./waits { Waits }
 
 pub type Router {
   id: RouterId,
   layout: Layout,
   policy: Policy,
-  patience: Millis,  // A report that's later than this is too old to act on.
+  pub readonly lead: Lead,
 
   // These are saved.
   pub readonly routes: Map<District, Routes> = Map(),
   spread_districts: Set<District> = Set(),  // those whose routes are spread
-  pub readonly lead: Lead,
   reported_through: Window = -1,  // the last window that the meter finished
   given: ProofOnly<List<Event>> = proof_only([]),  // every event, from before any restart too
   steerings: ProofOnly<List<Steering>> = proof_only([]),  // where each of them went
 
   // These are lost in a restart.
   meter: Meter,
-  traffic: Traffic,
   sharing: Sharing,
 }
   // A spread district is watched even if no helper has joined, or its lead could never fold it.
@@ -48,7 +45,7 @@ pub type Router {
   claim every event in @given { event.at / @layout.window_length <= @meter.window }
   claim @meter.counters() == @policy.counters
   claim @reported_through < @meter.window
-  claim @lead.layout == @layout and @lead.policy == @policy and @traffic.routers == @layout.routers
+  claim @lead.layout == @layout and @lead.policy == @policy
 
   // A report stays true, since no event is added to a window that has been reported.
   claim every method { @reported_through >= old @reported_through }
@@ -63,9 +60,9 @@ pub type Router {
   }
   claim every method except [route] { @given == old @given and @steerings == old @steerings }
 
-  // Only a message can add to the reports that it holds.
-  claim every method except [handle, review] {
-    @traffic.reports.is_empty() or identical(@traffic, old @traffic)
+  // Only a message can add to the reports that its lead holds.
+  claim every method except [handle] {
+    @lead.traffic.reports.is_empty() or identical(@lead.traffic, old @lead.traffic)
   }
   claim every method {
     @id == old @id and @layout == old @layout and @policy == old @policy
@@ -115,23 +112,21 @@ pub fn Router.new(id: RouterId, layout: Layout, policy: Policy, patience: Millis
     id,
     layout,
     policy,
-    patience,
-    lead: Lead(layout, policy),
+    lead: Lead(id, layout, policy, patience),
     meter: Meter(0, policy.counters, []),
-    traffic: Traffic(layout.routers),
     sharing: Sharing(policy.capacity),
   }
 }
 
 pub fn Router.restart(edit self, now: Millis) {
   require @layout.window_at(now) >= @meter.window
-  claim identical(@routes, old @routes) and identical(@lead, old @lead)
-  claim @meter.window == @layout.window_at(now) and @traffic.reports.is_empty()
+  claim identical(@routes, old @routes) and @lead.has_saved_state_of(old @lead)
+  claim @meter.window == @layout.window_at(now) and @lead.traffic.reports.is_empty()
   claim every district: District { not @meter.watches(district) }
 
   // It has missed part of this window, so it can't vouch for any district until the next.
   @meter = Meter(@layout.window_at(now), @policy.counters, [])
-  @traffic = Traffic(@layout.routers)
+  @lead.restart()
   @sharing.begin_again()
 }
 
@@ -304,19 +299,13 @@ pub fn Router.handle(edit self, now: Millis, message: RouterMessage) -> List<Mes
   // It only sends what its reports call for, and it only holds reports that it was sent.
   claim every sent in result {
     message is :report(report)
-      and @lead.may_send(sent, @traffic, report.window)
-      and now <= (report.window + 1) * @layout.window_length + @patience
+      and @lead.may_send(sent, report.window)
+      and now <= (report.window + 1) * @layout.window_length + @lead.patience
   }
 
-  claim every key, held in @traffic.reports {
-    identical((old @traffic).reports.get(key), some(held))
+  claim every key, held in @lead.traffic.reports {
+    identical((old @lead.traffic).reports.get(key), some(held))
       or (message is :report(report) and identical(held, report))
-  }
-
-  // Each review reads every router's report, so reviewing all the quiet districts would be slow.
-  claim before Lead.review(district: reviewed) {
-    message is :report(report)
-      and (report.names(reviewed) or (old @lead).timeline.is_under_way(reviewed))
   }
 
   // A request only moves when its helper's term is shown to be over, and then it moves home.
@@ -373,7 +362,7 @@ pub fn Router.handle(edit self, now: Millis, message: RouterMessage) -> List<Mes
   }
 
   match message {
-    :report(report) => return @review(now, report)
+    :report(report) => return @lead.receive(now, report)
     :begin(rush) => @change_routes(rush.district, (edit routes) => routes.begin_term(rush.term))
     :joined(rush, worker) =>
       @change_routes(rush.district, (edit routes) => routes.add_helper(worker, rush.term))
@@ -391,49 +380,4 @@ inline fn Router.change_routes(edit self, district: District, change: fn(edit Ro
   } else {
     @spread_districts.swap_remove(district)
   }
-}
-
-fn Router.review(edit self, now: Millis, report: Report) -> List<Message> {
-  @traffic.add(report)
-  if now > @layout.end_of(report.window) + @patience { return [] }
-
-  // Keep a whole cooldown behind the oldest report that could still be acted on.
-  @traffic.forget_before(@layout.window_at(now - @patience) - @policy.quiet_windows(@layout))
-
-  var messages = List<Message>()
-  for district in @districts_to_review(report) {
-    if @layout.lead(district) == @id {
-      messages += @lead.review(now, @traffic, district, report.window)
-    }
-  }
-
-  messages
-}
-
-// The districts for which the report may change something. Their order matters, since rushes that
-// one report begins are printed in it.
-fn Router.districts_to_review(self, report: Report) -> List<District> {
-  claim every district in result {
-    report.names(district) or @lead.timeline.is_under_way(district)
-  }
-
-  if report.silent.is_empty() {
-    if @policy.capacity is none { return report.districts() }
-
-    // The events that it steered count toward every rush, even one that only other routers have
-    // reported on.
-    return Set.of(report.districts()).union(@lead.timeline.districts_under_way).keys()
-  }
-
-  // A silent worker may be serving any of the rushes too.
-  spread = @lead.timeline.districts_under_way
-  beginning = report.districts().filter(district => {
-    not spread.has(district) and @traffic.at_least(district, report.window) >= @policy.high
-  })
-
-  mentions = Set.of(beginning).union(spread).filter_map(district => {
-    (try @traffic.first_mention(district, report.window), copy district)
-  })
-
-  mentions.sorted().map(((_, district)) => district)
 }

@@ -1,4 +1,3 @@
-import random
 import ./events
 import ./layout { Positive }
 import ./messages
@@ -115,7 +114,7 @@ test "whatever the options, all of a cooldown's reports usually come in time to 
   lead = Node(:router(0), layout, Policy { ..rules, cooldown }, timing)
   :router(router) = lead.role else panic("it has a router's address")
 
-  tries_in_time = (router.patience - max_delay) / timing.round_trip + 1
+  tries_in_time = (router.lead.patience - max_delay) / timing.round_trip + 1
   chance_for_one = 1.0 - (F64(loss) / 100.0).pow(F64(tries_in_time))
   expect chance_for_one.pow(F64(routers * cooldown.ceil_div(window_length))) > 0.5
 }
@@ -173,44 +172,6 @@ test "a report names the workers that are silent at the window's end, and no rou
   expect router.advance(100, waits) is [:to_router(_, :report(report))] and report.silent == silent
 }
 
-test "a silent home is replaced, whichever router reports it, and whenever" {
-  layout = Layout { routers: 2, workers: 5, window_length: 100 }
-  var lead = Router(layout.lead("arena"), layout, Policy { ..rules, timeout: 30 }, 20)
-
-  // The second router had no events in the arena. The home is w1.
-  var reports: List<Report> = [
-    Report { router: 0, window: 0, estimates: Map.of_pairs([("arena", 10)]) },
-    Report { router: 1, window: 0, silent: [1, 3] },
-  ]
-  is_silence_first = each(false, true)
-  if is_silence_first { reports.reverse() }
-  var orders = List<Message>()
-  for report in reports { orders += lead.handle(100, :report(report)) }
-  expect orders.map(order => order.receiver().label())
-    == if is_silence_first { ["w2", "w4", "r0", "r1"] } else { ["w2", "r0", "r1", "w4"] }
-}
-
-test "a report with a silent worker begins rushes in the order of the routers' reports" {
-  layout = Layout { routers: 2, workers: 5, window_length: 100 }
-  districts = List.filled_by(9, number => "suburb{number}").filter(name => layout.lead(name) == 0)
-  var lead = Router(0, layout, Policy { ..rules, timeout: 30 }, 20)
-  for router, names in [districts, districts.reversed()] {
-    estimates = Map.of(names, name => (name, 5))
-    _ = lead.handle(100, :report(Report { router, window: 0, estimates, silent: [0] }))
-  }
-
-  expect districts.size > 1
-    and lead.lead.timeline.all_rushes().map(rush => rush.id.district) == districts
-}
-
-test "a report that's too late adds no helper" {
-  (now, added) = each((220, 1), (221, 0))
-  var lead = Router(0, Layout { ..alone, workers: 5 }, Policy { ..rules, timeout: 30 }, 20)
-  rush = Report { router: 0, window: 0, estimates: Map.of_pairs([("arena", 10)]) }
-  expect lead.handle(100, :report(rush)) is [:to_worker(2, :recruit(_)), :to_router(0, :begin(_))]
-  expect lead.handle(now, :report(Report { ..rush, window: 1, silent: [2] })).size == added
-}
-
 test "a request is stale once the term of the helper that had its id is over" {
   var router = watching()
   (helped, kept) = (request(100), request(101))
@@ -228,52 +189,5 @@ test "a request is stale once the term of the helper that had its id is over" {
   expect router.feed(helped) == :to_worker(home, :stale(helped))
   for event in [kept, Event { ..helped, kind: :cancel }, Event { ..helped, kind: :pickup }] {
     expect router.feed(event) == :to_worker(home, :record(event))
-  }
-}
-
-fn random_report(
-  router: RouterId,
-  window: Window,
-  districts: [District],
-  edit rng: random.Rng,
-) -> Report {
-  var report = Report { router, window }
-  for district in districts {
-    match rng.below(4) {
-      0 => {}
-      1 => report.estimates[district] = rng.between(1, 12)
-      else => report.watched[district] = [0, 1, 9][rng.below(3)]
-    }
-  }
-
-  for worker in 0..8 {
-    if rng.below(2) == 0 { report.steered[worker] = rng.between(1, 12) }
-    if rng.below(10) == 0 { report.silent.push(worker) }
-  }
-
-  report
-}
-
-test "a lead acts as promptly as one that reviews every district at every report" (seed: Int) {
-  var rng = random.new(seed)
-  layout = Layout { routers: rng.between(1, 3), workers: 8, window_length: 100 }
-  policy = Policy { ..rules, cooldown: 100, timeout: 30, capacity: each(none, 5) }
-  districts = List.filled_by(9, number => "suburb{number}").filter(name => layout.lead(name) == 0)
-  var router = Router(0, layout, policy, 1000)
-  var plain = Lead(layout, policy), traffic = Traffic(layout.routers)
-  for first in 0..12 by 2 {
-    // Two windows' reports come in any order.
-    now = layout.end_of(first + 1)
-    var reports = List.filled_by(2 * layout.routers, number => {
-      random_report(number / 2, first + number % 2, districts, edit rng)
-    })
-
-    rng.shuffle(edit reports)
-    for report in reports {
-      traffic.add(report)
-      expected = districts.flat_map(district => plain.review(now, traffic, district, report.window))
-      orders = router.handle(now, :report(report))
-      expect orders.size == expected.size and expected.all(order => orders.has(order))
-    }
   }
 }

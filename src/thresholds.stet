@@ -27,12 +27,11 @@ spec fn holds_true_reports(traffic: Traffic, layout: Layout, feeds: [List<Event>
 
 pub proof fn recruits_only_for_a_real_rush(
   lead: Lead,
-  traffic: Traffic,
   feeds: [List<Event>],
   window: Window,
   message: Message,
 ) {
-  require holds_true_reports(traffic, lead.layout, feeds), lead.may_send(message, traffic, window)
+  require holds_true_reports(lead.traffic, lead.layout, feeds), lead.may_send(message, window)
   claim if message is :to_worker(_, :recruit(rush)) {
     real_traffic(lead.layout, feeds, rush.district, window) >= lead.policy.high
   }
@@ -92,12 +91,11 @@ pub proof fn recruits_no_more_than_real_events_need(
 
 pub proof fn withdraws_only_after_real_quiet(
   lead: Lead,
-  traffic: Traffic,
   feeds: [List<Event>],
   last: Window,
   message: Message,
 ) {
-  require holds_true_reports(traffic, lead.layout, feeds), lead.may_send(message, traffic, last)
+  require holds_true_reports(lead.traffic, lead.layout, feeds), lead.may_send(message, last)
   claim if message is :to_worker(_, :withdraw(rush)) | :to_router(_, :withdraw(rush)) {
     every window: Window {
       if window <= last and (last - window) * lead.layout.window_length < lead.policy.cooldown {

@@ -118,15 +118,6 @@ pub fn Traffic.silent(self, window: Window) -> Set<WorkerId> {
   found
 }
 
-// The first router whose report on the window has the district, and its position in that report.
-pub fn Traffic.first_mention(self, district: District, window: Window) -> (RouterId, Int)? {
-  for router in 0..@routers {
-    if @reports.get((window, router))?.position(district) is some(at) { return (router, at) }
-  }
-
-  none
-}
-
 pub spec fn Traffic.exact_count(
   self,
   district: District,
