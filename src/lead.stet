@@ -1,11 +1,12 @@
 // The rules of a district's lead, which is the one router that recruits and withdraws its helpers.
 // It keeps the routers' reports, and at each one it reviews the districts that may be affected.
-import ./address { RouterId, WorkerId }
+import ./address { RouterId }
 import ./events { District, Millis }
 import ./layout { Layout, Window }
 import ./messages { Message, WorkerMessage, to_every_router }
 import ./meter { Report }
 import ./policy { Policy }
+import ./review_rules { Review }
 import ./rush { Decision, Rush }
 import ./sizing { Sizing }
 import ./timeline { Timeline }
@@ -37,11 +38,6 @@ pub spec fn Lead.has_saved_state_of(self, other: Lead) -> Bool {
     and identical(@holdups, other.holdups)
 }
 
-pub spec fn Lead.sizing(self, district: District, window: Window) -> Sizing {
-  rush = @timeline.under_way(district)
-  Sizing { layout: @layout, policy: @policy, traffic: @traffic, district, window, rush }
-}
-
 // The message is an order that the reports call for, about the very district that it names.
 pub spec fn Lead.may_send(self, message: Message, window: Window) -> Bool {
   match message {
@@ -51,27 +47,6 @@ pub spec fn Lead.may_send(self, message: Message, window: Window) -> Bool {
       @policy.shows_cooldown(@layout, @traffic, id.district, window)
     else => false
   }
-}
-
-// A rush's newest helpers are each recruited, and every router hears if they're its first. Its
-// withdrawal goes to all its helpers and routers.
-pub spec fn are_orders_for(messages: [Message], rush: Rush, layout: Layout) -> Bool {
-  has_ended = rush.withdrawal is not none
-  helpers = if has_ended { rush.helpers } else { rush.last_decision().helpers }
-  count = helpers.size
-  messages.size
-      == count + (if has_ended or rush.recruitments.size == 1 { layout.routers } else { 0 })
-    and every at, message in messages {
-      match message {
-        :to_worker(to, :recruit(id)) => not has_ended and id == rush.id and helpers.get(at) == to
-        :to_worker(to, :withdraw(id)) => has_ended and id == rush.id and helpers.get(at) == to
-        :to_router(to, :begin(id)) =>
-          not has_ended and id == rush.id and at >= count and to == at - count
-        :to_router(to, :withdraw(id)) =>
-          has_ended and id == rush.id and at >= count and to == at - count
-        else => false
-      }
-    }
 }
 
 pub fn Lead.new(id: RouterId, layout: Layout, policy: Policy, patience: Millis) -> Lead {
@@ -160,82 +135,17 @@ fn Lead.first_mention(self, district: District, window: Window) -> (RouterId, In
 
 // Looks at a district again, now that a report on `window` has come.
 fn Lead.review(edit self, now: Millis, district: District, window: Window) -> List<Message> {
-  claim every message in result {
-    if message is :to_worker(_, :withdraw(_)) | :to_router(_, :withdraw(_)) {
-      (old @policy).shows_cooldown(old @layout, @traffic, district, window)
-    }
-  }
+  spec review = Review { lead: old self, now, district, window }
 
-  claim every message in result { @may_send(message, window) }
-
-  // It doesn't hold back, either: it spreads and folds exactly when the reports call for it.
-  claim @timeline.is_under_way(district)
-    == if not (old @timeline).is_news(district, window) {
-      (old @timeline).is_under_way(district)
-    } else if (old @timeline).is_under_way(district) {
-      not @policy.shows_cooldown(@layout, @traffic, district, window)
-        or @policy.shows_new_traffic(@layout, @traffic, district, window, now)
-    } else {
-      @traffic.reported_total(district, window) >= @policy.high
-        and @policy.helpers > 0
-        and any worker in 0..@layout.workers {
-          worker != @layout.home(district) and not @traffic.shows_silent(worker, window)
-        }
-    }
-
-  // It never recruits more than the reported events need.
-  claim if result is [:to_worker(_, :recruit(_)), ..] {
-    sizing = (old self).sizing(district, window)
-    @timeline.latest(district) is some(rush)
-      and rush.last_decision().helpers.size <= sizing.shortfall(sizing.reported_demand())
-  }
-
-  // It recruits just the shortfall, and a rush keeps all of its helpers until it's withdrawn.
-  claim if @timeline.under_way(district) is some(rush) {
-    sizing = (old self).sizing(district, window)
-    chosen = if result.is_empty() { [] } else { rush.last_decision().helpers }
-    is_fixed = (old @timeline).is_under_way(district)
-      and @policy.capacity is none
-      and @policy.timeout is none
-    is_right = if is_fixed or (old @timeline).is_over(district, window) {
-      chosen.is_empty()
-    } else {
-      sizing.is_met_by(chosen)
-    }
-
-    is_right and every worker: WorkerId {
-      rush.helpers.has(worker) == (sizing.helpers().has(worker) or chosen.has(worker))
-    }
-  }
-
-  // Each decision is recorded, and sent to all who have to hear of it. Nothing else is sent.
-  claim if result.is_empty() {
-    identical(@timeline.latest(district), (old @timeline).latest(district))
-  } else {
-    @timeline.latest(district) is some(rush)
-      and rush.id.district == district
-      and rush.last_decision().at == now
-      and rush.last_decision().window == window
-      and are_orders_for(result, rush, @layout)
-  }
-
-  // A withdrawal ends the rush that was under way, and a new rush never reuses a term.
-  claim if (old @timeline).latest(district) is some(before)
-      and @timeline.is_under_way(district) != (old @timeline).is_under_way(district) {
-    @timeline.latest(district) is some(rush)
-      and if before.withdrawal is none {
-        rush.id == before.id
-          and rush.helpers == before.helpers
-          and rush.last_decision().helpers == before.helpers
-      } else {
-        rush.id.term == before.id.term + 1
-      }
-  }
-
-  claim every other: District {
-    other == district or identical(@timeline.latest(other), (old @timeline).latest(other))
-  }
-
+  claim every order in result { @may_send(order, window) }
+  claim review.spreads_and_folds_just_when_called_for(@timeline)
+  claim review.never_recruits_beyond_need(@timeline, result)
+  claim review.fills_the_shortfall(@timeline, result)
+  claim review.keeps_its_helpers(@timeline, result)
+  claim review.sends_what_it_records(@timeline, result)
+  claim review.withdraws_the_whole_rush(@timeline)
+  claim review.gives_a_new_rush_the_next_term(@timeline)
+  claim review.leaves_other_districts_alone(@timeline)
   claim identical(@traffic, old @traffic)
 
   // A late report mustn't bring back a rush that's over, or add to the next one.
