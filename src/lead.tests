@@ -2,23 +2,45 @@ import random
 
 const cluster = Layout { routers: 1, workers: 4, window_length: 100 }
 const rules = Policy { high: 10, low: 4, cooldown: 250, helpers: 2, counters: 4 }
+const ample_patience = 1000
 
-// Reports each window's count in the order given, and returns the rushes that came of them.
-fn rushes_after(counts: [(Window, Int)], policy: Policy, layout: Layout) -> List<Rush> {
-  var lead = Lead(0, layout, policy, 0), now = 0
-  for (window, count) in counts {
-    now = max(now, (window + 1) * 100)
-    lead.traffic.add(Report { router: 0, window, watched: Map.of_pairs([("arena", count)]) })
-    _ = lead.review(now, "arena", window)
-  }
-
-  lead.timeline.all_rushes()
+// Router 0's report, with its exact count of the arena.
+fn watched(window: Window, count: Int) -> Report {
+  Report { router: 0, window, watched: Map.of_pairs([("arena", count)]) }
 }
 
-// The windows that decided each rush.
+// A report with a summary's count of the arena.
+fn estimated(router: RouterId, window: Window, count: Int) -> Report {
+  Report { router, window, estimates: Map.of_pairs([("arena", count)]) }
+}
+
+data Outcome { rushes: List<Rush>, orders: List<Message> }
+
+// Gives the arena's lead the reports in this order, each as early as it could come. None is too
+// late. With `restarts`, the lead restarts before each.
+fn play(reports: [Report], policy: Policy, layout: Layout, restarts: Bool = false) -> Outcome {
+  var lead = Lead(layout.lead("arena"), layout, policy, ample_patience)
+  var now = 0, orders = List<Message>()
+  for report in reports {
+    if restarts { lead.restart() }
+    now = max(now, layout.end_of(report.window))
+    orders += lead.receive(now, report)
+  }
+
+  Outcome { rushes: lead.timeline.all_rushes(), orders }
+}
+
+// How many helpers each of each rush's recruitments took.
+fn Outcome.sizes(self) -> List<List<Int>> {
+  @rushes.map(rush => rush.recruitments.map(recruitment => recruitment.helpers.size))
+}
+
+fn Outcome.receivers(self) -> Text { @orders.map(order => order.receiver().label()).join(" ") }
+
+// The windows that decided each rush, after these windows' counts.
 fn decisions(counts: [(Window, Int)], policy: Policy = rules) -> List<(Window, Window?)> {
-  rushes_after(counts, policy, cluster)
-    .map(rush => (rush.first_recruitment().window, rush.withdrawal?.window))
+  outcome = play(counts.map(((window, count)) => watched(window, count)), policy, cluster)
+  outcome.rushes.map(rush => (rush.first_recruitment().window, rush.withdrawal?.window))
 }
 
 fn in_order(counts: [Int]) -> List<(Window, Window?)> {
@@ -49,10 +71,12 @@ test "a late report doesn't bring back a rush that's over" {
   expect decisions([(0, 10), (2, 0), (3, 0), (4, 0), (1, 50)]) == [(0, 4)]
 }
 
-// How many helpers each of each rush's recruitments took, if ten workers have a capacity of 5.
+const ten_workers = Layout { ..cluster, workers: 10 }
+const capacity_of_five = Policy { ..rules, capacity: 5 }
+
 fn sizes(counts: [(Window, Int)]) -> List<List<Int>> {
-  rushes = rushes_after(counts, Policy { ..rules, capacity: 5 }, Layout { ..cluster, workers: 10 })
-  rushes.map(rush => rush.recruitments.map(recruitment => recruitment.helpers.size))
+  reports = counts.map(((window, count)) => watched(window, count))
+  play(reports, capacity_of_five, ten_workers).sizes()
 }
 
 test "a rush gets the chosen number of helpers, or more if its traffic needs them" {
@@ -75,100 +99,86 @@ test "a report that a newer one overtook still adds helpers" {
 }
 
 test "a cooldown from before a helper was added doesn't withdraw it, after a restart either" {
-  var lead = Lead(0, cluster, Policy { ..rules, cooldown: 100, capacity: 5 }, 0)
-  var orders = List<Int>()
-  for (window, count) in [(0, 10), (2, 20), (1, 0), (3, 0)] {
-    lead.restart()
-    lead.traffic.add(Report { router: 0, window, watched: Map.of_pairs([("arena", count)]) })
-    orders.push(lead.review(400, "arena", window).size)
-  }
+  reports = [watched(0, 10), watched(2, 20), watched(1, 0), watched(3, 0)]
+  outcome = play(reports, Policy { ..capacity_of_five, cooldown: 100 }, cluster, restarts: true)
+  withdrawal = try outcome.rushes[0].withdrawal
 
-  // The first and the last each have a message for the router too.
-  expect orders == [3, 1, 0, 4]
+  expect outcome.sizes() == [[2, 1]]
+  expect outcome.rushes[0].recruitments.map(recruitment => recruitment.window) == [0, 2]
+  expect withdrawal.window == 3 and withdrawal.helpers.size == 3
 }
 
 test "each router's report on a window adds what the total now needs" {
-  var lead =
-    Lead(0, Layout { ..cluster, routers: 3, workers: 10 }, Policy { ..rules, capacity: 5 }, 0)
-  var orders = List<Int>()
-  for router, count in [12, 3, 6] {
-    lead.traffic.add(Report { router, window: 0, estimates: Map.of_pairs([("arena", count)]) })
-    orders.push(lead.review(100, "arena", 0).size)
-  }
-
-  // The first has a message for each router too.
-  expect orders == [2 + 3, 0, 2]
+  reports = [estimated(0, 0, 12), estimated(1, 0, 3), estimated(2, 0, 6)]
+  layout = Layout { ..ten_workers, routers: 3 }
+  expect play(reports[..1], capacity_of_five, layout).sizes() == [[2]]
+  expect play(reports[..2], capacity_of_five, layout).sizes() == [[2]]
+  expect play(reports[..3], capacity_of_five, layout).sizes() == [[2, 2]]
 }
 
-// How many helpers each recruitment took. Each report has the arena's events, and the events that
-// were steered to each of ten workers, with a capacity of 5.
-fn sizes_with_busy_workers(reports: [(Window, Int, Int)]) -> List<Int> {
-  layout = Layout { ..cluster, routers: reports.size, workers: 10 }
-  var lead = Lead(0, layout, Policy { ..rules, capacity: 5 }, 0)
-  for router, (window, events, per_worker) in reports {
-    steered = Map.of(List.filled_by(10, worker => worker), worker => (worker, per_worker))
-    lead.traffic.add(Report {
-      router,
-      window,
-      estimates: Map.of_pairs([("arena", events)]),
-      steered,
-    })
+test "each helper gets its orders, and routers only hear of a rush's start and end" {
+  reports = [watched(0, 10), watched(1, 20), watched(2, 20), watched(3, 0)]
+  layout = Layout { ..cluster, workers: 5 }
+  (recruited, added, withdrew) = ("w2 w3 r0", "w4", "w2 w3 w4 r0")
+  expect play(reports, Policy { ..capacity_of_five, cooldown: 100 }, layout).receivers()
+    == "{recruited} {added} {withdrew}"
+}
 
-    _ = lead.review(300, "arena", window)
-  }
+// Each report is from another router. It has a window, the arena's events, and the events that were
+// steered to every one of the workers.
+fn sizes_with_busy_workers(counts: [(Window, Int, Int)]) -> List<List<Int>> {
+  reports = List.filled_by(counts.size, router => {
+    (window, events, per_worker) = counts[router]
+    steered = Map.of_pairs(List.filled_by(ten_workers.workers, worker => (worker, per_worker)))
+    Report { ..estimated(router, window, events), steered }
+  })
 
-  recruitments = lead.timeline.all_rushes().flat_map(rush => rush.recruitments)
-  recruitments.map(recruitment => recruitment.helpers.size)
+  play(reports, capacity_of_five, Layout { ..ten_workers, routers: counts.size }).sizes()
 }
 
 test "the events of a rush's home and helpers size it, but only its own traffic makes it a rush" {
-  expect sizes_with_busy_workers([(0, 10, 16)]) == [3]
-  expect sizes_with_busy_workers([(0, 10, 0), (1, 10, 5), (2, 10, 6)]) == [2, 1]
+  expect sizes_with_busy_workers([(0, 10, 16)]) == [[3]]
+  expect sizes_with_busy_workers([(0, 10, 0), (1, 10, 5), (2, 10, 6)]) == [[2, 1]]
   expect sizes_with_busy_workers([(0, 9, 99)]).is_empty()
-  expect sizes_with_busy_workers([(0, 10, 0), (1, 9, 99)]) == [2]
+  expect sizes_with_busy_workers([(0, 10, 0), (1, 9, 99)]) == [[2]]
 }
 
 test "a helper's events only count in windows after the one that recruited it" {
-  expect sizes_with_busy_workers([(0, 10, 6), (0, 0, 0)]) == [2]
-  expect sizes_with_busy_workers([(1, 10, 0), (0, 10, 6)]) == [2]
-  expect sizes_with_busy_workers([(2, 10, 0), (0, 20, 0), (1, 10, 11)]) == [2, 1, 1]
+  expect sizes_with_busy_workers([(0, 10, 6), (0, 0, 0)]) == [[2]]
+  expect sizes_with_busy_workers([(1, 10, 0), (0, 10, 6)]) == [[2]]
+  expect sizes_with_busy_workers([(2, 10, 0), (0, 20, 0), (1, 10, 11)]) == [[2, 1, 1]]
 }
 
+const one_helper_and_timeout = Policy { ..rules, helpers: 1, timeout: 30 }
+
 test "a silent home is replaced, whichever router reports it, and whenever" {
-  layout = Layout { routers: 2, workers: 5, window_length: 100 }
-  var lead = Lead(layout.lead("arena"), layout, Policy { ..rules, helpers: 1, timeout: 30 }, 20)
+  layout = Layout { ..cluster, routers: 2, workers: 5 }
 
   // The second router had no events in the arena. The home is w1.
-  var reports: List<Report> = [
-    Report { router: 0, window: 0, estimates: Map.of_pairs([("arena", 10)]) },
-    Report { router: 1, window: 0, silent: [1, 3] },
-  ]
-  is_silence_first = each(false, true)
-  if is_silence_first { reports.reverse() }
-  var orders = List<Message>()
-  for report in reports { orders += lead.receive(100, report) }
-  expect orders.map(order => order.receiver().label())
-    == if is_silence_first { ["w2", "w4", "r0", "r1"] } else { ["w2", "r0", "r1", "w4"] }
+  (rush, silence) = (estimated(0, 0, 10), Report { router: 1, window: 0, silent: [1, 3] })
+  expect play([silence, rush], one_helper_and_timeout, layout).receivers() == "w2 w4 r0 r1"
+  expect play([rush, silence], one_helper_and_timeout, layout).receivers() == "w2 r0 r1 w4"
+}
+
+fn suburbs_led_by(lead: RouterId, layout: Layout) -> List<District> {
+  List.filled_by(9, number => "suburb{number}").filter(name => layout.lead(name) == lead)
 }
 
 test "a report with a silent worker begins rushes in the order of the routers' reports" {
-  layout = Layout { routers: 2, workers: 5, window_length: 100 }
-  districts = List.filled_by(9, number => "suburb{number}").filter(name => layout.lead(name) == 0)
-  var lead = Lead(0, layout, Policy { ..rules, helpers: 1, timeout: 30 }, 20)
-  for router, names in [districts, districts.reversed()] {
-    estimates = Map.of(names, name => (name, 5))
-    _ = lead.receive(100, Report { router, window: 0, estimates, silent: [0] })
-  }
+  layout = Layout { ..cluster, routers: 2, workers: 5 }
+  districts = suburbs_led_by(layout.lead("arena"), layout)
+  reports = [(0, districts), (1, districts.reversed())].map(((router, names)) => {
+    Report { router, window: 0, estimates: Map.of(names, name => (name, 5)), silent: [0] }
+  })
 
-  expect districts.size > 1
-    and lead.timeline.all_rushes().map(rush => rush.id.district) == districts
+  rushes = play(reports, one_helper_and_timeout, layout).rushes
+  expect districts.size > 1 and rushes.map(rush => rush.id.district) == districts
 }
 
 test "a report that's too late adds no helper" {
   (now, added) = each((220, 1), (221, 0))
-  var lead =
-    Lead(0, Layout { ..cluster, workers: 5 }, Policy { ..rules, helpers: 1, timeout: 30 }, 20)
-  rush = Report { router: 0, window: 0, estimates: Map.of_pairs([("arena", 10)]) }
+  var lead = Lead(0, Layout { ..cluster, workers: 5 }, one_helper_and_timeout, 20)
+  rush = estimated(0, 0, 10)
   expect lead.receive(100, rush) is [:to_worker(2, :recruit(_)), :to_router(0, :begin(_))]
   expect lead.receive(now, Report { ..rush, window: 1, silent: [2] }).size == added
 }
@@ -199,9 +209,10 @@ fn random_report(
 test "a lead acts as promptly as one that reviews every district at every report" (seed: Int) {
   var rng = random.new(seed)
   layout = Layout { routers: rng.between(1, 3), workers: 8, window_length: 100 }
-  policy = Policy { ..rules, cooldown: 100, helpers: 1, timeout: 30, capacity: each(none, 5) }
-  districts = List.filled_by(9, number => "suburb{number}").filter(name => layout.lead(name) == 0)
-  var lead = Lead(0, layout, policy, 1000), plain = Lead(0, layout, policy, 1000)
+  policy = Policy { ..one_helper_and_timeout, cooldown: 100, capacity: each(none, 5) }
+  districts = suburbs_led_by(0, layout)
+  var lead = Lead(0, layout, policy, ample_patience)
+  var plain = Lead(0, layout, policy, ample_patience)
   for first in 0..12 by 2 {
     // Two windows' reports come in any order.
     now = layout.end_of(first + 1)
