@@ -1,11 +1,14 @@
 // These tests run whole clusters, and judge them by the input events alone.
 import random
 import ./book { Book }
-import ./events { Kind, RequestId }
+import ./events { RequestId }
 import ./messages { RushId }
-import ./observer { Observer }
+import ./testing/observer { Observer }
 import ./outages { RandomOutages }
 import ./output
+import ./testing/generators {
+  calm, either_setup, flawless, random_events, random_setup, requests, with_capacity_or_timeout,
+}
 
 // The requests that haven't been canceled or picked up.
 fn open_requests(events: [Event]) -> Set<(District, RequestId)> {
@@ -21,68 +24,6 @@ fn true_counts(events: [Event]) -> Map<District, Int> {
   var counts = Map.of(events, event => (event.district, 0))
   for request in open_requests(events) { counts.increment(request.0) }
   counts
-}
-
-// Bursts and lulls in a few districts. Ids and kinds are drawn freely, so there are repeats,
-// cancellations that come first, and requests that outlive several rushes.
-fn random_events(edit rng: random.Rng) -> List<Event> {
-  var events = List<Event>(), start = 0
-  for _ in 0..rng.between(0, 14) {
-    district = ["arena", "arena", "docks", "hill"][rng.below(4)]
-    length = rng.between(1, 300)
-    for _ in 0..rng.between(1, 40) {
-      kind = [Kind.request, :request, :cancel, :pickup][rng.below(4)]
-      events.push(Event { at: start + rng.below(length), kind, district, id: "{rng.below(90)}" })
-    }
-
-    start += rng.below(700)
-  }
-
-  events
-}
-
-fn random_setup(edit rng: random.Rng) -> Setup {
-  layout = Layout { routers: rng.between(1, 4), workers: rng.between(1, 5), window_length: 100 }
-  faults = Faults {
-    loss: [0, 10, 30, 70][rng.below(4)],
-    repeats: [0, 20, 100][rng.below(3)],
-    max_delay: [1, 10, 40, 400][rng.below(4)],
-  }
-
-  seed = rng.below(1 << 32)
-  plan = RandomOutages {
-    count: [0, 3, 15][rng.below(3)],
-    earliest: 0,
-    latest: 5000,
-    max_length: [20, 900][rng.below(2)],
-  }
-
-  low = rng.between(1, 8)
-  policy = Policy {
-    high: low + rng.below(8),
-    low,
-    cooldown: rng.between(1, 500),
-    helpers: rng.between(1, 4),
-    counters: rng.between(1, 3),
-  }
-
-  Setup { layout, policy, faults, outages: plan.draw(layout.addresses(), seed), seed }
-}
-
-// Adds a capacity, a timeout or both. The short timeouts take healthy workers for silent.
-fn with_sizing(setup: Setup, edit rng: random.Rng) -> Setup {
-  var sized = setup
-  sized.layout.workers += rng.below(5)
-  options = rng.below(3)
-  if options != 0 { sized.policy.capacity = rng.between(1, 8) }
-  if options != 1 { sized.policy.timeout = [1, 15, 60, 300][rng.below(4)] }
-  sized
-}
-
-// A test that calls this runs both without sizing and with it.
-fn either_setup(edit rng: random.Rng) -> Setup {
-  setup = random_setup(edit rng)
-  if each(false, true) { with_sizing(setup, edit rng) } else { setup }
 }
 
 fn entries(district: District, book: Book) -> List<(District, RequestId)> {
@@ -145,14 +86,6 @@ test "the packets that are counted as lost or repeated really are" (seed: Int) {
 
   network = simulation.network
   expect arrivals == network.sent - network.lost + network.repeated
-}
-
-const calm = Setup {
-  layout: Layout { routers: 2, workers: 4, window_length: 100 },
-  policy: Policy { high: 20, low: 5, cooldown: 500, helpers: 3, counters: 4 },
-  faults: Faults { loss: 0, repeats: 0, max_delay: 1 },
-  outages: [],
-  seed: 1,
 }
 
 test "an event waits for a router or a worker until its last outage ends" {
@@ -280,16 +213,6 @@ test "the nodes use just the helpers in the timeline, and follow its times" (see
   }
 }
 
-// Nothing is lost, every packet takes 1 ms, and the summaries have room for every district.
-fn flawless(setup: Setup) -> Setup {
-  Setup {
-    ..setup,
-    policy: Policy { ..setup.policy, counters: 3 },
-    faults: Faults { ..setup.faults, loss: 0, max_delay: 1 },
-    outages: [],
-  }
-}
-
 // When a flawless cluster's routers start and stop using each set of a district's helpers.
 fn modeled_uses(events: [Event], district: Str, policy: Policy) -> List<(Millis, Millis?)> {
   var times = List<(Millis, Millis?)>(), next_window = 0
@@ -360,7 +283,7 @@ fn true_steered(observer: Observer, layout: Layout, rush: Rush, window: Int) -> 
 test "no helper is recruited beyond the real need, once silent workers are left out" (seed: Int) {
   var rng = random.new(seed)
   events = random_events(edit rng)
-  setup = with_sizing(random_setup(edit rng), edit rng)
+  setup = with_capacity_or_timeout(random_setup(edit rng), edit rng)
   var simulation = Simulation(setup, events)
   observer = simulation.finish_observed()
   for rush in simulation.rushes() {
@@ -382,7 +305,7 @@ test "no helper is recruited beyond the real need, once silent workers are left 
 test "without faults, a rush grows to each window's need as soon as it's reported" (seed: Int) {
   var rng = random.new(seed)
   events = random_events(edit rng)
-  var setup = flawless(with_sizing(random_setup(edit rng), edit rng))
+  var setup = flawless(with_capacity_or_timeout(random_setup(edit rng), edit rng))
   setup.policy.timeout = none
   var simulation = Simulation(setup, events)
   observer = simulation.finish_observed()
@@ -523,14 +446,6 @@ test "a helper hands back just who is waiting when it hears of its withdrawal" (
   }
 
   expect sent.sorted() == expected.sorted()
-}
-
-// A request every `gap` milliseconds.
-fn requests(district: Str, start: Millis, end: Millis, gap: Millis) -> List<Event> {
-  List.filled_by((end - start) / gap, number => {
-    at = start + number * gap
-    Event { at, kind: :request, district, id: "{at}" }
-  })
 }
 
 test "whatever the faults, a rush that outlasts them puts all its helpers to work" (seed: Int) {

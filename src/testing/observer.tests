@@ -1,11 +1,11 @@
 // Watches the nodes of a running cluster for the tests, without asking a lead what it decided.
-import ./address { Address, RouterId, WorkerId }
-import ./events { Event, Millis }
-import ./layout { Window }
-import ./mail { Packet }
-import ./messages { Message, RushId, WorkerMessage }
-import ./meter { Report }
-import ./node { Role }
+import ../address { Address, RouterId, WorkerId }
+import ../events { Event, Millis }
+import ../layout { Window }
+import ../mail { Packet }
+import ../messages { Message, RushId, WorkerMessage }
+import ../meter { Report }
+import ../node { Role }
 
 // A time during which a router steers to a helper, or the helper keeps a book.
 pub data Use { node: Address, rush: RushId, helper: WorkerId, start: Millis, stop: Millis? = none }
