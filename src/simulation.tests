@@ -3,28 +3,14 @@ import random
 import ./book { Book }
 import ./events { RequestId }
 import ./messages { RushId }
-import ./testing/observer { Observer }
 import ./outages { RandomOutages }
 import ./output
 import ./testing/generators {
-  calm, either_setup, flawless, random_events, random_setup, requests, with_capacity_or_timeout,
+  calm, either_setup, flawless, random_events, random_setup, requests, window_length,
+  with_capacity_or_timeout,
 }
-
-// The requests that haven't been canceled or picked up.
-fn open_requests(events: [Event]) -> Set<(District, RequestId)> {
-  ended =
-    Set.of(events.filter(event => event.kind != :request).map(event => (event.district, event.id)))
-  asked =
-    Set.of(events.filter(event => event.kind == :request).map(event => (event.district, event.id)))
-  asked.difference(ended)
-}
-
-// The spec's count: a district's open requests.
-fn true_counts(events: [Event]) -> Map<District, Int> {
-  var counts = Map.of(events, event => (event.district, 0))
-  for request in open_requests(events) { counts.increment(request.0) }
-  counts
-}
+import ./testing/models { end_of, start_of, window_at }
+import ./testing/observer { Observer }
 
 fn entries(district: District, book: Book) -> List<(District, RequestId)> {
   book.statuses.keys().map(id => (district, id))
@@ -58,7 +44,7 @@ test "whenever messages have settled, every count is exact" (seed: Int) {
     while simulation.agenda.peek()?.at == time { simulation.step() }
     if simulation.is_settled() {
       played = events.filter(event => event.at <= time)
-      expect simulation.waiting() == true_counts(played)
+      expect simulation.waiting() == models.true_counts(played)
 
       // No request is in two books, so all of its events reached the one that holds it.
       held = simulation.book_entries()
@@ -67,12 +53,13 @@ test "whenever messages have settled, every count is exact" (seed: Int) {
       // The others were closed when their helpers were withdrawn.
       left = simulation.left_with_helpers()
       expect Set.of(held + left) == Set.of(played.map(event => (event.district, event.id)))
-      expect Set.of(left).size == left.size and not open_requests(played).has_any(Set.of(left))
+      expect Set.of(left).size == left.size
+        and not models.open_requests(played).has_any(Set.of(left))
     }
   }
 
   expect simulation.is_settled()
-  expect simulation.waiting() == true_counts(events)
+  expect simulation.waiting() == models.true_counts(events)
 }
 
 // Otherwise the other tests could pass because the faults never reached a node.
@@ -110,10 +97,6 @@ fn finished(setup: Setup, events: List<Event>) -> Simulation {
   simulation
 }
 
-fn true_traffic(events: [Event], district: Str, window: Int) -> Int {
-  events.count(event => event.district == district and event.at / 100 == window)
-}
-
 test "helpers come only for a real rush, and go only after real quiet" (seed: Int) {
   var rng = random.new(seed)
   events = random_events(edit rng)
@@ -122,16 +105,16 @@ test "helpers come only for a real rush, and go only after real quiet" (seed: In
   for rush in simulation.rushes() {
     district = rush.id.district
     withdrawal = rush.withdrawal else panic("the district was never folded back")
-    quiet_end = (withdrawal.window + 1) * 100
+    quiet_end = end_of(withdrawal.window)
     quiet_start = quiet_end - setup.policy.cooldown
     for recruitment in rush.recruitments {
-      expect true_traffic(events, district, recruitment.window) >= setup.policy.high
-      expect (recruitment.window + 1) * 100 <= quiet_start
+      expect models.true_traffic(events, district, recruitment.window) >= setup.policy.high
+      expect end_of(recruitment.window) <= quiet_start
     }
 
     expect quiet_end <= withdrawal.at <= quiet_end + setup.faults.timing().patience
-    for window in quiet_start / 100..=withdrawal.window {
-      expect true_traffic(events, district, window) < setup.policy.low
+    for window in window_at(quiet_start)..=withdrawal.window {
+      expect models.true_traffic(events, district, window) < setup.policy.low
     }
   }
 }
@@ -151,30 +134,6 @@ fn Simulation.finish_observed(edit self) -> Observer {
   observer
 }
 
-// The first window that ends a whole cooldown of quiet, counting from the window `first`.
-fn first_cooled(events: [Event], district: Str, first: Int, policy: Policy) -> Int {
-  var quiet_for = 0, window = first
-  loop {
-    quiet_for = if true_traffic(events, district, window) < policy.low {
-      quiet_for + 100
-    } else {
-      0
-    }
-
-    if quiet_for >= policy.cooldown { return window }
-    window += 1
-  }
-}
-
-fn first_rush(events: [Event], district: Str, first: Int, policy: Policy) -> Int? {
-  last = (try events.map(event => event.at).max()) / 100
-  for window in first..last + 1 {
-    if true_traffic(events, district, window) >= policy.high { return window }
-  }
-
-  none
-}
-
 test "no node uses a helper before a real rush, or drops it before real quiet" (seed: Int) {
   var rng = random.new(seed)
   events = random_events(edit rng)
@@ -184,11 +143,12 @@ test "no node uses a helper before a real rush, or drops it before real quiet" (
     // Each term needs a rush and then a cooldown of its own, so take the earliest that there are.
     var next_window = 0
     for term in 0..=(uses.map(use => use.rush.term).max() else 0) {
-      rush = first_rush(events, district, next_window, setup.policy) else panic("there was no rush")
-      next_window = first_cooled(events, district, rush + 1, setup.policy) + 1
+      rush = models.first_rush(events, district, next_window, setup.policy)
+        else panic("there was no rush")
+      next_window = models.first_cooled(events, district, rush + 1, setup.policy) + 1
       for use in uses.filter(use => use.rush.term == term) {
-        expect use.start > (rush + 1) * 100
-        expect use.stop is some(stop) and stop > next_window * 100
+        expect use.start > end_of(rush)
+        expect use.stop is some(stop) and stop > start_of(next_window)
       }
     }
   }
@@ -213,20 +173,6 @@ test "the nodes use just the helpers in the timeline, and follow its times" (see
   }
 }
 
-// When a flawless cluster's routers start and stop using each set of a district's helpers.
-fn modeled_uses(events: [Event], district: Str, policy: Policy) -> List<(Millis, Millis?)> {
-  var times = List<(Millis, Millis?)>(), next_window = 0
-  while first_rush(events, district, next_window, policy) is some(rush) {
-    // The helpers join just after the next window begins, so the one after is the first watched.
-    next_window = first_cooled(events, district, rush + 2, policy) + 1
-
-    // Starting takes a report, an order and the helper's answer. Stopping takes the first two.
-    times.push(((rush + 1) * 100 + 3, next_window * 100 + 2))
-  }
-
-  times
-}
-
 test "without faults, every rush gets its helpers, and loses them, right on time" (seed: Int) {
   var rng = random.new(seed)
   events = random_events(edit rng)
@@ -235,8 +181,8 @@ test "without faults, every rush gets its helpers, and loses them, right on time
   var simulation = Simulation(setup, events)
   uses = simulation.finish_observed().uses
   for district in Set.of(events.map(event => event.district)) {
-    expected =
-      modeled_uses(events, district, setup.policy).flat_map(times => List.filled(helpers, times))
+    expected = models.modeled_uses(events, district, setup.policy)
+      .flat_map(times => List.filled(helpers, times))
     for id in 0..setup.layout.routers {
       own = uses.filter(use => use.node == :router(id) and use.rush.district == district)
       expect own.map(use => (use.start, use.stop)) == expected
@@ -252,32 +198,14 @@ test "no worker's outage delays a withdrawal" (seed: Int) {
   setup.outages = plan.draw(setup.layout.addresses().filter(node => node is :worker(_)), setup.seed)
   for rush in finished(setup, events).rushes() {
     // The routers hear of a rush just after the next window begins, so they watch the one after.
-    last = first_cooled(events, rush.id.district, rush.first_recruitment().window + 2, setup.policy)
-    expect rush.withdrawal?.at == (last + 1) * 100 + 1
+    last = models.first_cooled(
+      events,
+      rush.id.district,
+      rush.first_recruitment().window + 2,
+      setup.policy,
+    )
+    expect rush.withdrawal?.at == end_of(last) + 1
   }
-}
-
-// A district's size, counting the home, for its own traffic in a window and its workers' events.
-fn true_need(traffic: Int, steered: Int, policy: Policy) -> Int {
-  if traffic < policy.high { return 0 }
-  var workers = 1 + policy.helpers
-  while policy.capacity is some(capacity) and workers * capacity < max(traffic, steered) {
-    workers += 1
-  }
-
-  workers
-}
-
-// The window's events, of any district, that went to the rush's home or to the helpers of its
-// earlier windows. They only count if their router sent the lead a report on that window.
-fn true_steered(observer: Observer, layout: Layout, rush: Rush, window: Int) -> Int {
-  district = rush.id.district
-  earlier = rush.recruitments.filter(recruitment => recruitment.window < window)
-  workers = [layout.home(district)] + earlier.flat_map(recruitment => recruitment.helpers)
-  routers = observer.reporters(layout.lead(district), window)
-  observer.deliveries.count(delivery => {
-    delivery.event.at / 100 == window and routers.has(delivery.from) and workers.has(delivery.to)
-  })
 }
 
 test "no helper is recruited beyond the real need, once silent workers are left out" (seed: Int) {
@@ -293,9 +221,12 @@ test "no helper is recruited beyond the real need, once silent workers are left 
       serving += recruitment.helpers
       silent =
         observer.reported_silent(setup.layout.lead(district), recruitment.window, recruitment.at)
-      steered = true_steered(observer, setup.layout, rush, recruitment.window)
-      expect serving.count(worker => not silent.has(worker))
-        <= true_need(true_traffic(events, district, recruitment.window), steered, setup.policy)
+      steered = models.true_steered(observer, setup.layout, rush, recruitment.window)
+      expect serving.count(worker => not silent.has(worker)) <= models.true_need(
+        models.true_traffic(events, district, recruitment.window),
+        steered,
+        setup.policy,
+      )
     }
 
     expect Set.of(serving).size == serving.size and rush.helpers == serving[1..].sorted()
@@ -312,10 +243,10 @@ test "without faults, a rush grows to each window's need as soon as it's reporte
   for rush in simulation.rushes() {
     var need = 0
     for window in rush.first_recruitment().window..=(try rush.withdrawal).window {
-      traffic = true_traffic(events, rush.id.district, window)
-      steered = true_steered(observer, setup.layout, rush, window)
-      need = max(need, true_need(traffic, steered, setup.policy))
-      so_far = rush.recruitments.filter(recruitment => recruitment.at <= (window + 1) * 100 + 1)
+      traffic = models.true_traffic(events, rush.id.district, window)
+      steered = models.true_steered(observer, setup.layout, rush, window)
+      need = max(need, models.true_need(traffic, steered, setup.policy))
+      so_far = rush.recruitments.filter(recruitment => recruitment.at <= end_of(window) + 1)
       expect 1 + so_far.sum(recruitment => recruitment.helpers.size)
         == min(need, setup.layout.workers)
     }
@@ -361,19 +292,6 @@ fn Simulation.printed_row(self, id: Int) -> Row? {
   }
 }
 
-fn waiting_at_home(events: [Event], layout: Layout, id: Int) -> Int {
-  true_counts(events.filter(event => layout.home(event.district) == id)).values().sum()
-}
-
-fn most_in_a_window(times: [Millis]) -> Int {
-  times.group_by(time => time / 100).map((_, group) => group.size).max() else 0
-}
-
-fn windows_over(times: [Millis], policy: Policy) -> Int? {
-  capacity = try policy.capacity
-  times.group_by(time => time / 100).count((_, group) => group.size > capacity)
-}
-
 test "without helpers or faults, the printed loads follow from the input" (seed: Int) {
   var rng = random.new(seed)
   events = random_events(edit rng)
@@ -382,11 +300,11 @@ test "without helpers or faults, the printed loads follow from the input" (seed:
   for id in 0..setup.layout.workers {
     own = events.filter(event => setup.layout.home(event.district) == id)
     expect simulation.printed_row(id) == Row {
-      waiting: waiting_at_home(events, setup.layout, id),
+      waiting: models.waiting_at_home(events, setup.layout, id),
       events: own.size,
-      peak: most_in_a_window(own.map(event => event.at + 1)),
+      peak: models.most_in_a_window(own.map(event => event.at + 1)),
       merged: 0,
-      over: windows_over(own.map(event => event.at + 1), setup.policy),
+      over: models.windows_over(own.map(event => event.at + 1), setup.policy),
     }
   }
 }
@@ -412,15 +330,15 @@ test "the printed loads count each event where it went, whatever the faults" (se
     )
   }
 
-  handed_back = open_requests(kept.map(delivery => delivery.event))
+  handed_back = models.open_requests(kept.map(delivery => delivery.event))
   for id in 0..setup.layout.workers {
     times = deliveries.filter(delivery => delivery.to == id).map(delivery => delivery.at)
     expect simulation.printed_row(id) == Row {
-      waiting: waiting_at_home(events, setup.layout, id),
+      waiting: models.waiting_at_home(events, setup.layout, id),
       events: times.size,
-      peak: most_in_a_window(times),
+      peak: models.most_in_a_window(times),
       merged: handed_back.count(request => setup.layout.home(request.0) == id),
-      over: windows_over(times, setup.policy),
+      over: models.windows_over(times, setup.policy),
     }
   }
 }
@@ -435,7 +353,7 @@ test "a helper hands back just who is waiting when it hears of its withdrawal" (
       :help_with(event, term) =>
         given.get_or_insert((to, RushId { district: event.district, term }), []).push(event)
       :withdraw(rush) => {
-        waiting = open_requests(given.get_or_insert((to, rush), [])).keys().sorted()
+        waiting = models.open_requests(given.get_or_insert((to, rush), [])).keys().sorted()
         home = setup.layout.home(rush.district)
         if not waiting.is_empty() { expected.push("w{to} to w{home}: {waiting}") }
       }
@@ -453,7 +371,7 @@ test "whatever the faults, a rush that outlasts them puts all its helpers to wor
   drawn = random_setup(edit rng)
 
   // Nearly every message gets through in a window this long, so eight of them are plenty.
-  window = max(100, drawn.faults.timing().patience)
+  window = max(window_length, drawn.faults.timing().patience)
   setup = Setup { ..drawn, layout: Layout { ..drawn.layout, window_length: window } }
   recovered = setup.outages.map(outage => outage.start + outage.length).max() else 0
   start = max(0, recovered - rng.below(3 * window))
@@ -466,24 +384,16 @@ test "whatever the faults, a rush that outlasts them puts all its helpers to wor
   for id in 0..setup.layout.routers { expect uses.count(use => use.node == :router(id)) == helpers }
 }
 
-// How many events would have to change router, for each to have an equal part of every district.
-fn unevenness(events: [Event], layout: Layout) -> Int {
-  events.group_by(event => event.district).values().sum(own => {
-    parts = own.group_by(event => layout.router_for(event)).values()
-    parts.sum(part => max(0, part.size - own.size.ceil_div(layout.routers)))
-  })
-}
-
 test "steady rushes don't stay over capacity while there's room for them" (seed: Int) {
   var rng = random.new(seed), events = List<Event>()
   windows = 9
   for number in 0..rng.between(1, 3) {
     gap = [2, 4, 5][rng.below(3)]
-    events += requests("d{number}-{rng.below(50)}", rng.below(2) * 100, windows * 100, gap)
+    events += requests("d{number}-{rng.below(50)}", start_of(rng.below(2)), start_of(windows), gap)
   }
 
   capacity = rng.between(10, 25)
-  enough = events.count(event => event.at / 100 == 1).ceil_div(capacity)
+  enough = events.count(event => window_at(event.at) == 1).ceil_div(capacity)
   layout = Layout { ..calm.layout, routers: rng.between(1, 2), workers: enough + rng.below(4) }
   if each(false, true) {
     // With these ids, the routers take turns.
@@ -497,11 +407,12 @@ test "steady rushes don't stay over capacity while there's room for them" (seed:
   deliveries = simulation.finish_observed().deliveries
   var still_over = List.filled_by(layout.workers, id => id)
   for window in windows - 3..windows {
-    taken = deliveries.filter(delivery => delivery.event.at / 100 == window)
+    taken = deliveries.filter(delivery => window_at(delivery.event.at) == window)
 
     // Each router shares out its own events, so a worker may get the odd one from each, and more if
     // they have different mixes of the districts.
-    allowance = layout.routers - 1 + unevenness(taken.map(delivery => delivery.event), layout)
+    allowance =
+      layout.routers - 1 + models.unevenness(taken.map(delivery => delivery.event), layout)
     still_over.retain(id => taken.count(delivery => delivery.to == id) > capacity + allowance)
   }
 
