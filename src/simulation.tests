@@ -1,4 +1,5 @@
-// These tests run whole clusters, and judge them by the input events alone.
+// These tests run whole generated clusters, and judge them by the input events alone. Their
+// generators and models are in testing/, and the fixed cases are in calm_cluster.tests.
 import random
 import ./book { Book }
 import ./events { RequestId }
@@ -11,6 +12,33 @@ import ./testing/generators {
 }
 import ./testing/models { end_of, start_of, window_at }
 import ./testing/observer { Observer }
+
+pub fn finished(setup: Setup, events: List<Event>) -> Simulation {
+  var simulation = Simulation(setup, events)
+  simulation.finish()
+  simulation
+}
+
+pub fn settled_after(time: Millis, setup: Setup, events: List<Event>) -> Simulation {
+  var simulation = Simulation(setup, events)
+  simulation.settle_after(time)
+  simulation
+}
+
+pub fn finish_observed(edit simulation: Simulation) -> Observer {
+  var observer = Observer()
+  while simulation.agenda.peek() is some(next) {
+    address = next.address
+    if next.happening.value is :input(:packet(packet)) and simulation.hosts[address].outages == 0 {
+      observer.see_arrival(next.at, packet)
+    }
+
+    simulation.step()
+    observer.look_at(simulation.now, address, simulation.hosts[address].node.role)
+  }
+
+  observer
+}
 
 fn entries(district: District, book: Book) -> List<(District, RequestId)> {
   book.statuses.keys().map(id => (district, id))
@@ -75,28 +103,6 @@ test "the packets that are counted as lost or repeated really are" (seed: Int) {
   expect arrivals == network.sent - network.lost + network.repeated
 }
 
-test "an event waits for a router or a worker until its last outage ends" {
-  event = Event { at: 10, kind: :request, district: "arena", id: "ann" }
-  node =
-    each(Address.router(calm.layout.router_for(event)), Address.worker(calm.layout.home("arena")))
-  outages: List<Outage> = [
-    Outage { node, start: 0, length: 500 },
-    Outage { node, start: 400, length: 600 },
-  ]
-  var simulation = Simulation(Setup { ..calm, outages }, [event])
-  simulation.settle_after(10)
-
-  expect 1000 < simulation.now < 1100
-  expect simulation.restarts == 1
-  expect simulation.waiting()["arena"] == 1
-}
-
-fn finished(setup: Setup, events: List<Event>) -> Simulation {
-  var simulation = Simulation(setup, events)
-  simulation.finish()
-  simulation
-}
-
 test "helpers come only for a real rush, and go only after real quiet" (seed: Int) {
   var rng = random.new(seed)
   events = random_events(edit rng)
@@ -119,27 +125,12 @@ test "helpers come only for a real rush, and go only after real quiet" (seed: In
   }
 }
 
-fn Simulation.finish_observed(edit self) -> Observer {
-  var observer = Observer()
-  while @agenda.peek() is some(next) {
-    address = next.address
-    if next.happening.value is :input(:packet(packet)) and @hosts[address].outages == 0 {
-      observer.see_arrival(next.at, packet)
-    }
-
-    @step()
-    observer.look_at(@now, address, @hosts[address].node.role)
-  }
-
-  observer
-}
-
 test "no node uses a helper before a real rush, or drops it before real quiet" (seed: Int) {
   var rng = random.new(seed)
   events = random_events(edit rng)
   setup = either_setup(edit rng)
   var simulation = Simulation(setup, events)
-  for district, uses in simulation.finish_observed().uses.group_by(use => use.rush.district) {
+  for district, uses in finish_observed(edit simulation).uses.group_by(use => use.rush.district) {
     // Each term needs a rush and then a cooldown of its own, so take the earliest that there are.
     var next_window = 0
     for term in 0..=(uses.map(use => use.rush.term).max() else 0) {
@@ -159,7 +150,7 @@ test "the nodes use just the helpers in the timeline, and follow its times" (see
   var rng = random.new(seed)
   setup = either_setup(edit rng)
   var simulation = Simulation(setup, random_events(edit rng))
-  uses = simulation.finish_observed().uses
+  uses = finish_observed(edit simulation).uses
   rushes = Map.of(simulation.rushes(), rush => (rush.id, rush))
   for use in uses {
     rush = try rushes.get(use.rush)
@@ -179,7 +170,7 @@ test "without faults, every rush gets its helpers, and loses them, right on time
   setup = flawless(random_setup(edit rng))
   helpers = min(setup.policy.helpers, setup.layout.workers - 1)
   var simulation = Simulation(setup, events)
-  uses = simulation.finish_observed().uses
+  uses = finish_observed(edit simulation).uses
   for district in Set.of(events.map(event => event.district)) {
     expected = models.modeled_uses(events, district, setup.policy)
       .flat_map(times => List.filled(helpers, times))
@@ -213,7 +204,7 @@ test "no helper is recruited beyond the real need, once silent workers are left 
   events = random_events(edit rng)
   setup = with_capacity_or_timeout(random_setup(edit rng), edit rng)
   var simulation = Simulation(setup, events)
-  observer = simulation.finish_observed()
+  observer = finish_observed(edit simulation)
   for rush in simulation.rushes() {
     district = rush.id.district
     var serving: List<Int> = [setup.layout.home(district)]
@@ -239,7 +230,7 @@ test "without faults, a rush grows to each window's need as soon as it's reporte
   var setup = flawless(with_capacity_or_timeout(random_setup(edit rng), edit rng))
   setup.policy.timeout = none
   var simulation = Simulation(setup, events)
-  observer = simulation.finish_observed()
+  observer = finish_observed(edit simulation)
   for rush in simulation.rushes() {
     var need = 0
     for window in rush.first_recruitment().window..=(try rush.withdrawal).window {
@@ -314,7 +305,7 @@ test "the printed loads count each event where it went, whatever the faults" (se
   events = random_events(edit rng)
   setup = either_setup(edit rng)
   var simulation = Simulation(setup, events)
-  deliveries = simulation.finish_observed().deliveries
+  deliveries = finish_observed(edit simulation).deliveries
 
   // The routers deliver just the input, each event once.
   routed = deliveries.filter(delivery => delivery.from is :router(_))
@@ -348,7 +339,7 @@ test "a helper hands back just who is waiting when it hears of its withdrawal" (
   setup = either_setup(edit rng)
   var simulation = Simulation(setup, random_events(edit rng))
   var given = Map<(Int, RushId), List<Event>>(), expected = List<Text>(), sent = List<Text>()
-  for (from, to, message) in simulation.finish_observed().worker_mail {
+  for (from, to, message) in finish_observed(edit simulation).worker_mail {
     match message {
       :help_with(event, term) =>
         given.get_or_insert((to, RushId { district: event.district, term }), []).push(event)
@@ -378,7 +369,7 @@ test "whatever the faults, a rush that outlasts them puts all its helpers to wor
   events = random_events(edit rng) + requests("stadium", start, recovered + 8 * window, window / 40)
 
   var simulation = Simulation(setup, events)
-  uses = simulation.finish_observed().uses.filter(use => use.rush.district == "stadium")
+  uses = finish_observed(edit simulation).uses.filter(use => use.rush.district == "stadium")
   helpers = min(setup.policy.helpers, setup.layout.workers - 1)
   expect uses.count(use => use.node is :worker(_)) == helpers
   for id in 0..setup.layout.routers { expect uses.count(use => use.node == :router(id)) == helpers }
@@ -404,7 +395,7 @@ test "steady rushes don't stay over capacity while there's room for them" (seed:
 
   policy = Policy { ..calm.policy, helpers: 1, capacity }
   var simulation = Simulation(Setup { ..calm, layout, policy }, events)
-  deliveries = simulation.finish_observed().deliveries
+  deliveries = finish_observed(edit simulation).deliveries
   var still_over = List.filled_by(layout.workers, id => id)
   for window in windows - 3..windows {
     taken = deliveries.filter(delivery => window_at(delivery.event.at) == window)
@@ -417,94 +408,4 @@ test "steady rushes don't stay over capacity while there's room for them" (seed:
   }
 
   expect still_over == []
-}
-
-test "a rush is shared evenly, and pickups find the worker that holds each request" {
-  asked = requests("arena", 0, 2000, 1)
-  picked_up = asked.map(event => Event { ..event, at: event.at + 2000, kind: :pickup })
-  var simulation = Simulation(calm, asked + picked_up)
-  simulation.settle_after(4000)
-
-  expect simulation.rushes() is [Rush { withdrawal: none, .. }]
-  for id in 0..4 {
-    expect simulation.worker(id).waiting()["arena"] == 0
-    expect 900 < simulation.worker(id).load.events < 1200
-  }
-}
-
-test "traffic between the thresholds keeps the helpers" {
-  events = requests("arena", 0, 100, 1) + requests("arena", 100, 5000, 20)
-  expect finished(calm, events).rushes().map(rush => rush.withdrawal?.at) == [5501]
-}
-
-test "a router that's down is not taken for a quiet one" {
-  outage = Outage { node: :router(each(0, 1)), start: 350, length: 3000 }
-  simulation = finished(Setup { ..calm, outages: [outage] }, requests("arena", 0, 100, 1))
-
-  // It's back at 3350, so the first whole window that it sees starts at 3400.
-  expect simulation.rushes().map(rush => rush.withdrawal?.at) == [3901]
-}
-
-test "a helper that's down is given no requests" {
-  helper = (calm.layout.home("arena") + 1) % 4
-  outage = Outage { node: :worker(helper), start: 0, length: 9000 }
-  simulation = finished(Setup { ..calm, outages: [outage] }, requests("arena", 0, 1000, 1))
-
-  expect simulation.rushes()[0].helpers.has(helper)
-  expect simulation.worker(helper).load.events == 0
-}
-
-test "a worker that's busy with another district isn't the first choice of helper" {
-  busy = (calm.layout.home("arena") + 1) % 4
-  suburb = try List
-    .filled_by(50, number => "suburb{number}")
-    .first_where(name => calm.layout.home(name) == busy)
-  setup = Setup { ..calm, policy: Policy { ..calm.policy, helpers: 1 } }
-  rush = requests("arena", 0, 100, 1)
-
-  expect finished(setup, rush).rushes()[0].helpers == [busy]
-  expect finished(setup, rush + requests(suburb, 0, 100, 10)).rushes()[0].helpers
-    == [(busy + 1) % 4]
-}
-
-test "a crowded summary doesn't hold up a withdrawal" {
-  suburbs = requests("", 100, 3000, 1).map(event => Event { ..event, district: "suburb{event.id}" })
-  simulation = finished(calm, requests("arena", 0, 100, 1) + suburbs)
-  expect simulation.rushes().map(rush => rush.withdrawal?.at) == [701]
-}
-
-test "a second rush may come thousands of years later, and be listed first" {
-  later = 999_999_999_000_000
-  simulation =
-    finished(calm, requests("arena", later, later + 300, 1) + requests("arena", 0, 300, 1))
-  expect simulation.rushes().map(rush => rush.id.term) == [0, 1]
-  expect simulation.waiting()["arena"] == 600
-}
-
-test "an outage of thousands of years is waited out" {
-  outage = Outage {
-    node: :worker(calm.layout.home("arena")),
-    start: 0,
-    length: 1_000_000_000_000_000,
-  }
-
-  expect finished(Setup { ..calm, outages: [outage] }, requests("arena", 0, 10, 1))
-      .waiting()["arena"]
-    == 10
-}
-
-test "a helper that goes down gets no new requests from its timeout until it's back" {
-  helper = (calm.layout.home("arena") + 1) % 4
-  setup = Setup {
-    ..calm,
-    policy: Policy { ..calm.policy, timeout: 20, capacity: each(none, 25) },
-    outages: [Outage { node: :worker(helper), start: 300, length: 400 }],
-  }
-
-  var simulation = Simulation(setup, requests("arena", 0, 1000, 1))
-  taken = simulation.finish_observed().deliveries.filter(delivery => delivery.to == helper)
-  expect taken.any(delivery => 300 <= delivery.event.at < 320)
-  expect not taken.any(delivery => 350 <= delivery.event.at < 700)
-  expect taken.any(delivery => 700 <= delivery.event.at < 750)
-  expect simulation.waiting()["arena"] == 1000
 }
