@@ -1,92 +1,103 @@
 # hotspot
 
-Simulates dispatch counters that keep an exact count of each district's waiting riders. When one district gets busy, routers spread it over helper workers, and fold it back once the rush is over. The network loses, repeats and delays packets, and nodes restart.
+When a stadium empties, the ride requests of one district can overwhelm the server that counts its waiting riders. hotspot simulates a cluster that spreads such a district over several servers, and folds it back when the rush is over. You give it requests, cancellations and pickups. It plays them through a network that loses, repeats and delays messages, and prints each district's count and each server's load.
+
+## How it works
+
+The cluster has two kinds of node. *Workers* keep track of the requests, and *routers* send each event to the right worker.
+
+- A district's *home* is the worker that normally holds all its requests.
+- A *window* is a fixed stretch of time, one second by default. A district's *traffic* is its events, of all three kinds, in one window.
+- A district's *lead* is the router that makes decisions about it. After each window, the routers report the district's traffic to its lead.
+- A *helper* is a worker that takes a share of a busy district's new requests. A request's later events go to the worker that holds it.
+
+When the reported traffic reaches `--high`, a *rush* begins, and the lead recruits helpers. Once the traffic has stayed under `--low` for the time given by `--cooldown`, the lead withdraws them, and they hand their waiting riders back to the home.
 
 ## Running it
 
-    stet build -o tmp/hotspot
-    tmp/hotspot sample > tmp/evening    # made-up events, in which a stadium empties
-    tmp/hotspot run tmp/evening
+Events come from a file or standard input, as lines of `SECONDS KIND DISTRICT ID`. Blank lines, and those that start with `#`, are skipped. From the project's folder, run:
 
-That prints, with most districts left out here:
+```sh
+stet build -o tmp/hotspot
+tmp/hotspot run --workers 3 --helpers 1 --high 3 --low 2 --cooldown 2s <<END
+0.1 request stadium ann
+0.2 request stadium bo
+0.3 request stadium cy
+0.4 request docks dee
+1.5 request stadium eve
+1.6 cancel stadium flo
+1.7 request stadium flo
+2.5 pickup stadium ann
+END
+```
 
-       time  district  helpers
-     35.046  stadium   recruited w0 w2 w4
-    101.038  stadium   withdrew w0 w2 w4
+The second command prints:
 
-    district   waiting  workers
-    airport         40  w3
-    stadium        222  w5
+```text
+ time  district  helpers
+1.043  stadium   recruited w0
+4.035  stadium   withdrew w0
 
-    worker  waiting  events  peak  merged
-    w0            0    4843   178       0
-    w1           62    1378    17       0
-    w2           55    6232   180       0
-    w3          140    2740    27       0
-    w4           35    5532   181       0
-    w5          275    7348   198     169
+district  waiting  workers
+docks           1  w2
+stadium         3  w2
 
-    packets: 65429 sent, 3323 lost, 3139 repeated
-    restarts: 0
+worker  waiting  events  peak  merged
+w0            0       3     3       0
+w1            0       0     0       0
+w2            4       5     4       1
 
-A worker's `peak` is the most events that it took in one window, and `merged` is the waiting riders that withdrawn helpers handed back to it, over all its rushes. A later pickup or cancellation doesn't lower that.
+packets: 73 sent, 3 lost, 2 repeated
+restarts: 0
+```
 
-    tmp/hotspot run tmp/evening --helpers 0     # no spreading: w5 peaks at 696
-    tmp/hotspot run tmp/evening --until 55s     # the middle of the rush
-    tmp/hotspot run tmp/evening --high 300 --low 50 --cooldown 30s
-    tmp/hotspot run tmp/evening --loss 40 --restarts 20 --outage w5@50+10
-    tmp/hotspot run --help
+The stadium had three events in the first second, so its home, w2, was helped by w0 until things were quiet. Bo, Cy and Eve are still waiting there. Flo's cancellation counts, although it came before her request.
 
-Your own events come from a file or standard input, as lines of `SECONDS KIND DISTRICT ID`. Blank lines, and those that start with `#`, are skipped.
+The last table has each worker's load. `events` is all the events that it took, and `peak` is the most in one window. `merged` is the waiting riders that helpers handed back to it, over all its rushes.
 
-    1.5 request stadium ann
-    2 cancel stadium bo
-    2.25 request stadium bo
-    9 pickup stadium ann
+For something larger, `sample` makes up an evening in a city. The same events, options and `--seed` always give the same output.
 
-It exits with 1 for a bad line, 2 for a bad option or an unreadable file, 3 if output was lost, and 141 if its reader went away.
+```sh
+tmp/hotspot sample > tmp/evening
+tmp/hotspot run tmp/evening                 # the stadium's home, w5, peaks at 198
+tmp/hotspot run tmp/evening --helpers 0     # without helpers, it peaks at 696
+tmp/hotspot run tmp/evening --until 55s     # stop in the middle of the rush
+tmp/hotspot run tmp/evening --loss 40 --restarts 20 --outage w5@50+10
+tmp/hotspot run --help
+```
 
-### A rush that grows, or loses a worker
+Routers spot a rush with a small summary, which can miss one among many active districts. If you have many, raise `--counters`.
 
-By default a rush keeps its first helpers, however it grows and whoever goes down. Two options change that, alone or together.
+The program exits with 1 for a bad line, 2 for a bad option or an unreadable file, 3 if output was lost, and 141 if its reader went away.
 
-**`--capacity N`** is the events that one worker should take in a window, at least 1. A rush is then sized by its own traffic or, if that's larger, by all the events that its home and earlier helpers were sent, from any district. It needs that number divided by N, rounded up, if that's more workers than its home plus `--helpers`. So rushes that share a helper get more until there's room. Each router gives a new request to whichever of the district's workers it has sent the fewest events in this window.
+A million events take about three seconds. Heavy loss is slow, since at `--loss 99` a message and its receipt need 10,000 tries. So is a router's very long outage during a rush: a day without its lead takes about a minute.
 
-    tmp/hotspot sample --fans 60000 > tmp/final
-    tmp/hotspot run tmp/final --workers 16 --capacity 500
+## Choosing a capacity
 
-The highest peak falls from 1052 to 545. With most rows left out, that prints:
+By default, a rush keeps its first helpers however much it grows. `--capacity N` says how many events one worker should take in a window. The lead then takes the district's traffic or, if it's larger, all the events that went to its home and earlier helpers from any district. It adds helpers until there's a worker for every N of those events, rounding up. So rushes that share a helper get more until there's room. Each router gives a new request to whichever of the district's workers it has sent the fewest events in this window.
 
-       time  district  helpers
-     32.037  stadium   recruited w2 w14 w15
-     42.029  stadium   added w5
-     44.048  stadium   added w6
-     47.048  stadium   added w9
-     48.045  stadium   added w10
-     51.036  stadium   added w11
-    106.025  stadium   withdrew w2 w5 w6 w9 w10 w11 w14 w15
+```sh
+tmp/hotspot sample --fans 60000 > tmp/final
+tmp/hotspot run tmp/final --workers 16                  # three helpers, and a highest peak of 1052
+tmp/hotspot run tmp/final --workers 16 --capacity 500   # five are added, and it falls to 545
+```
 
-    worker  waiting  events  peak  merged  over
-    w2            0   15853   542       0     5
-    w11           0    8680   437       0     0
-    w13        1297   17123   542    1082     5
-
-An `added` row names just the new helpers, and all are withdrawn together. `over` is the number of windows in which a worker took more than N events. Nothing is refused for that. N is an aim, and a worker can still go over it:
+A new column, `over`, counts the windows in which a worker took more than N events. Nothing is refused for that. N is an aim, and a worker can still go over it:
 - In a rush's first window and while it grows, since helpers come after the window that needed them. Rushes that choose the same helpers can take a few windows more.
 - When many of the requests that it holds are picked up or canceled at once, since those events can't go elsewhere.
-- When there are too few workers, or others are silent. Without `--timeout`, a helper that's down isn't replaced.
+- When there are too few workers, or others aren't answering. Without `--timeout`, a helper that's down isn't replaced.
 - When its districts get no helpers, because none of them reaches `--high` in the reports, their lead is down, or `--helpers` is 0.
 - When a backlog arrives after an outage, or the network delays events into the next window.
-- When the load only just fits, since each router only evens out its own events, and reports can be short or late.
+- When the events only just fit, since each router only evens out its own, and reports can be short or late.
 
-**`--timeout TIME`**, from 1ms to 24h, is how long a router waits for a worker to confirm a message. If it hears nothing from the worker for that long, the worker is *silent* until it's heard from. New requests go to the district's other workers, or to its home if all are silent, and the lead recruits another in its place if the rush goes on.
+## Choosing a timeout
 
-    tmp/hotspot run tmp/evening --outage w2@45+20                   # w2 comes back to 3155 events
-    tmp/hotspot run tmp/evening --outage w2@45+20 --timeout 500ms   # adds w1, and w2 peaks at 680
+`--timeout TIME` says how long a router waits for a worker to confirm a message. If it hears nothing from the worker for that long, the worker is *silent* until it's heard from. New requests go to the district's other workers, or to its home if all are silent. If the rush goes on, the lead recruits another in its place. The later events of the requests that it already holds have to wait for it.
 
-The rest of that peak is mostly the later events of requests that w2 already held, which wait for it.
-
-### Choosing a timeout
+```sh
+tmp/hotspot run tmp/evening --outage w2@45+20                   # w2 comes back to a peak of 3155
+tmp/hotspot run tmp/evening --outage w2@45+20 --timeout 500ms   # w1 is added, and w2 peaks at 680
+```
 
 Choose at least **30 × `--delay` ÷ (1 − loss)²**, with the loss as a fraction. A message and its receipt both have to get through, and one unlucky router among many is enough to have a worker replaced. At the default delay of 50ms, that's about:
 
@@ -99,109 +110,32 @@ Choose at least **30 × `--delay` ÷ (1 − loss)²**, with the loss as a fracti
 
 That's a rule of thumb, and no guarantee. It recruited no extra helper in 1,750 runs of the sample, with up to `--loss 70` and 100 routers. More loss, more routers or a much longer rush may need more. It has a price too, since a worker that really is down gets new requests for that long: with `--loss 70 --timeout 17s`, the outage above is nearly over before w2 is replaced.
 
-Too short a timeout takes healthy workers for silent. It may recruit every worker, and it sends the rush back to its home whenever they all seem silent. With `run tmp/evening --timeout 1ms`, the home peaks at 445, not 198. Counts stay exact.
+Too short a timeout takes healthy workers for silent. It may recruit every worker, and it sends the rush back to its home whenever they all seem silent. With `--timeout 1ms`, the sample's stadium has its home peak at 445, not 198. Counts stay exact.
 
-## How the nodes work
+## What's proved, and what's only tested
 
-A hash gives each district a *home* worker and a *lead* router, and each request a router.
+**That the cluster's total for each district is exact is only tested.** The proofs are about what one node does, for any input that it's given. They don't show that messages get through unchanged and are each handled once, that all of a request's events go to the same router, or that the input, options and output are read and printed correctly.
 
-1. **Spot.** Each router counts a window's events in a Misra-Gries summary, and reports each district to its lead (summary, meter).
-2. **Recruit.** When a district's reports add up to `--high`, its lead recruits the least loaded workers, and later more if the options call for them. The lead tells every router that the rush has begun, and each helper tells them when it has joined (traffic, policy, lead).
-3. **Steer.** New requests are shared among the helpers and the home, leaving out any that are silent. A request's later events follow its first (routes, router).
-4. **Fold.** A summary can count too few, so routers count a spread district exactly. Once their total has stayed under `--low` for `--cooldown`, the lead withdraws the helpers, even if none ever joined. Each hands the home just the requests that are still waiting with it, if there are any, and passes on any stragglers (worker, book).
-5. **Keep closed requests closed.** The home isn't told which requests a helper closed. So a request is marked *stale* if its router gave that id to a helper whose term is over, or if it reaches a withdrawn helper that had closed it. The home counts it in its load, and adds no rider (routes, worker).
+These things are proved of each node. Each paragraph ends with what it leaves to the tests.
 
-Every message is sent again until it's confirmed, and repeats are dropped (mail). A router notices silence from those same confirmations, and tells the leads in its reports (waits). Those names are modules in src/. node.stet puts them together, and simulation.stet supplies the clock, the network and the restarts.
+**Counts.** A worker's count for a district is the waiting requests in its records. A cancellation or a pickup closes a request there for good, even if it comes first. A router sends each event to the worker that holds its request, which only changes when that helper is withdrawn. A node makes up no event. Even in a restart, it forgets none until another node has confirmed it, except for a request whose id a withdrawn helper was already given. It's only tested that a waiting request ends up in just one record, and that a request that's closed on one worker never counts on another.
 
-## What's proved, and what's tested
+**Handing back.** A withdrawn helper sends the home exactly the requests that are waiting with it for that rush. The home adds them all to its record, and reopens none that it had closed. That every district ends up back home is only tested.
 
-Each proof is about one node, for any input that it's given. What the cluster does as a whole is only tested. So are these, which several of the rules below rely on:
-- Events and options are read correctly and reach the nodes, and the results are printed correctly.
-- All of a request's events go to the same router.
-- A node hands each new message to its router or worker just once, and sends on all that they answer.
-- Messages get through, unchanged.
+**Starting and ending a rush.** A router never reports more traffic than it was given, and the counts that can end a rush are exact. With such reports, a lead only recruits for a window whose real traffic reached `--high`, and only withdraws after real traffic stayed under `--low` for a whole cooldown, though it may have risen since. When a lead reviews a district, it does start or end a rush if up-to-date reports call for it and, for a start, there's a helper to be had. It's only tested that the reports show a real rush, come in time and get the right districts reviewed, so the proofs alone don't show that a rush is spread.
 
-### Proved
+**A rush's size.** A lead recruits no more helpers than `--helpers` or the real events call for, leaving out workers that are reported silent. When it recruits, it takes as many as the reports call for, or all that are free, and it keeps them until they're withdrawn together. It's only tested which workers it chooses, and that it chooses none twice. Nothing proves that a worker stays within `--capacity`.
 
-A *book* is a worker's record of one district's requests. A request is *closed* once it's canceled or picked up. A *watched* count is a router's exact count of a spread district, and an *estimate* comes from its summary.
+**Silence.** A report names exactly the workers that its router took for silent at the window's end. A new request only goes to such a worker if that's the home and every helper is silent too. It's only tested that a wait of `--timeout` is what makes a worker silent, and that requests are shared evenly.
 
-**Counts**
-- A worker's count for a district is the number of waiting requests in its books for it.
-- A cancellation or a pickup closes a request even if it comes first, and nothing opens it again in that book.
-- A router sends each event to the worker that holds its request. That holder doesn't change, even in a restart, until the router learns that its help is over. The request then belongs to the home.
-- A worker records each event that it's given, or passes it to the district's home if its help was withdrawn. A stale request is only counted in the load.
-- A node makes up no request, cancellation or pickup. Apart from stale requests, it forgets none until another node has confirmed receiving it, even in a restart.
-- A node only confirms messages that it has received. A repeated message or a restart leaves a worker as it was.
+**Loads.** A worker's `events`, `peak` and `over` are true of the events that it took, and `merged` of the hand-backs. A repeated message adds to none of them. That they're printed correctly is only tested.
 
-**Handing back**
-- A withdrawn helper hands the home every request that's waiting with it for that rush, and no other. It sends nothing if there are none.
-- The home adds those to its book, losing none and reopening none.
-- The helper then remembers just the requests that it had closed. It passes a late request on as stale exactly if it's one of those.
-- A router marks a request as stale exactly if it gave that id to a helper whose help it knows to be over.
+The proofs rely on three things that are checked as the program runs, and it stops if one is false. A node's clock never goes back to an earlier window. No event reaches a router before its window begins, or after that window was reported. Each report that a lead gets is new, and is from one of the routers.
 
-These stop short of the cluster's total. That a waiting request ends up in just one book, that the stale marks together keep every closed request out of the count, and adding up the workers are only tested.
+The tests run whole clusters on generated events, faults and restarts, with and without a capacity and a timeout. They compare the counts, the hand-backs, the loads, and the times and sizes of rushes with plain models. Fixed cases check the command's whole output, and scripts check the built program against awk on up to half a million events.
 
-**Measuring traffic**
-- In each report, a watched count is exactly the district's events in that window that the router was given, whatever its restarts. An estimate is never too high, and nor is a worker's load, which counts that window's events that the router steered to it.
-- A summary keeps to its `--counters`, k. Its count of a district can be short by at most 1/(k + 1) of the events that it's given *for all districts together*, which may be all of that district's.
-- A router takes a district for spread from when the lead or a helper says so, until it hears that the rush is over. Late news of that rush doesn't change that.
-- It watches a district in each window that it starts with the district spread, unless it restarts in that window. No helper has to have joined.
-- A window that `--until` cuts short or leaves out is never reported.
-- A lead is only sent the counts of its own districts.
+## Changing it
 
-**Recruiting and withdrawing**
-- A lead recruits for a district only if its reports on a window add up to `--high` or more.
-- It withdraws helpers only if it has every router's watched count for every window of the cooldown, and each window's total is under `--low`.
-- If each report is true of its router's events, both rules hold of the real traffic in those windows (src/thresholds.stet). Traffic may have risen since.
-- When a lead acts on a report, it does start or end a rush if the reports call for it. It holds back only if it has already decided on that window or a later one, there's no helper to be had, or a later report shows that the quiet is over.
-- It sends its order to every helper concerned, and tells every router when a rush begins or ends.
-- A report only makes it look at the districts in that report, and at those that it has spread.
-- A router only gives new requests to a helper that has said it has joined, and stops when it hears of the withdrawal or of the district's next rush.
+[NOTES.md](NOTES.md) has the finer rules. In src/, start with router.stet, lead.stet and worker.stet. node.stet puts each behind a mailbox that sends messages until they're confirmed, and simulation.stet supplies the clock, the network and the restarts.
 
-It's only tested that reports carry the summary's estimates and the workers' whole loads, are sent on time, and are acted on unless they're too late. So is which helpers are chosen, and that they're given any requests. So the proofs alone don't show that a rush is spread.
-
-**A rush's size**
-- A lead recruits just as many helpers as the district lacks for its reported traffic, or for the reported loads of its home and the helpers of its earlier windows if they're larger. It takes every free worker if there are too few, and none that's serving the district or reported silent. It holds back only for a window that's out of date, or in mid-rush with neither `--capacity` nor `--timeout`.
-- If each report is true of its router's events, it never recruits beyond what `--helpers`, the real traffic or those workers' real events call for, once workers reported silent are left out.
-- A rush keeps all its helpers until they're withdrawn together.
-
-It's only tested that a report has its lead look at every rush that it affects, that no worker is chosen twice, that the windows up to the district's last withdrawal are the ones that are out of date, and that a withdrawal is for a later window than any that added helpers. None of this proves that a worker stays within `--capacity`.
-
-**Silence and steering**
-- With a timeout, a router waits for just the workers that have messages to confirm. Sending another doesn't begin a wait again, but any packet from the worker does, and so does a restart.
-- A report names just the workers that are silent at its window's end.
-- A new request goes to a silent worker only if that's the home and every helper is silent too. Otherwise it goes to one with the least load of those that aren't silent.
-
-It's only tested that a wait of `--timeout` makes a worker silent, that a node passes its restarts to its waits and its waits to its router, that the loads compared are the events sent in this window (with `--capacity`), and that ties take turns.
-
-**Loads**
-- A worker's `events` counts each event that it takes once, `peak` is the most of those in one window, and `over` counts just the windows with more than its capacity.
-- `merged` adds up the requests in the hand-backs that it takes. Those don't count in the other three.
-- A repeated message adds to none of them.
-
-### Checked at run time
-
-The proofs about reports and loads rely on three things from the simulation, and the program stops if any is false: a router's or a worker's clock never goes back to an earlier window, no event reaches a router before its window begins or after that window was reported, and each report that a lead gets is from one of the routers, and isn't one that it already holds. Overflow and indexes are checked too, where they aren't proved.
-
-### Tested
-
-On generated clusters, events, faults and restarts, with and without a capacity and a timeout, which may be far too short:
-- Whenever messages have settled, every count is exact, even while a district is spread. No request is in two books, apart from the closed ones that withdrawn helpers remember.
-- Each hand-back has just the requests that were waiting with its helper when the withdrawal arrived, and none is empty.
-- No router or worker starts using a helper before the input has a rush, or stops before it has a cooldown. They use only the helpers in the timeline, and the timeline's own rushes and cooldowns are in the input.
-- With neither option, a rush that outlasts the outages gets all its helpers, on every router. Without faults too, every router starts and stops at the very millisecond that a plain model gives.
-- With any workers down and no other faults, each withdrawal comes at the very millisecond that its rush's cooldown gives.
-- No helper is recruited beyond what the input's traffic or the events delivered to the district's workers need, once workers reported silent are left out. Without faults or a timeout, a rush grows to each window's need as soon as it's reported.
-- Without faults or a timeout, and with enough workers, up to three steady rushes keep no worker over capacity through the last three of nine windows, give or take an event for each router and any difference in the routers' shares of a district.
-- A timeout that has nothing to work around changes nothing that's printed, not even the count of packets.
-- The routers deliver each event of the input once, and the printed `events`, `peak`, `merged` and `over` match where and when the events arrived. Without faults or helpers, they're worked out from the input alone.
-- With neither option, the timeline that `--until` prints matches the full run's up to that time, and its rushes and cooldowns are in the input.
-- Messages do settle, and every district ends up back home.
-
-One router's silences, steering and reports are checked against a plain model, on generated packets and restarts. A lead's orders are checked against those of one that looks at every district at every report. For generated options of any size, a test works out that a cooldown's reports usually all come in time to be used.
-
-Even sharing, the choice of helpers and the options are tested on fixed inputs. test/stadium.sh checks the built program's counts, and its loads without helpers, against awk on half a million events, and runs the examples of `--capacity` and `--timeout` above. test/folding.sh checks that a large, lossy cluster folds its district back, and that long cooldowns run quickly. test/timeouts.sh tries the advice on timeouts, and test/speed.sh checks that a silent worker doesn't slow a large run.
-
-## Speed
-
-A million events take about three seconds. Heavy loss is slow, since at `--loss 99` a message and its receipt need 10,000 tries. Every window is simulated while a district is spread, and it stays spread while any router is down, so a very long outage is slow too. A day without its lead takes about a minute.
+A module's tests are beside it. The cases of whole output are in src/cases/, the generators and models are in src/testing/, and the scripts are in test/. To check a change, run `stet prove --thorough` and then `stet test --thorough --scripts`. `stet prove --list-claims` lists exactly what's proved.
