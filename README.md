@@ -124,7 +124,7 @@ These things are proved of each node. Each paragraph ends with what it leaves to
 
 **Starting and ending a rush.** A router never reports more traffic than it was given, and the counts that can end a rush are exact. With such reports, a lead only recruits for a window whose real traffic reached `--high`, and only withdraws after real traffic stayed under `--low` for a whole cooldown, though it may have risen since. When a lead reviews a district, it does start or end a rush if up-to-date reports call for it and, for a start, there's a helper to be had. It's only tested that the reports show a real rush, come in time and get the right districts reviewed, so the proofs alone don't show that a rush is spread.
 
-**A rush's size.** A lead recruits no more helpers than `--helpers` or the real events call for, leaving out workers that are reported silent. When it recruits, it takes as many as the reports call for, or all that are free, and it keeps them until they're withdrawn together. It's only tested which workers it chooses, and that it chooses none twice. Nothing proves that a worker stays within `--capacity`.
+**A rush's size.** If its reports are true, a lead recruits no more helpers than `--helpers` or the real events call for, leaving out workers that are reported silent. When it recruits, it takes as many as the reports call for, or all that are free, and it keeps them until they're withdrawn together. It's only tested which workers it chooses, and that it chooses none twice. Nothing proves that a worker stays within `--capacity`.
 
 **Silence.** A report names exactly the workers that its router took for silent at the window's end. A new request only goes to such a worker if that's the home and every helper is silent too. It's only tested that a wait of `--timeout` is what makes a worker silent, and that requests are shared evenly.
 
